@@ -1,0 +1,24 @@
+# Notes
+
+## Open questions about the spec
+- **When is a step complete?** The spec doesn't say. Waits that ran while the signer was offline
+  would protect nobody, so a step is complete only once the signer confirms that it serves the new
+  key set. A signer that fetches and never confirms holds its plan still.
+- **How is the parent asked?** Through the CDS record that the signer publishes, or by an operator
+  who hands the DS record to the registrar. The service makes no DNS queries, so an operator
+  confirms that the parent serves the record and has no other change pending. That is taken on trust.
+- **Who makes the keys?** The signer does, and keeps the private halves. An operator gives the
+  service each public key.
+- **One key per zone, or a key-signing key and a zone-signing key?** One, since the spec's plan
+  changes both the signing and the delegation. A zone with split keys isn't supported.
+- **Do operators share zones?** Yes. They are one team, and each may manage every zone.
+
+## Rules that must always hold
+1. No step runs before the previous step's completion time plus the wait that the plan computed from
+   the zone's TTLs and margin, by the database's clock.
+2. A step that's retried after a crash advances the plan only once.
+3. At every point of the plan, some published key signs the zone, and the parent's delegation names
+   a published key.
+4. An abort returns only to a state where both of those still hold.
+5. No resolver fails to validate the zone, whatever mix of unexpired records it has cached.
+6. A signer can fetch and confirm its own zone's keys, and do nothing else.
