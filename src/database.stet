@@ -1,0 +1,31 @@
+// The tables.
+
+import server/db
+import server/idempotency_sql
+import server/members_sql
+import server/session_sql
+
+pub type Migrations {}
+
+// At startup the server runs any of these that it hasn't run before. To change a table, add a step
+// at the end, and never edit one that has been released.
+pub Migrations is db.Schema {
+  steps = [
+    db.app_id("dc5d11491760e771"),
+    members_sql.create_table,
+    session_sql.create_table,
+    idempotency_sql.create_table,
+    db.step(
+      "create_zone",
+      """
+        create table zone (
+          id bigserial primary key,
+          name text not null unique,
+          key_ttl bigint not null,
+          max_record_ttl bigint not null,
+          delegation_ttl bigint not null,
+          margin bigint not null)
+        """,
+    ),
+  ]
+}
