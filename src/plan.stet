@@ -1,9 +1,181 @@
-// A zone and its rollover plan, as plain values.
+// A zone and its rollover plan, as plain values. Every change is an Event, and goes through
+// `Plan.apply`.
+//
+// A step *runs* when its time has come, which changes the keys that the signer is given. It's
+// *complete* once the change has been confirmed, and the next step's wait counts from then.
 
 import json { Json }
 import sql { Row }
-import ./dns { Ttl }
+import ./dns { Dnskey, Ttl }
 
-// In seconds. `margin` covers the time that a change takes to reach all of a zone's name servers.
+// In seconds. `margin` covers the time that a change takes to reach all of the name servers.
 pub data Timing { key_ttl: Ttl, max_record_ttl: Ttl, delegation_ttl: Ttl, margin: Ttl }
 pub Timing is Json, Row
+
+pub data Zone {
+  name: dns.Name,
+  first_key: Dnskey,  // The key that it was registered with.
+  timing: Timing,
+  version: Int = 1,         // Of its key set. Each step that runs adds one.
+  signer_version: Int = 0,  // The latest that its signer has confirmed.
+  due_at: Moment? = none,   // When its next step runs, if that's only a matter of time.
+}
+
+pub data Rollover { old_key: Dnskey, new_key: Dnskey, requested_at: Moment }
+
+// In the order that they run.
+pub type Action = publish_new | sign_with_new | delegate_to_new | retire_old
+
+// In seconds: a TTL and the margin.
+pub type Wait = Int where 0 <= it <= 4_294_967_294
+
+pub data Step { wait: Wait, ran_at: Moment? = none, completed_at: Moment? = none }
+
+// It has the zone's latest rollover, whose steps are kept under their actions' names.
+pub data Plan { zone: Zone, rollover: Rollover? = none, steps: Map<Text, Step> = Map() }
+
+// ## Reading a plan
+
+pub fn Plan.step(self, action: Action) -> Step? { copy @steps.get(action.name) }
+
+fn Plan.has_run(self, action: Action) -> Bool { @step(action)?.ran_at is not none }
+
+fn Plan.completed_at(self, action: Action) -> Moment? { @step(action)?.completed_at }
+
+fn Plan.is_open(self, action: Action) -> Bool {
+  @step(action) is some(step) and step.completed_at is none
+}
+
+// Returns the step that's next to run or to be confirmed, or none if no rollover is under way.
+pub fn Plan.current(self) -> Action? { copy Action.all.first_where(action => @is_open(action)) }
+
+// Returns the time that a step's wait counts from, once that's known.
+fn Plan.wait_start(self, action: Action) -> Moment? {
+  match action {
+    :publish_new => @rollover?.requested_at
+    :sign_with_new => @completed_at(:publish_new)
+    :delegate_to_new => @completed_at(:sign_with_new)
+    :retire_old => @completed_at(:delegate_to_new)
+  }
+}
+
+fn Plan.next_due(self) -> Moment? {
+  action = try @current()
+  step = try @step(action)
+  if step.ran_at is not none { return none }
+  (try @wait_start(action)) + step.wait * 1s
+}
+
+pub type Awaited = time | signer | parent
+
+// Returns what the rollover needs in order to go on, or none if there's none under way.
+pub fn Plan.awaited(self) -> Awaited? {
+  action = try @current()
+  if not @has_run(action) { return :time }
+
+  // Until the signer has this version, its CDS record may be asking the parent for the other key.
+  if @zone.signer_version != @zone.version { :signer } else { :parent }
+}
+
+// What a signer should serve. It signs the DNSKEY records with every key in `publish`, so that they
+// validate whichever key a resolver's copy of the delegation names.
+pub data KeySet { publish: List<Dnskey>, sign_with: Dnskey, delegate_to: Dnskey }
+
+pub fn Plan.key_set(self) -> KeySet {
+  Rollover { old_key, new_key, .. } = @rollover else {
+    key = @zone.first_key
+    return KeySet { publish: [key], sign_with: key, delegate_to: key }
+  }
+
+  var publish = List<Dnskey>()
+  if not @has_run(:retire_old) { publish.push(old_key) }
+  if @has_run(:publish_new) { publish.push(new_key) }
+
+  KeySet {
+    publish,
+    sign_with: if @has_run(:sign_with_new) { new_key } else { old_key },
+    delegate_to: if @has_run(:delegate_to_new) { new_key } else { old_key },
+  }
+}
+
+// ## Changing a plan
+
+pub type Event =
+  | start(new_key: Dnskey)
+  | run_if_due
+  | signer_serves(version: Int)
+  | parent_names(Dnskey)
+
+pub type Refusal =
+  | rollover_under_way
+  | same_key
+  | other_algorithm
+  | wrong_version
+  | wrong_delegation
+  | signer_behind
+
+// `now` is by the database's clock. This fails with a Refusal if the event doesn't suit the plan.
+pub fn Plan.apply(edit self, event: Event, now: Moment) {
+  match event {
+    :start(new_key) => @start(new_key, now)
+    :run_if_due => @run_if_due(now)
+    :signer_serves(version) => @confirm_signer(version, now)
+    :parent_names(key) => @confirm_parent(key, now)
+  }
+
+  @zone.due_at = @next_due()
+}
+
+fn Plan.start(edit self, new_key: Dnskey, now: Moment) {
+  if @current() is not none { fail Refusal.rollover_under_way }
+  old_key = @key_set().sign_with
+  if new_key == old_key { fail Refusal.same_key }
+
+  // A change of algorithm needs another order of steps (RFC 6781, section 4.1.4).
+  if new_key.algorithm != old_key.algorithm { fail Refusal.other_algorithm }
+
+  timing = @zone.timing
+  @rollover = Rollover { old_key, new_key, requested_at: now }
+  @steps = Map()
+  @add_step(:publish_new, 0)
+  @add_step(:sign_with_new, timing.key_ttl + timing.margin)
+  @add_step(:delegate_to_new, 0)
+  @add_step(:retire_old, timing.wait_before_removal())
+}
+
+// A key has to stay while a resolver may have its signatures, or a delegation that names it.
+fn Timing.wait_before_removal(self) -> Wait { max(@max_record_ttl, @delegation_ttl) + @margin }
+
+fn Plan.add_step(edit self, action: Action, wait: Wait) { @steps[action.name] = Step { wait } }
+
+fn Plan.run_if_due(edit self, now: Moment) {
+  due_at = @next_due() else return
+  if now < due_at { return }
+  action = @current() else panic("a step is due")
+  @steps[action.name].ran_at = now
+  @zone.version += 1
+}
+
+// A version names the one step that made it, so a repeat can't confirm a later step.
+fn Plan.confirm_signer(edit self, version: Int, now: Moment) {
+  if version != @zone.version { fail Refusal.wrong_version }
+  @zone.signer_version = version
+  if @current() is some(action) and not action.needs_parent() { @complete_if_run(action, now) }
+}
+
+fn Plan.confirm_parent(edit self, key: Dnskey, now: Moment) {
+  if key != @key_set().delegate_to { fail Refusal.wrong_delegation }
+  if @current() is some(action) and action.needs_parent() {
+    if @awaited() is some(:signer) { fail Refusal.signer_behind }
+    @complete_if_run(action, now)
+  }
+}
+
+fn Action.needs_parent(self) -> Bool { self is :delegate_to_new }
+
+fn Plan.complete_if_run(edit self, action: Action, now: Moment) {
+  edit step = @steps[action.name]
+
+  // The database's clock may have been set back, which mustn't shorten the next wait.
+  if step.ran_at is some(ran_at) { step.completed_at = max(now, ran_at) }
+}

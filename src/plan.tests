@@ -1,0 +1,107 @@
+import ./samples { at, key, registered, usual_timing }
+
+fn started(timing: Timing = usual_timing) -> Plan {
+  var plan = registered(timing)
+  plan.apply(:start(key(2)), at(0))
+  plan
+}
+
+// Runs the next step at its earliest time, and returns that.
+fn Plan.run_next(edit self) -> Moment {
+  due_at = @zone.due_at else panic("a step should be waiting for its time")
+  @apply(:run_if_due, due_at)
+  due_at
+}
+
+// Runs that many steps, and confirms each a second later.
+fn Plan.finish_steps(edit self, count: Int) {
+  for _ in 0..count {
+    now = @run_next() + 1s
+    @apply(:signer_serves(@zone.version), now)
+    @apply(:parent_names(@key_set().delegate_to), now)
+  }
+}
+
+fn keys(publish: [u8], sign_with: u8, delegate_to: u8) -> KeySet {
+  KeySet { publish: publish.map(key), sign_with: key(sign_with), delegate_to: key(delegate_to) }
+}
+
+test "a rollover publishes, signs, delegates and retires, with the waits between" {
+  var plan = started()
+  expect plan.key_set() == keys([1], 1, 1) and plan.zone.due_at == at(0)
+  plan.finish_steps(1)
+  expect plan.key_set() == keys([1, 2], 1, 1) and plan.zone.due_at == at(1 + 25)
+  plan.finish_steps(1)
+  expect plan.key_set() == keys([1, 2], 2, 1) and plan.zone.due_at == at(27)
+  plan.finish_steps(1)
+  expect plan.key_set() == keys([1, 2], 2, 2) and plan.zone.due_at == at(28 + 45)
+  plan.finish_steps(1)
+  expect plan.key_set() == keys([2], 2, 2) and plan.zone.due_at is none
+  expect plan.current() is none and plan.zone.version == 5
+}
+
+test "the old key outlasts its signatures, if they outlast the delegation" {
+  plan = started(Timing { ..usual_timing, max_record_ttl: 900 })
+  expect plan.step(:retire_old) == Step { wait: 905 }
+}
+
+test "a step doesn't run a microsecond early, or twice" {
+  var plan = started()
+  plan.finish_steps(each(0..4))
+  (before, due_at) = (copy plan, plan.zone.due_at else panic("a step is waiting"))
+  plan.apply(:run_if_due, due_at - 1us)
+  expect plan == before
+
+  plan.apply(:run_if_due, due_at)
+  once = copy plan
+  plan.apply(:run_if_due, due_at + 1_000h)
+  expect plan == once and plan.zone.version == before.zone.version + 1
+}
+
+test "a wait counts from the signer's confirmation, and a repeat changes nothing" {
+  var plan = started()
+  _ = plan.run_next()
+  expect plan.awaited() == :signer and plan.zone.due_at is none
+  expect plan.apply(:signer_serves(each(0, 1, 3)), at(100)) fails :wrong_version
+
+  plan.apply(:signer_serves(2), at(100))
+  plan.apply(:signer_serves(2), at(110))
+  expect plan.awaited() == :time and plan.zone.due_at == at(125)
+}
+
+test "a clock that's set back doesn't shorten a wait" {
+  var plan = started()
+  _ = plan.run_next()
+  plan.apply(:signer_serves(2), at(-100))
+  expect plan.zone.due_at == at(25)
+}
+
+test "the old key stays until the parent has changed the delegation" {
+  var plan = started()
+  plan.finish_steps(2)
+  expect plan.apply(:parent_names(key(2)), at(27)) fails :wrong_delegation
+  _ = plan.run_next()
+  expect plan.apply(:parent_names(key(2)), at(30)) fails :signer_behind
+
+  plan.apply(:signer_serves(4), at(30))
+  expect plan.awaited() == :parent and plan.zone.due_at is none
+  expect plan.apply(:parent_names(key(1)), at(30)) fails :wrong_delegation
+
+  plan.apply(:parent_names(key(2)), at(1_000))
+  expect plan.zone.due_at == at(1_045)
+}
+
+test "a rollover needs another key of the same algorithm, and no other under way" {
+  var plan = started()
+  plan.finish_steps(3)
+  _ = plan.run_next()
+  expect plan.apply(:start(key(3)), at(100)) fails :rollover_under_way
+
+  plan.apply(:signer_serves(5), at(100))
+  expect plan.apply(:start(key(2)), at(100)) fails :same_key
+  expect plan.apply(:start(samples.p256_key()), at(100)) fails :other_algorithm
+
+  plan.apply(:start(key(3)), at(100))
+  plan.finish_steps(1)
+  expect plan.key_set() == keys([2, 3], 2, 2)
+}
