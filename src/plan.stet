@@ -21,10 +21,25 @@ pub data Zone {
   due_at: Moment? = none,   // When its next step runs, if that's only a matter of time.
 }
 
-pub data Rollover { old_key: Dnskey, new_key: Dnskey, requested_at: Moment }
+pub data Rollover {
+  old_key: Dnskey,
+  new_key: Dnskey,
+  requested_at: Moment,
+  postponed_until: Moment? = none,
+  aborted_at: Moment? = none,
+}
 
-// In the order that they run.
-pub type Action = publish_new | sign_with_new | delegate_to_new | retire_old
+// In the order that they run. An abort cancels what's left of the first four, and adds a step to
+// undo each one that has run.
+pub table Action  | is_undo: Bool | needs_parent: Bool {
+  publish_new     | false         | false
+  sign_with_new   | false         | false
+  delegate_to_new | false         | true
+  retire_old      | false         | false
+  sign_with_old   | true          | false
+  delegate_to_old | true          | true
+  withdraw_new    | true          | false
+}
 
 // In seconds: a TTL and the margin.
 pub type Wait = Int where 0 <= it <= 4_294_967_294
@@ -42,8 +57,10 @@ fn Plan.has_run(self, action: Action) -> Bool { @step(action)?.ran_at is not non
 
 fn Plan.completed_at(self, action: Action) -> Moment? { @step(action)?.completed_at }
 
+pub fn Plan.is_aborted(self) -> Bool { @rollover?.aborted_at is not none }
+
 fn Plan.is_open(self, action: Action) -> Bool {
-  @step(action) is some(step) and step.completed_at is none
+  @step(action) is some(step) and step.completed_at is none and action.is_undo == @is_aborted()
 }
 
 // Returns the step that's next to run or to be confirmed, or none if no rollover is under way.
@@ -56,6 +73,11 @@ fn Plan.wait_start(self, action: Action) -> Moment? {
     :sign_with_new => @completed_at(:publish_new)
     :delegate_to_new => @completed_at(:sign_with_new)
     :retire_old => @completed_at(:delegate_to_new)
+    :sign_with_old => @rollover?.aborted_at
+    :delegate_to_old => @completed_at(:sign_with_old)
+    :withdraw_new if @has_run(:delegate_to_new) => @completed_at(:delegate_to_old)
+    :withdraw_new if @has_run(:sign_with_new) => @completed_at(:sign_with_old)
+    :withdraw_new => @rollover?.aborted_at
   }
 }
 
@@ -63,7 +85,8 @@ fn Plan.next_due(self) -> Moment? {
   action = try @current()
   step = try @step(action)
   if step.ran_at is not none { return none }
-  (try @wait_start(action)) + step.wait * 1s
+  safe_at = (try @wait_start(action)) + step.wait * 1s
+  if @rollover?.postponed_until is some(until) { max(safe_at, until) } else { safe_at }
 }
 
 pub type Awaited = time | signer | parent
@@ -89,12 +112,14 @@ pub fn Plan.key_set(self) -> KeySet {
 
   var publish = List<Dnskey>()
   if not @has_run(:retire_old) { publish.push(old_key) }
-  if @has_run(:publish_new) { publish.push(new_key) }
+  if @has_run(:publish_new) and not @has_run(:withdraw_new) { publish.push(new_key) }
 
+  signs_with_new = @has_run(:sign_with_new) and not @has_run(:sign_with_old)
+  delegates_to_new = @has_run(:delegate_to_new) and not @has_run(:delegate_to_old)
   KeySet {
     publish,
-    sign_with: if @has_run(:sign_with_new) { new_key } else { old_key },
-    delegate_to: if @has_run(:delegate_to_new) { new_key } else { old_key },
+    sign_with: if signs_with_new { new_key } else { old_key },
+    delegate_to: if delegates_to_new { new_key } else { old_key },
   }
 }
 
@@ -105,6 +130,8 @@ pub type Event =
   | run_if_due
   | signer_serves(version: Int)
   | parent_names(Dnskey)
+  | postpone(until: Moment)
+  | abort
 
 pub type Refusal =
   | rollover_under_way
@@ -113,6 +140,9 @@ pub type Refusal =
   | wrong_version
   | wrong_delegation
   | signer_behind
+  | no_rollover
+  | time_has_passed
+  | too_late
 
 // `now` is by the database's clock. This fails with a Refusal if the event doesn't suit the plan.
 pub fn Plan.apply(edit self, event: Event, now: Moment) {
@@ -121,6 +151,8 @@ pub fn Plan.apply(edit self, event: Event, now: Moment) {
     :run_if_due => @run_if_due(now)
     :signer_serves(version) => @confirm_signer(version, now)
     :parent_names(key) => @confirm_parent(key, now)
+    :postpone(until) => @postpone(until, now)
+    :abort => @abort(now)
   }
 
   @zone.due_at = @next_due()
@@ -160,22 +192,51 @@ fn Plan.run_if_due(edit self, now: Moment) {
 fn Plan.confirm_signer(edit self, version: Int, now: Moment) {
   if version != @zone.version { fail Refusal.wrong_version }
   @zone.signer_version = version
-  if @current() is some(action) and not action.needs_parent() { @complete_if_run(action, now) }
+  if @current() is some(action) and not action.needs_parent { @complete_if_run(action, now) }
 }
 
 fn Plan.confirm_parent(edit self, key: Dnskey, now: Moment) {
   if key != @key_set().delegate_to { fail Refusal.wrong_delegation }
-  if @current() is some(action) and action.needs_parent() {
+  if @current() is some(action) and action.needs_parent {
     if @awaited() is some(:signer) { fail Refusal.signer_behind }
     @complete_if_run(action, now)
   }
 }
-
-fn Action.needs_parent(self) -> Bool { self is :delegate_to_new }
 
 fn Plan.complete_if_run(edit self, action: Action, now: Moment) {
   edit step = @steps[action.name]
 
   // The database's clock may have been set back, which mustn't shorten the next wait.
   if step.ran_at is some(ran_at) { step.completed_at = max(now, ran_at) }
+}
+
+// This replaces an earlier postponement, so one that was too long can be shortened.
+fn Plan.postpone(edit self, until: Moment, now: Moment) {
+  if @current() is none { fail Refusal.no_rollover }
+  if @has_run(:retire_old) or @has_run(:withdraw_new) { fail Refusal.too_late }
+  if until < now { fail Refusal.time_has_passed }
+  edit rollover = @rollover else panic("a rollover is under way")
+  rollover.postponed_until = until
+}
+
+// Going back is a rollover too, since resolvers may have cached whatever a step made public. A step
+// that has run is undone even if it wasn't confirmed, since it may have taken effect all the same.
+fn Plan.abort(edit self, now: Moment) {
+  if @is_aborted() { return }
+  if @has_run(:retire_old) { fail Refusal.too_late }
+  edit rollover = @rollover else fail Refusal.no_rollover
+  rollover.aborted_at = now
+  rollover.postponed_until = none
+
+  timing = @zone.timing
+  if @has_run(:delegate_to_new) {
+    @add_step(:sign_with_old, 0)
+    @add_step(:delegate_to_old, 0)
+    @add_step(:withdraw_new, timing.wait_before_removal())
+  } else if @has_run(:sign_with_new) {
+    @add_step(:sign_with_old, 0)
+    @add_step(:withdraw_new, timing.max_record_ttl + timing.margin)
+  } else if @has_run(:publish_new) {
+    @add_step(:withdraw_new, 0)
+  }
 }

@@ -105,3 +105,83 @@ test "a rollover needs another key of the same algorithm, and no other under way
   plan.finish_steps(1)
   expect plan.key_set() == keys([2, 3], 2, 2)
 }
+
+test "a postponement holds a step back, and never brings it forward" {
+  var plan = started()
+  plan.finish_steps(1)
+  plan.apply(:postpone(at(500)), at(2))
+  plan.apply(:run_if_due, at(499))
+  expect plan.zone.due_at == at(500) and plan.key_set() == keys([1, 2], 1, 1)
+
+  plan.apply(:postpone(at(3)), at(2))
+  expect plan.zone.due_at == at(26)
+  expect plan.apply(:postpone(at(1)), at(2)) fails :time_has_passed
+}
+
+test "a postponement made while a step is unconfirmed holds back the next" {
+  var plan = started()
+  _ = plan.run_next()
+  plan.apply(:postpone(at(500)), at(1))
+  plan.apply(:signer_serves(2), at(2))
+  expect plan.zone.due_at == at(500)
+}
+
+test "an abort before the first step ends the rollover at once" {
+  var plan = started()
+  plan.apply(:abort, at(0))
+  expect plan.current() is none and plan.zone.due_at is none and plan.key_set() == keys([1], 1, 1)
+}
+
+// Runs `count` steps, and aborts at second 100. A test is run with and without the last confirmed.
+fn aborted_after(count: Int) -> Plan {
+  var plan = started()
+  plan.finish_steps(count - 1)
+  if each(true, false) { plan.finish_steps(1) } else { _ = plan.run_next() }
+  plan.apply(:postpone(at(9_000)), at(99))
+  plan.apply(:abort, at(100))
+  plan
+}
+
+test "an abort withdraws a key that was only published" {
+  var plan = aborted_after(1)
+  expect plan.run_next() == at(100) and plan.key_set() == keys([1], 1, 1)
+}
+
+test "an abort keeps the new key until its signatures have expired" {
+  var plan = aborted_after(2)
+  plan.finish_steps(1)
+  expect plan.key_set() == keys([1, 2], 1, 1)
+  expect plan.run_next() == at(101 + 35) and plan.key_set() == keys([1], 1, 1)
+}
+
+test "an abort keeps the new key until the old delegation is back in every cache" {
+  var plan = aborted_after(3)
+  plan.finish_steps(1)
+  expect plan.key_set() == keys([1, 2], 1, 2)
+  plan.finish_steps(1)
+  expect plan.key_set() == keys([1, 2], 1, 1) and plan.zone.due_at == at(102 + 45)
+  plan.finish_steps(1)
+  expect plan.key_set() == keys([1], 1, 1) and plan.current() is none
+
+  plan.apply(:start(key(2)), at(200))
+  expect plan.steps.size == 4 and not plan.is_aborted()
+}
+
+test "a second abort changes nothing" {
+  var plan = aborted_after(each(1..4))
+  plan.finish_steps(1)
+  before = copy plan
+  plan.apply(:abort, at(200))
+  expect plan == before
+}
+
+test "there's no abort or postponement before a rollover, or once the old key is retired" {
+  event: Event = each(Event.abort, Event.postpone(at(900)))
+  var plan = registered()
+  expect plan.apply(event, at(0)) fails :no_rollover
+
+  plan = started()
+  plan.finish_steps(3)
+  _ = plan.run_next()
+  expect plan.apply(event, at(100)) fails :too_late
+}
