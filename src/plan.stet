@@ -7,6 +7,7 @@
 import json { Json }
 import sql { Row }
 import ./dns { Dnskey, Ttl }
+import ./rules
 
 // In seconds. `margin` covers the time that a change takes to reach all of the name servers.
 pub data Timing { key_ttl: Ttl, max_record_ttl: Ttl, delegation_ttl: Ttl, margin: Ttl }
@@ -105,6 +106,15 @@ pub fn Plan.awaited(self) -> Awaited? {
 pub data KeySet { publish: List<Dnskey>, sign_with: Dnskey, delegate_to: Dnskey }
 
 pub fn Plan.key_set(self) -> KeySet {
+  // Some published key signs the zone, and the parent's delegation names a published key.
+  claim if rules.is_valid(self) {
+    result.publish.has(result.sign_with) and result.publish.has(result.delegate_to)
+  }
+
+  claim every key: Dnskey {
+    if rules.is_valid(self) and rules.parent_may_name(self, key) { result.publish.has(key) }
+  }
+
   Rollover { old_key, new_key, .. } = @rollover else {
     key = @zone.first_key
     return KeySet { publish: [key], sign_with: key, delegate_to: key }
@@ -146,6 +156,35 @@ pub type Refusal =
 
 // `now` is by the database's clock. This fails with a Refusal if the event doesn't suit the plan.
 pub fn Plan.apply(edit self, event: Event, now: Moment) {
+  // No step runs before the previous one's completion plus its wait.
+  claim if succeeds and rules.is_valid(old self) { rules.is_valid(self) }
+
+  // The times that the rules go by are true ones, and are never rewritten.
+  claim if succeeds and rules.is_valid(old self) { rules.records_truly(old self, self, event, now) }
+
+  // A step runs just when it may, and the job is woken at the first such moment.
+  claim if event is :run_if_due and rules.is_valid(old self) {
+    succeeds and every action: Action {
+      rules.has_run(self, action)
+        == (rules.has_run(old self, action) or rules.may_run(old self, action, now))
+    }
+  }
+
+  claim every later: Moment {
+    if succeeds and rules.is_valid(old self) {
+      (@zone.due_at is some(due_at) and due_at <= later) == rules.may_run_any(self, later)
+    }
+  }
+
+  // Once a step has run, a retry finds nothing to do, however late it comes.
+  claim if succeeds and rules.is_valid(old self) and @zone.version != old @zone.version {
+    @zone.version == old @zone.version + 1 and @zone.due_at is none
+  }
+
+  claim if succeeds and rules.is_valid(old self) and event is not :start(_) {
+    rules.run_count(self) - rules.run_count(old self) == @zone.version - old @zone.version
+  }
+
   match event {
     :start(new_key) => @start(new_key, now)
     :run_if_due => @run_if_due(now)

@@ -1,0 +1,134 @@
+// What's true of every plan. This reads only a plan's data and calls none of plan.stet's functions,
+// so that one slip can't change both the code and its rule.
+
+import ./dns { Dnskey }
+import ./plan { Action, Event, Plan, Rollover, Timing }
+
+pub fn ran_at(plan: Plan, action: Action) -> Moment? { plan.steps.get(action.name)?.ran_at }
+
+pub fn completed_at(plan: Plan, action: Action) -> Moment? {
+  plan.steps.get(action.name)?.completed_at
+}
+
+pub fn has_run(plan: Plan, action: Action) -> Bool { ran_at(plan, action) is not none }
+
+// Returns whether the plan has just the steps that it should, with the right waits, and none of
+// them has run early. The store also checks this before each commit.
+pub fn is_valid(plan: Plan) -> Bool {
+  rollover = plan.rollover else return plan.steps.is_empty()
+  rollover.old_key != rollover.new_key
+    and has_steps_forward(plan, rollover)
+    and has_steps_back(plan, rollover)
+}
+
+fn has_steps_forward(plan: Plan, rollover: Rollover) -> Bool {
+  Timing { key_ttl, max_record_ttl, delegation_ttl, margin } = plan.zone.timing
+  longer_ttl = max(max_record_ttl, delegation_ttl)
+
+  follows(plan, :publish_new, rollover.requested_at, 0)
+    and follows(plan, :sign_with_new, completed_at(plan, :publish_new), key_ttl + margin)
+    and follows(plan, :delegate_to_new, completed_at(plan, :sign_with_new), 0)
+    and follows(plan, :retire_old, completed_at(plan, :delegate_to_new), longer_ttl + margin)
+}
+
+fn has_steps_back(plan: Plan, rollover: Rollover) -> Bool {
+  Timing { max_record_ttl, delegation_ttl, margin, .. } = plan.zone.timing
+  longer_ttl = max(max_record_ttl, delegation_ttl)
+  aborted_at = rollover.aborted_at
+
+  if aborted_at is none or not has_run(plan, :publish_new) {
+    lacks(plan, :sign_with_old) and lacks(plan, :delegate_to_old) and lacks(plan, :withdraw_new)
+  } else if not has_run(plan, :sign_with_new) {
+    lacks(plan, :sign_with_old)
+      and lacks(plan, :delegate_to_old)
+      and follows(plan, :withdraw_new, aborted_at, 0)
+  } else if not has_run(plan, :delegate_to_new) {
+    follows(plan, :sign_with_old, aborted_at, 0)
+      and lacks(plan, :delegate_to_old)
+      and follows(plan, :withdraw_new, completed_at(plan, :sign_with_old), max_record_ttl + margin)
+  } else {
+    not has_run(plan, :retire_old)
+      and follows(plan, :sign_with_old, aborted_at, 0)
+      and follows(plan, :delegate_to_old, completed_at(plan, :sign_with_old), 0)
+      and follows(plan, :withdraw_new, completed_at(plan, :delegate_to_old), longer_ttl + margin)
+  }
+}
+
+fn lacks(plan: Plan, action: Action) -> Bool { not plan.steps.has(action.name) }
+
+// Returns whether the plan has this step with this wait, and it didn't run until that long after
+// `previous`.
+fn follows(plan: Plan, action: Action, previous: Moment?, wait: Int) -> Bool {
+  step = plan.steps.get(action.name) else return false
+  if step.wait != wait { return false }
+  ran = step.ran_at else return step.completed_at is none
+  previous is some(since) and since + step.wait * 1s <= ran and ran <= (step.completed_at else ran)
+}
+
+// ## Terms for claims
+
+// Whether the parent may be serving a delegation to this key. It may act on a request at any time
+// until its answer has been confirmed.
+pub spec fn parent_may_name(plan: Plan, key: Dnskey) -> Bool {
+  rollover = plan.rollover else return key == plan.zone.first_key
+  may_name_old = completed_at(plan, :delegate_to_new) is none or has_run(plan, :delegate_to_old)
+  may_name_new = has_run(plan, :delegate_to_new) and completed_at(plan, :delegate_to_old) is none
+  (key == rollover.old_key and may_name_old) or (key == rollover.new_key and may_name_new)
+}
+
+// Whether it's this step's turn, its wait is over, and the operator isn't holding it back.
+pub spec fn may_run(plan: Plan, action: Action, now: Moment) -> Bool {
+  rollover = plan.rollover else return false
+  step = plan.steps.get(action.name) else return false
+  previous = match action {
+    :publish_new => some(rollover.requested_at)
+    :sign_with_new => completed_at(plan, :publish_new)
+    :delegate_to_new => completed_at(plan, :sign_with_new)
+    :retire_old => completed_at(plan, :delegate_to_new)
+    :delegate_to_old => completed_at(plan, :sign_with_old)
+    :withdraw_new if not lacks(plan, :delegate_to_old) => completed_at(plan, :delegate_to_old)
+    :withdraw_new if not lacks(plan, :sign_with_old) => completed_at(plan, :sign_with_old)
+    :sign_with_old | :withdraw_new => rollover.aborted_at
+  }
+
+  step.ran_at is none
+    and (action.is_undo or rollover.aborted_at is none)
+    and (rollover.postponed_until else now) <= now
+    and previous is some(since)
+    and since + step.wait * 1s <= now
+}
+
+pub spec fn may_run_any(plan: Plan, now: Moment) -> Bool {
+  Action.all.any(action => may_run(plan, action, now))
+}
+
+pub spec fn run_count(plan: Plan) -> Int { Action.all.count(action => has_run(plan, action)) }
+
+// Whether a step's times are only ever set once, to the present, and by the event that they record.
+// A new rollover begins with none.
+pub spec fn records_truly(before: Plan, after: Plan, event: Event, now: Moment) -> Bool {
+  after.zone.timing == before.zone.timing and every action: Action {
+    if event is :start(_) {
+      not has_run(after, action)
+    } else {
+      (ran_at(after, action) == ran_at(before, action)
+          or (not has_run(before, action)
+            and event is :run_if_due
+            and ran_at(after, action) == now))
+        and (completed_at(after, action) == completed_at(before, action)
+          or (completed_at(before, action) is none
+            and confirms(before, event, action)
+            and completed_at(after, action) is some(completed)
+            and completed >= now))
+    }
+  }
+}
+
+spec fn confirms(plan: Plan, event: Event, action: Action) -> Bool {
+  rollover = plan.rollover else return false
+  match action {
+    :delegate_to_new => event is :parent_names(key) and key == rollover.new_key
+    :delegate_to_old => event is :parent_names(key) and key == rollover.old_key
+    else => event is :signer_serves(version) and version == plan.zone.version
+  }
+}
