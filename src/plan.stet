@@ -185,6 +185,10 @@ pub fn Plan.apply(edit self, event: Event, now: Moment) {
     rules.run_count(self) - rules.run_count(old self) == @zone.version - old @zone.version
   }
 
+  claim if succeeds and rules.is_valid(old self) and event is :start(_) {
+    (old self).key_set().publish.size == 1 and not rules.has_unfinished_step(old self)
+  }
+
   match event {
     :start(new_key) => @start(new_key, now)
     :run_if_due => @run_if_due(now)
@@ -198,6 +202,11 @@ pub fn Plan.apply(edit self, event: Event, now: Moment) {
 }
 
 fn Plan.start(edit self, new_key: Dnskey, now: Moment) {
+  // A rollover begins just where the last one ended.
+  claim if succeeds and rules.is_valid(old self) {
+    not rules.has_unfinished_step(old self) and @key_set() == (old self).key_set()
+  }
+
   if @current() is not none { fail Refusal.rollover_under_way }
   old_key = @key_set().sign_with
   if new_key == old_key { fail Refusal.same_key }

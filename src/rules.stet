@@ -102,6 +102,16 @@ pub spec fn may_run_any(plan: Plan, now: Moment) -> Bool {
   Action.all.any(action => may_run(plan, action, now))
 }
 
+// An abort cancels the steps that lead to the new key, so those then don't count.
+pub spec fn has_unfinished_step(plan: Plan) -> Bool {
+  is_aborted = plan.rollover?.aborted_at is not none
+  Action.all.any(action => {
+    not lacks(plan, action)
+      and completed_at(plan, action) is none
+      and (action.is_undo or not is_aborted)
+  })
+}
+
 pub spec fn run_count(plan: Plan) -> Int { Action.all.count(action => has_run(plan, action)) }
 
 // Whether a step's times are only ever set once, to the present, and by the event that they record.

@@ -1,0 +1,114 @@
+// Plays a signer, a parent and every possible resolver against a plan, over many rollovers. It
+// knows nothing of steps or waits, and only sees the keys that the plan hands out.
+
+import ./plan { Event, KeySet, Timing }
+import ./samples { at, key }
+
+type Seconds = Int where 0 <= it <= 6
+type KeyNumber = u8 where 1 <= it <= 3
+
+type Move =
+  | pass(Seconds)
+  | start(KeyNumber)
+  | abort
+  | postpone(Seconds)
+  | job_runs
+  | signer_fetches
+  | signer_confirms
+  | parent_acts
+  | operator_confirms
+  | everyone_hurries
+
+// The last moment at which a resolver may hold an answer that's no longer served.
+data Cached<T> { answer: T, until: Moment }
+
+data World {
+  plan: Plan,
+  now: Moment,
+  served: KeySet,
+  served_version: Int,
+  delegation: Dnskey,
+  old_key_lists: List<Cached<List<Dnskey>>> = [],
+  old_uses: List<Cached<Dnskey>> = [],  // Signatures and delegations.
+}
+
+fn World.new(timing: Timing) -> World {
+  first = samples.registered(timing)
+  World { plan: first, now: at(0), served: first.key_set(), served_version: 1, delegation: key(1) }
+}
+
+// The slowest name server gives the old answer for the whole margin.
+fn World.expiry(self, ttl: Int) -> Moment { @now + (@plan.zone.timing.margin + ttl) * 1s - 1us }
+
+fn World.send(edit self, event: Event) {
+  var changed = copy @plan
+  changed.apply(event, @now) catch _ { return }  // A refusal is rolled back.
+  @plan = changed
+}
+
+fn World.play(edit self, move: Move) {
+  timing = @plan.zone.timing
+  match move {
+    :pass(seconds) => @now += seconds * 1s
+    :start(number) => @send(:start(key(number)))
+    :abort => @send(:abort)
+    :postpone(seconds) => @send(:postpone(@now + seconds * 1s))
+    :job_runs => @send(:run_if_due)
+    :signer_fetches => {
+      @old_key_lists.push(Cached { answer: @served.publish, until: @expiry(timing.key_ttl) })
+      @old_uses.push(Cached { answer: @served.sign_with, until: @expiry(timing.max_record_ttl) })
+      @served = @plan.key_set()
+      @served_version = @plan.zone.version
+    }
+    :signer_confirms => @send(:signer_serves(@served_version))
+    :parent_acts => {
+      @old_uses.push(Cached { answer: @delegation, until: @expiry(timing.delegation_ttl) })
+      @delegation = @served.delegate_to
+    }
+    :operator_confirms => @send(:parent_names(@delegation))
+    :everyone_hurries => {
+      @now = max(@now, @plan.zone.due_at else @now)
+      hurried: List<Move> = [
+        :job_runs,
+        :signer_fetches,
+        :signer_confirms,
+        :parent_acts,
+        :operator_confirms,
+      ]
+      for next in hurried { @play(next) }
+    }
+  }
+
+  expect rules.is_valid(@plan) and @validates()
+}
+
+fn still_cached<T: Copy + Owned>(answers: [Cached<T>], now: Moment) -> List<T> {
+  answers.filter(cached => now <= cached.until).map(cached => copy cached.answer)
+}
+
+fn World.validates(self) -> Bool {
+  key_lists = still_cached(@old_key_lists, @now) + [@served.publish]
+  needed = still_cached(@old_uses, @now) + [@served.sign_with, @delegation]
+  key_lists.all(keys => needed.all(one => keys.has(one)))
+}
+
+test "every resolver validates, whatever happens in whatever order" (
+  ttls: [Seconds; 4],
+  rounds: List<(KeyNumber, List<Move>)>,
+) {
+  var world = World(Timing {
+    key_ttl: ttls[0],
+    max_record_ttl: ttls[1],
+    delegation_ttl: ttls[2],
+    margin: ttls[3],
+  })
+
+  for (number, moves) in rounds {
+    world.play(:start(number))
+    for move in moves { world.play(move) }
+
+    // From wherever that left it, the plan ends once everyone does their part.
+    for _ in 0..4 { world.play(:everyone_hurries) }
+    expect world.plan.current() is none and world.served.publish == [world.delegation]
+  }
+}
