@@ -6,5 +6,4 @@ limits src/main.stet
   may connect to $DATABASE_URL
 
   // One file reads and writes the zones and their plans.
-  only src/store may use server/tables
-  nobody may use db.unchecked
+  only src/store may use server/tables, server/db_group, db.unchecked

@@ -1,6 +1,7 @@
 // The tables.
 
 import server/db
+import server/db_group
 import server/idempotency_sql
 import server/members_sql
 import server/session_sql
@@ -15,16 +16,41 @@ pub Migrations is db.Schema {
     members_sql.create_table,
     session_sql.create_table,
     idempotency_sql.create_table,
+    db_group.create_table,
     db.step(
       "create_zone",
       """
         create table zone (
           id bigserial primary key,
           name text not null unique,
+          first_key text not null,
           key_ttl bigint not null,
           max_record_ttl bigint not null,
           delegation_ttl bigint not null,
-          margin bigint not null)
+          margin bigint not null,
+          version bigint not null,
+          signer_version bigint not null,
+          due_at timestamptz);
+        create index zone_by_due_at on zone (due_at, id) where due_at is not null
+        """,
+    ),
+    db.step(
+      "create_rollover",
+      """
+        create table rollover (
+          zone_id bigint primary key references zone on delete cascade,
+          old_key text not null,
+          new_key text not null,
+          requested_at timestamptz not null,
+          postponed_until timestamptz,
+          aborted_at timestamptz);
+        create table step (
+          zone_id bigint not null references rollover on delete cascade,
+          action text not null,
+          wait bigint not null,
+          ran_at timestamptz,
+          completed_at timestamptz,
+          primary key (zone_id, action))
         """,
     ),
   ]

@@ -1,10 +1,12 @@
 // These tests run the real server beside an empty database, on a simulated network and clock.
 
 import keys
+import tasks
 import server/db { Schema }
 import server/scenarios { anonymous }
 import server/test_db
-import ./scene { log_in, try_log_in, zone_body }
+import ./scene { log_in, register, roll, try_log_in, zone_body }
+import ./samples { key }
 
 with scenarios
 with Keys, keys.KeyChecks = scene.fake_keys()
@@ -35,5 +37,43 @@ test "a zone with a bad name or TTL is refused" {
     for ttl in ["-1", "2147483648", "1.5", "null"] {
       expect admin.post("/zones", good.replace(`"key_ttl":20`, "\"key_ttl\":{ttl}")).status() == 400
     }
+  })
+}
+
+test "a rollover's plan has the waits that the zone's TTLs call for" {
+  with_server(() => {
+    admin = log_in()
+    expect roll(admin).status() == 404
+    register(admin)
+    registered = admin.get("/zones/example.com")
+    expect registered.json_at("rollover") == "null"
+    expect registered.text_at("key_set.sign_records_with") == "{key(1)}"
+    expect roll(admin, 1).text_at("code") == "same_key"
+
+    started = roll(admin)
+    expect started.status() == 201 and started.text_at("rollover.status") == "rolling"
+    expect started.int_at("rollover.steps.size") == 4
+    planned = [
+      ("publish_new", 0),
+      ("sign_with_new", 25),
+      ("delegate_to_new", 0),
+      ("retire_old", 45),
+    ]
+    for at, (action, seconds) in planned {
+      expect started.text_at("rollover.steps.{at}.action") == action
+      expect started.int_at("rollover.steps.{at}.wait") == seconds
+    }
+  })
+}
+
+test "of two rollovers that are asked for at once, only one starts" {
+  with_server(() => {
+    admin = log_in()
+    register(admin)
+    replies = tasks.map_index(2, i => roll(admin, u8(2 + i)))
+    expect replies.map(reply => reply.status()).sorted() == [201, 409]
+    winner = replies.first_where(reply => reply.status() == 201) else panic("one started")
+    expect admin.get("/zones/example.com").text_at("rollover.new_key")
+      == winner.text_at("rollover.new_key")
   })
 }

@@ -22,6 +22,8 @@ pub data Zone {
   due_at: Moment? = none,   // When its next step runs, if that's only a matter of time.
 }
 
+pub Zone is Row
+
 pub data Rollover {
   old_key: Dnskey,
   new_key: Dnskey,
@@ -29,6 +31,8 @@ pub data Rollover {
   postponed_until: Moment? = none,
   aborted_at: Moment? = none,
 }
+
+pub Rollover is Row
 
 // In the order that they run. An abort cancels what's left of the first four, and adds a step to
 // undo each one that has run.
@@ -46,6 +50,7 @@ pub table Action  | is_undo: Bool | needs_parent: Bool {
 pub type Wait = Int where 0 <= it <= 4_294_967_294
 
 pub data Step { wait: Wait, ran_at: Moment? = none, completed_at: Moment? = none }
+pub Step is Row
 
 // It has the zone's latest rollover, whose steps are kept under their actions' names.
 pub data Plan { zone: Zone, rollover: Rollover? = none, steps: Map<Text, Step> = Map() }

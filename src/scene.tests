@@ -4,6 +4,7 @@
 import json
 import keys { FakeKeys }
 import server/scenarios { Reply, TestClient, anonymous, as_user }
+import ./samples { key }
 
 // The test database accepts any client, so its password is empty.
 pub fn fake_keys() -> FakeKeys { FakeKeys.with_keys([("DATABASE_URL", "".bytes)]) }
@@ -18,7 +19,15 @@ pub fn log_in(name: Str = "admin") -> TestClient {
   as_user(name).with_login(try_log_in(name, password))
 }
 
+// The zone has key 1. Its waits are 25 s before signing and 45 s before retiring.
 pub fn zone_body(name: Str) -> Text {
-  timing = `{"key_ttl":20,"max_record_ttl":30,"delegation_ttl":40,"margin":5}`
-  "\{\"name\":{json.quote(name)},\"timing\":{timing}}"
+  json.object().put("name", name).put("key", key(1)).put("timing", samples.usual_timing).finish()
+}
+
+pub fn register(operator: TestClient, name: Str = "example.com") {
+  expect operator.post("/zones", zone_body(name)).status() == 201
+}
+
+pub fn roll(operator: TestClient, new_key: u8 = 2, name: Str = "example.com") -> Reply {
+  operator.post("/zones/{name}/rollover", json.object().put("new_key", key(new_key)).finish())
 }

@@ -1,21 +1,95 @@
 // Reads and writes the zones and their plans.
 
 import error
+import sql { Row }
 import server/db { Tx }
+import server/db_group
+import server/row
+import server/row_ids { Id }
 import server/tables
-import ./dns
-import ./plan { Timing }
+import ./dns { Dnskey }
+import ./plan { Event, Plan, Refusal, Rollover, Step, Timing, Zone }
+import ./rules
 
-type Zones {}
+pub type Zones {}
 Zones is tables.Shared { name = "zone" }
 
-// Returns the new zone's id.
-pub fn add_zone(edit tx: Tx, name: dns.Name, timing: Timing) -> Int {
-  tx.execute_one<Int>("""
-    insert into {Zones.rows()} (name, key_ttl, max_record_ttl, delegation_ttl, margin)
-    values ({name}, {timing.key_ttl}, {timing.max_record_ttl}, {timing.delegation_ttl},
-      {timing.margin})
+pub Zones is row_ids.Table {
+  Key = Int
+  fn column() -> row_ids.Column { Zones.whole().ids_in("id") }
+}
+
+type Rollovers {}
+Rollovers is tables.Shared { name = "rollover" }
+
+type Steps {}
+Steps is tables.Shared { name = "step" }
+
+pub type ZoneId = Id<Zones>
+
+pub fn add_zone(edit tx: Tx, name: dns.Name, key: Dnskey, timing: Timing) -> ZoneId {
+  zone = Zone { name, first_key: key, timing }
+  tx.execute_one<ZoneId>("""
+    insert into {Zones.rows()}
+      (name, first_key, key_ttl, max_record_ttl, delegation_ttl, margin, version, signer_version)
+    values ({name}, {key}, {timing.key_ttl}, {timing.max_record_ttl}, {timing.delegation_ttl},
+      {timing.margin}, {zone.version}, {zone.signer_version})
     on conflict (name) do nothing returning id
     """)
     else fail error.conflict("That zone is already registered.", code: "zone_exists")
+}
+
+pub fn zone_named(edit tx: Tx, name: dns.Name) -> ZoneId {
+  error.found(tx.one<ZoneId>("select id from {Zones.rows()} where name = {name}"))
+}
+
+data NamedStep is Row { action: Text, step: Step }
+
+pub fn load(edit tx: Tx, id: ZoneId) -> Plan {
+  zone = error.found(tx.one<Zone>("select * from {Zones.rows()} where id = {id}"))
+  rollover = tx.one<Rollover>("select * from {Rollovers.rows()} where zone_id = {id}")
+  steps = tx.all<NamedStep>("select * from {Steps.rows()} where zone_id = {id}")
+  Plan { zone, rollover, steps: Map.of(steps, named => (copy named.action, named.step)) }
+}
+
+fn plan_tables(edit whole: Plan, edit tables: db_group.Tables) {
+  tables.required_row("zone (id)", edit whole.zone)
+  tables.row("rollover (zone_id)", edit whole.rollover)
+  tables.rows_by_text("step (zone_id, action)", edit whole.steps)
+}
+
+// The only way to change a plan. Returns the plan as it's now stored.
+pub fn apply(edit tx: Tx, id: ZoneId, event: Event) -> Plan {
+  // The job locks the zone's row before it gets here, so take that lock first or risk a deadlock.
+  zone = error.found(tx.one<Zone>("select * from {Zones.rows()} where id = {id} for update"))
+
+  // This is when the transaction began. That's after any confirmation that it records was sent, and
+  // before any step that it runs can be seen, so it errs on the safe side of both.
+  now = row.required(tx.one<Moment>("select now()"))
+
+  key = db_group.key(["{id}"])
+  (_, saved) = db_group.update(edit tx, key, Plan { zone }, plan_tables, rules.is_valid, whole => {
+    whole.apply(event, now) catch refusal { fail to_error(refusal) }
+  })
+
+  saved
+}
+
+fn to_error(refusal: Refusal) -> error.Error {
+  match refusal {
+    :rollover_under_way => error.conflict("A rollover is under way.", code: "rollover_under_way")
+    :same_key => error.conflict("The zone already has that key.", code: "same_key")
+    :other_algorithm =>
+      error.conflict("The new key has to have the old one's algorithm.", code: "other_algorithm")
+    :wrong_version => error.conflict("Fetch the key set again.", code: "wrong_version")
+    :wrong_delegation => error.conflict(
+      "That isn't the record that the parent was asked for.",
+      code: "wrong_delegation",
+    )
+    :signer_behind =>
+      error.conflict("The signer hasn't confirmed the latest key set.", code: "signer_behind")
+    :no_rollover => error.conflict("No rollover is under way.", code: "no_rollover")
+    :time_has_passed => error.bad_request("That time has passed.", code: "time_has_passed")
+    :too_late => error.conflict("The rollover's last step has run.", code: "too_late")
+  }
 }

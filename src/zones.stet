@@ -1,19 +1,40 @@
-// The operators' routes for zones.
+// The operators' routes for zones and their rollovers.
 
 import json { Json }
 import server/db { Tx }
 import server/http { Created }
 import server/verbs { Verbs }
 import ./access { Operator }
-import ./dns
-import ./plan { Timing }
+import ./dns { Dnskey }
+import ./plan { Event, Timing }
 import ./store
+import ./views { ZoneView }
 
-pub fn add_routes(edit router: http.Router<Text>) { router.change("POST /zones", register) }
+pub fn add_routes(edit router: http.Router<Text>) {
+  router.change("POST /zones", register)
+  router.query("GET /zones/:name", show)
+  router.change("POST /zones/:name/rollover", start)
+}
 
-data NewZone is Json { name: dns.Name, timing: Timing }
-data Registered is Json { id: Int }
+data NewZone is Json { name: dns.Name, key: Dnskey, timing: Timing }
 
-fn register(_: Operator, edit tx: Tx, new: NewZone) -> Created<Registered> {
-  Created(Registered { id: store.add_zone(edit tx, new.name, new.timing) })
+fn register(_: Operator, edit tx: Tx, new: NewZone) -> Created<ZoneView> {
+  id = store.add_zone(edit tx, new.name, new.key, new.timing)
+  Created(views.zone(id, store.load(edit tx, id)))
+}
+
+fn show(_: Operator, edit tx: Tx, name: dns.Name) -> ZoneView {
+  id = store.zone_named(edit tx, name)
+  views.zone(id, store.load(edit tx, id))
+}
+
+fn apply(edit tx: Tx, name: dns.Name, event: Event) -> ZoneView {
+  id = store.zone_named(edit tx, name)
+  views.zone(id, store.apply(edit tx, id, event))
+}
+
+data NewRollover is Json { new_key: Dnskey }
+
+fn start(_: Operator, edit tx: Tx, name: dns.Name, new: NewRollover) -> Created<ZoneView> {
+  Created(apply(edit tx, name, :start(new.new_key)))
 }

@@ -1,0 +1,122 @@
+// A plan as callers see it.
+
+import json { Json }
+import server/row_ids
+import ./dns { Dnskey }
+import ./plan { Action, Awaited, Plan, Rollover, Step, Timing }
+import ./store { ZoneId }
+
+pub data KeySetView {
+  zone: dns.Name,
+  version: Int,
+  publish: List<Dnskey>,
+  sign_keys_with: List<Dnskey>,
+  sign_records_with: Dnskey,
+  ds: Text,  // What the parent should serve, and so the zone's CDS record.
+}
+
+pub KeySetView is Json
+
+pub fn key_set(whole: Plan) -> KeySetView {
+  keys = whole.key_set()
+  KeySetView {
+    zone: whole.zone.name,
+    version: whole.zone.version,
+    publish: keys.publish,
+    sign_keys_with: keys.publish,
+    sign_records_with: keys.sign_with,
+    ds: keys.delegate_to.ds(whole.zone.name),
+  }
+}
+
+pub data ZoneView {
+  id: ZoneId,
+  name: dns.Name,
+  timing: Timing,
+  key_set: KeySetView,
+  signer_version: Int,
+  rollover: RolloverView?,
+}
+
+pub ZoneView is Json { writes_null = true }
+
+// These are deleted with the zone, so its id covers them when a reply is repeated.
+pub ZoneView is row_ids.Searchable {
+  skip key_set
+  skip rollover
+}
+
+pub type Status = rolling | completed | aborting | aborted
+
+pub data RolloverView {
+  status: Status,
+  waiting_for: Awaited?,
+  next_step_at: Moment?,
+  old_key: Dnskey,
+  new_key: Dnskey,
+  requested_at: Moment,
+  postponed_until: Moment?,
+  aborted_at: Moment?,
+  steps: List<StepView>,
+}
+
+pub RolloverView is Json { writes_null = true }
+
+pub type StepStatus = planned | unconfirmed | complete | canceled
+
+pub data StepView {
+  action: Action,
+  status: StepStatus,
+  wait: Int,
+  ran_at: Moment?,
+  completed_at: Moment?,
+}
+
+pub StepView is Json { writes_null = true }
+
+pub fn zone(id: ZoneId, whole: Plan) -> ZoneView {
+  ZoneView {
+    id,
+    name: whole.zone.name,
+    timing: whole.zone.timing,
+    key_set: key_set(whole),
+    signer_version: whole.zone.signer_version,
+    rollover: whole.rollover.map(latest => rollover_view(whole, latest)),
+  }
+}
+
+table status(is_aborted: Bool, is_under_way: Bool) -> Status {
+  false | true  => :rolling
+  false | false => :completed
+  true  | true  => :aborting
+  true  | false => :aborted
+}
+
+fn rollover_view(whole: Plan, rollover: Rollover) -> RolloverView {
+  RolloverView {
+    status: status(whole.is_aborted(), whole.current() is not none),
+    waiting_for: whole.awaited(),
+    next_step_at: whole.zone.due_at,
+    old_key: rollover.old_key,
+    new_key: rollover.new_key,
+    requested_at: rollover.requested_at,
+    postponed_until: rollover.postponed_until,
+    aborted_at: rollover.aborted_at,
+    steps: Action.all.filter_map(action => step_view(whole, action)),
+  }
+}
+
+fn step_view(whole: Plan, action: Action) -> StepView? {
+  Step { wait, ran_at, completed_at } = try whole.step(action)
+  step_status: StepStatus = if completed_at is not none {
+    :complete
+  } else if whole.is_aborted() and not action.is_undo {
+    :canceled
+  } else if ran_at is not none {
+    :unconfirmed
+  } else {
+    :planned
+  }
+
+  StepView { action, status: step_status, wait, ran_at, completed_at }
+}
