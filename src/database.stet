@@ -1,5 +1,6 @@
 // The tables.
 
+import server/api_keys_sql
 import server/db
 import server/db_group
 import server/idempotency_sql
@@ -17,6 +18,7 @@ pub Migrations is db.Schema {
     session_sql.create_table,
     idempotency_sql.create_table,
     db_group.create_table,
+    api_keys_sql.create_table,
     db.step(
       "create_zone",
       """

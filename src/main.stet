@@ -11,11 +11,13 @@ import server/session_sql
 import ./access
 import ./database
 import ./operators
+import ./signers
 import ./zones
 
 fn add_routes(edit router: http.Router<Text>) {
   operators.add_routes(edit router)
   zones.add_routes(edit router)
+  signers.add_routes(edit router)
   router.health("/healthz", () => true)
 }
 

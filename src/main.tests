@@ -1,11 +1,12 @@
 // These tests run the real server beside an empty database, on a simulated network and clock.
 
+import json
 import keys
 import tasks
 import server/db { Schema }
 import server/scenarios { anonymous }
 import server/test_db
-import ./scene { log_in, register, roll, try_log_in, zone_body }
+import ./scene { confirm, log_in, new_signer, register, roll, try_log_in, zone_body }
 import ./samples { key }
 
 with scenarios
@@ -75,5 +76,54 @@ test "of two rollovers that are asked for at once, only one starts" {
     winner = replies.first_where(reply => reply.status() == 201) else panic("one started")
     expect admin.get("/zones/example.com").text_at("rollover.new_key")
       == winner.text_at("rollover.new_key")
+  })
+}
+
+test "a signer fetches and confirms only its own zone's keys" {
+  with_server(() => {
+    admin = log_in()
+    for name in ["a.example", "b.example"] { register(admin, name) }
+    signer = new_signer(admin, "b.example")
+
+    fetched = signer.get("/signer/keys")
+    expect fetched.text_at("zone") == "b.example" and fetched.int_at("version") == 1
+    expect fetched.json_at("publish") == json.encode([key(1)])
+    expect fetched.text_at("ds") == key(1).ds(samples.name("b.example"))
+
+    expect confirm(signer, 2).text_at("code") == "wrong_version"
+    expect confirm(signer, 1).status() == 204
+    expect admin.get("/zones/a.example").int_at("signer_version") == 0
+    expect admin.get("/zones/b.example").int_at("signer_version") == 1
+    expect admin.get("/signer/keys").status() == 401 and confirm(admin, 1).status() == 401
+  })
+}
+
+// This finds the routes by itself, so it covers any that are added.
+test "a signer or a stranger can call none of the operators' routes" {
+  with_server(() => {
+    admin = log_in()
+    register(admin)
+    signer = new_signer(admin)
+    for (method, pattern) in scenarios.served_routes() {
+      if pattern is "/login" | "/healthz" { continue }
+      path = pattern.replace(":name", "example.com").replace(":id", "1")
+      expect anonymous().call(method, path, "").status() == 401
+      if not path.starts_with("/signer/") { expect signer.call(method, path, "").status() == 401 }
+    }
+  })
+}
+
+test "a signer's key takes a password, and ends when it's replaced or revoked" {
+  with_server(() => {
+    admin = log_in()
+    register(admin)
+    first = new_signer(admin)
+    expect scene.issue_signer_key(admin, "example.com", "a wrong password").status() == 403
+    expect first.get("/signer/keys").status() == 200
+
+    second = new_signer(admin)
+    expect first.get("/signer/keys").status() == 401 and second.get("/signer/keys").status() == 200
+    expect admin.delete("/zones/example.com/signer-key").status() == 204
+    expect second.get("/signer/keys").status() == 401 and confirm(second, 1).status() == 401
   })
 }

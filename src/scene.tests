@@ -31,3 +31,16 @@ pub fn register(operator: TestClient, name: Str = "example.com") {
 pub fn roll(operator: TestClient, new_key: u8 = 2, name: Str = "example.com") -> Reply {
   operator.post("/zones/{name}/rollover", json.object().put("new_key", key(new_key)).finish())
 }
+
+pub fn issue_signer_key(operator: TestClient, name: Str, given: Str = password) -> Reply {
+  operator.post("/zones/{name}/signer-key", json.object().put("password", given).finish())
+}
+
+pub fn new_signer(operator: TestClient, name: Str = "example.com") -> TestClient {
+  token = issue_signer_key(operator, name).text_at("key")
+  as_user("signer of {name}").with_header("authorization", "Bearer {token}")
+}
+
+pub fn confirm(signer: TestClient, version: Int) -> Reply {
+  signer.post("/signer/confirm", json.object().put("version", version).finish())
+}

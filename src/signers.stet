@@ -1,0 +1,76 @@
+// Each zone's signer machine: its key for signing in, and the routes that it calls.
+
+import json { Json }
+import server/account
+import server/api_keys_sql
+import server/auth
+import server/db { Tx }
+import server/http { Request, SignedIn }
+import server/idempotency_sql
+import server/members
+import server/verbs { Verbs }
+import ./access { Operator, accounts }
+import ./dns
+import ./store { ZoneId }
+import ./views { KeySetView }
+
+pub fn add_routes(edit router: http.Router<Text>) {
+  router.with(members.slow, group => group.write("POST /zones/:name/signer-key", issue_key))
+  router.change("DELETE /zones/:name/signer-key", revoke_key)
+
+  // These take no operator, and name no zone: a signer's key says which it is.
+  router.with(http.Options { caller_kinds: ["device"] }, group => {
+    group.read("GET /signer/keys", fetch)
+    group.change("POST /signer/confirm", confirm, key: :ignored)
+  })
+}
+
+// Ids are never reused, so an old key can't reach a zone that's registered under the same name.
+fn device_id(zone: ZoneId) -> Text { "{zone.value}" }
+
+fn zone_of(device: Str) -> ZoneId {
+  ZoneId(device.to_int() else panic("a device's id is its zone's"))
+}
+
+data WithPassword is Json { password: account.Password }
+
+// The key outlasts the operator's session, so a stolen session alone mustn't be able to make one.
+// The zone's last key stops working.
+fn issue_key(
+  operator: Operator,
+  request: Request,
+  name: dns.Name,
+  given: WithPassword,
+) -> http.Response {
+  members.confirm_caller(request, operator, given.password, accounts)
+  idempotency_sql.write(request, operator, tx => {
+    zone = store.zone_named(edit tx, name)
+    sign_out(edit tx, zone)
+    token = auth.new_prefixed_token("signer_")
+    options = api_keys_sql.Options { sessions: accounts.sessions() }
+    rights = api_keys_sql.device_key_rights(device_id(zone))
+    _ = api_keys_sql.add(edit tx, operator, "signer", token, options, rights)
+    http.json_with_token(201, "key", token)
+  })
+}
+
+fn revoke_key(_: Operator, edit tx: Tx, name: dns.Name) {
+  zone = store.zone_named(edit tx, name)
+  sign_out(edit tx, zone)
+}
+
+pub fn sign_out(edit tx: Tx, zone: ZoneId) {
+  api_keys_sql.revoke_device_keys(edit tx, device_id(zone))
+}
+
+fn fetch(signer: SignedIn<Text>) -> KeySetView {
+  zone = zone_of(api_keys_sql.device_of(signer))
+  views.key_set(db.snapshot(tx => store.load(edit tx, zone)))
+}
+
+data Served is Json { version: Int }
+
+fn confirm(signer: SignedIn<Text>, edit tx: Tx, served: Served) {
+  zone = zone_of(api_keys_sql.lock_device(edit tx, signer))
+  _ = store.apply(edit tx, zone, :signer_serves(served.version))
+}
