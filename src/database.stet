@@ -4,6 +4,7 @@ import server/api_keys_sql
 import server/db
 import server/db_group
 import server/idempotency_sql
+import server/jobs_sql
 import server/members_sql
 import server/session_sql
 
@@ -17,6 +18,7 @@ pub Migrations is db.Schema {
     members_sql.create_table,
     session_sql.create_table,
     idempotency_sql.create_table,
+    jobs_sql.create_calls_table,
     db_group.create_table,
     api_keys_sql.create_table,
     db.step(

@@ -12,12 +12,14 @@ import ./access
 import ./database
 import ./operators
 import ./signers
+import ./store
 import ./zones
 
 fn add_routes(edit router: http.Router<Text>) {
   operators.add_routes(edit router)
   zones.add_routes(edit router)
   signers.add_routes(edit router)
+  router.background(store.run_due_steps)
   router.health("/healthz", () => true)
 }
 

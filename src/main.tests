@@ -4,9 +4,14 @@ import json
 import keys
 import tasks
 import server/db { Schema }
-import server/scenarios { anonymous }
+import server/scenarios {
+  anonymous, becomes_true, checkpoint, consistently, day, kill, move_clock, start, wait,
+}
 import server/test_db
-import ./scene { confirm, log_in, new_signer, register, roll, try_log_in, zone_body }
+import ./scene {
+  confirm, confirm_delegation, expect_prompt, log_in, new_signer, register, roll, rollover_field,
+  serve, try_log_in, version, zone_body,
+}
 import ./samples { key }
 
 with scenarios
@@ -125,5 +130,77 @@ test "a signer's key takes a password, and ends when it's replaced or revoked" {
     expect first.get("/signer/keys").status() == 401 and second.get("/signer/keys").status() == 200
     expect admin.delete("/zones/example.com/signer-key").status() == 204
     expect second.get("/signer/keys").status() == 401 and confirm(second, 1).status() == 401
+  })
+}
+
+test "the job takes a rollover to its end, each step at its earliest safe time" {
+  with_server(() => {
+    admin = log_in()
+    register(admin)
+    signer = new_signer(admin)
+    expect roll(admin).status() == 201
+    serve(signer, 2, [1, 2], 1, 1)
+    expect rollover_field(admin, "waiting_for") == "time"
+    serve(signer, 3, [1, 2], 2, 1)
+    serve(signer, 4, [1, 2], 2, 2)
+
+    move_clock(day * 7)
+    expect consistently(3s, () => rollover_field(admin, "waiting_for") == "parent")
+    for seen in [u8(1), 3] {
+      expect confirm_delegation(admin, seen).text_at("code") == "wrong_delegation"
+    }
+
+    expect confirm_delegation(admin, 2).status() == 200
+    serve(signer, 5, [2], 2, 2)
+
+    expect rollover_field(admin, "status") == "completed"
+    for index, needed in [25s, 0s, 45s] { expect_prompt(admin, index + 1, needed) }
+
+    expect roll(admin, 3).status() == 201
+    serve(signer, 6, [2, 3], 2, 2)
+  })
+}
+
+test "after a long outage, the plan goes on one step at a time" {
+  with_server(() => {
+    admin = log_in()
+    register(admin)
+    signer = new_signer(admin)
+    expect roll(admin).status() == 201
+    serve(signer, 2, [1, 2], 1, 1)
+
+    kill()
+    wait(day * 7)
+    start([])
+    expect becomes_true(5s, () => version(signer) == 3)
+    expect consistently(5s, () => version(signer) == 3)
+    expect rollover_field(admin, "waiting_for") == "signer"
+  })
+}
+
+test "whatever fails while a step runs, the plan advances once" {
+  set_time_limit(5m)
+  with_server(() => {
+    admin = log_in()
+    register(admin)
+    signer = new_signer(admin)
+    retrying = admin.with_header("idempotency-key", "roll")
+    simulate(() => {
+      _ = roll(retrying)
+      wait(1s)
+      _ = confirm(signer, 2)
+    })
+
+    expect becomes_true(1m, () => roll(retrying).end is :status(201))
+    expect becomes_true(1m, () => confirm(signer, 2).end is :status(204) or version(signer) == 3)
+    expect becomes_true(1m, () => version(signer) == 3)
+    expect confirm(signer, 2).text_at("code") == "wrong_version"
+    expect consistently(2s, () => version(signer) == 3)
+
+    ran = test_db.rows("select action from step where ran_at is not null order by ran_at")
+    expect ran == [[some("publish_new")], [some("sign_with_new")]]
+
+    // A connection that goes silent can make a step late, but nothing may make it early.
+    expect scene.waited(admin, 1) >= 25s
   })
 }

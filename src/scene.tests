@@ -3,7 +3,8 @@
 
 import json
 import keys { FakeKeys }
-import server/scenarios { Reply, TestClient, anonymous, as_user }
+import time
+import server/scenarios { Reply, TestClient, anonymous, as_user, becomes_true }
 import ./samples { key }
 
 // The test database accepts any client, so its password is empty.
@@ -43,4 +44,40 @@ pub fn new_signer(operator: TestClient, name: Str = "example.com") -> TestClient
 
 pub fn confirm(signer: TestClient, version: Int) -> Reply {
   signer.post("/signer/confirm", json.object().put("version", version).finish())
+}
+
+pub fn confirm_delegation(operator: TestClient, seen: u8) -> Reply {
+  ds = key(seen).ds(samples.name())
+  operator.post("/zones/example.com/delegation", json.object().put("ds", ds).finish())
+}
+
+pub fn version(signer: TestClient) -> Int { signer.get("/signer/keys").int_at("version") }
+
+// Waits for the job to make this version, checks its keys, and confirms it.
+pub fn serve(signer: TestClient, wanted: Int, publish: [u8], sign_with: u8, delegate_to: u8) {
+  expect becomes_true(1m, () => version(signer) == wanted)
+  fetched = signer.get("/signer/keys")
+  expect fetched.json_at("publish") == json.encode(publish.map(key))
+  expect fetched.json_at("sign_keys_with") == fetched.json_at("publish")
+  expect fetched.text_at("sign_records_with") == "{key(sign_with)}"
+  expect fetched.text_at("ds") == key(delegate_to).ds(samples.name())
+  expect confirm(signer, wanted).status() == 204
+}
+
+pub fn rollover_field(operator: TestClient, field: Str) -> Text {
+  operator.get("/zones/example.com").text_at("rollover.{field}")
+}
+
+pub fn rollover_time(operator: TestClient, field: Str) -> Moment {
+  time.parse(rollover_field(operator, field)) else panic("it should be a time")
+}
+
+// Returns how long after the previous step's completion the step at `index` ran.
+pub fn waited(operator: TestClient, index: Int) -> Duration {
+  completed_at = rollover_time(operator, "steps.{index - 1}.completed_at")
+  rollover_time(operator, "steps.{index}.ran_at") - completed_at
+}
+
+pub fn expect_prompt(operator: TestClient, index: Int, needed: Duration) {
+  expect needed <= waited(operator, index) < needed + 2s
 }

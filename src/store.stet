@@ -4,6 +4,7 @@ import error
 import sql { Row }
 import server/db { Tx }
 import server/db_group
+import server/jobs_sql
 import server/row
 import server/row_ids { Id }
 import server/tables
@@ -75,7 +76,21 @@ pub fn apply(edit tx: Tx, id: ZoneId, event: Event) -> Plan {
   saved
 }
 
-fn to_error(refusal: Refusal) -> error.Error {
+// Runs each zone's next step when its time comes, until the server stops. A step and the clearing
+// of its time are one transaction, so a crash leaves both or neither.
+pub fn run_due_steps() {
+  jobs_sql.times(Zones.whole(), "due_at", key: "id").when_due(run_step)
+}
+
+fn run_step(_: Text, edit tx: Tx, key: Str) {
+  id = ZoneId(key.to_int() else panic("a zone's id is an integer"))
+  saved = apply(edit tx, id, :run_if_due)
+  if saved.zone.due_at is none and saved.current() is some(action) {
+    tx.log_after_commit("zone {saved.zone.name}: ran {action}, for version {saved.zone.version}")
+  }
+}
+
+pub fn to_error(refusal: Refusal) -> error.Error {
   match refusal {
     :rollover_under_way => error.conflict("A rollover is under way.", code: "rollover_under_way")
     :same_key => error.conflict("The zone already has that key.", code: "same_key")

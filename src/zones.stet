@@ -14,6 +14,7 @@ pub fn add_routes(edit router: http.Router<Text>) {
   router.change("POST /zones", register)
   router.query("GET /zones/:name", show)
   router.change("POST /zones/:name/rollover", start)
+  router.change("POST /zones/:name/delegation", confirm_delegation)
 }
 
 data NewZone is Json { name: dns.Name, key: Dnskey, timing: Timing }
@@ -37,4 +38,15 @@ data NewRollover is Json { new_key: Dnskey }
 
 fn start(_: Operator, edit tx: Tx, name: dns.Name, new: NewRollover) -> Created<ZoneView> {
   Created(apply(edit tx, name, :start(new.new_key)))
+}
+
+data Delegation is Json { ds: Text }
+
+// The operator has seen the parent serve this record, and knows of no other change that's pending.
+fn confirm_delegation(_: Operator, edit tx: Tx, name: dns.Name, seen: Delegation) -> ZoneView {
+  id = store.zone_named(edit tx, name)
+  published = store.load(edit tx, id).key_set().publish
+  key = published.first_where(one => dns.is_same_ds(one.ds(name), seen.ds))
+    else fail store.to_error(:wrong_delegation)
+  views.zone(id, store.apply(edit tx, id, :parent_names(key)))
 }
