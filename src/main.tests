@@ -2,15 +2,16 @@
 
 import json
 import keys
+import sim
 import tasks
 import server/db { Schema }
 import server/scenarios {
-  anonymous, becomes_true, checkpoint, consistently, day, kill, move_clock, start, wait,
+  TestClient, anonymous, becomes_true, checkpoint, consistently, day, kill, move_clock, start, wait,
 }
 import server/test_db
 import ./scene {
-  confirm, confirm_delegation, expect_prompt, log_in, new_signer, register, roll, rollover_field,
-  serve, try_log_in, version, zone_body,
+  abort, postpone, confirm, confirm_delegation, expect_prompt, log_in, new_signer, register, roll,
+  rollover_field, serve, try_log_in, version, zone_body,
 }
 import ./samples { key }
 
@@ -202,5 +203,78 @@ test "whatever fails while a step runs, the plan advances once" {
 
     // A connection that goes silent can make a step late, but nothing may make it early.
     expect scene.waited(admin, 1) >= 25s
+  })
+}
+
+// Returns an operator and the zone's signer, who has just confirmed that it publishes key 2.
+fn published() -> (TestClient, TestClient) {
+  admin = log_in()
+  register(admin)
+  signer = new_signer(admin)
+  expect roll(admin).status() == 201
+  serve(signer, 2, [1, 2], 1, 1)
+  (admin, signer)
+}
+
+test "a postponed step runs at the time that the operator chose" {
+  with_server(() => {
+    (admin, signer) = published()
+    expect postpone(admin, "2020-01-01T00:00:00Z").text_at("code") == "time_has_passed"
+    expect postpone(admin, "soon").status() == 400
+    for far in ["9999-12-31T23:59:59.999999999Z", "9999-12-31T23:59:59-23:59"] {
+      expect postpone(admin, far).status() == 200
+    }
+
+    until = scene.rollover_time(admin, "requested_at") + 40s
+    expect postpone(admin, "{until}").status() == 200
+    expect scene.rollover_time(admin, "next_step_at") == until
+    serve(signer, 3, [1, 2], 2, 1)
+    expect until <= scene.rollover_time(admin, "steps.1.ran_at") < until + 2s
+  })
+}
+
+test "an abort undoes each step that has run, and then withdraws the new key" {
+  with_server(() => {
+    (admin, signer) = published()
+    serve(signer, 3, [1, 2], 2, 1)
+    serve(signer, 4, [1, 2], 2, 2)
+    expect confirm_delegation(admin, 2).status() == 200
+
+    aborted = abort(admin)
+    expect aborted.text_at("rollover.status") == "aborting"
+    expect aborted.text_at("rollover.steps.3.status") == "canceled"
+    serve(signer, 5, [1, 2], 1, 2)
+    serve(signer, 6, [1, 2], 1, 1)
+    expect confirm_delegation(admin, 2).text_at("code") == "wrong_delegation"
+    expect confirm_delegation(admin, 1).status() == 200
+    serve(signer, 7, [1], 1, 1)
+
+    expect rollover_field(admin, "status") == "aborted"
+    expect_prompt(admin, 6, 45s)
+    expect roll(admin).int_at("rollover.steps.size") == 4
+  })
+}
+
+test "an abort that races with the job either stops a step or undoes it" {
+  set_time_limit(5m)
+  with_server(() => {
+    admin = log_in()
+    register(admin)
+    signer = new_signer(admin)
+    expect roll(admin).status() == 201
+    simulate(only: [:lost_reply], () => {
+      wait(Sim.below(6) * 100ms)
+      _ = tasks.map_index(3, i => if i == 0 { confirm(signer, 2) } else { abort(admin) })
+    })
+
+    expect abort(admin).status() == 200
+    expect becomes_true(1m, () => {
+      _ = confirm(signer, version(signer))
+      rollover_field(admin, "status") == "aborted"
+    })
+
+    ran = test_db.rows("select action from step where ran_at is not null order by ran_at")
+    expect ran.is_empty() or ran == [[some("publish_new")], [some("withdraw_new")]]
+    serve(signer, 1 + ran.size, [1], 1, 1)
   })
 }

@@ -81,3 +81,11 @@ pub fn waited(operator: TestClient, index: Int) -> Duration {
 pub fn expect_prompt(operator: TestClient, index: Int, needed: Duration) {
   expect needed <= waited(operator, index) < needed + 2s
 }
+
+pub fn postpone(operator: TestClient, until: Str) -> Reply {
+  operator.post("/zones/example.com/rollover/postpone", json.object().put("until", until).finish())
+}
+
+pub fn abort(operator: TestClient) -> Reply {
+  operator.post("/zones/example.com/rollover/abort", "")
+}

@@ -14,6 +14,8 @@ pub fn add_routes(edit router: http.Router<Text>) {
   router.change("POST /zones", register)
   router.query("GET /zones/:name", show)
   router.change("POST /zones/:name/rollover", start)
+  router.change("POST /zones/:name/rollover/postpone", postpone)
+  router.change("POST /zones/:name/rollover/abort", abort)
   router.change("POST /zones/:name/delegation", confirm_delegation)
 }
 
@@ -39,6 +41,14 @@ data NewRollover is Json { new_key: Dnskey }
 fn start(_: Operator, edit tx: Tx, name: dns.Name, new: NewRollover) -> Created<ZoneView> {
   Created(apply(edit tx, name, :start(new.new_key)))
 }
+
+data Postponement is Json { until: Moment }
+
+fn postpone(_: Operator, edit tx: Tx, name: dns.Name, wanted: Postponement) -> ZoneView {
+  apply(edit tx, name, :postpone(wanted.until))
+}
+
+fn abort(_: Operator, edit tx: Tx, name: dns.Name) -> ZoneView { apply(edit tx, name, :abort) }
 
 data Delegation is Json { ds: Text }
 
