@@ -278,3 +278,42 @@ test "an abort that races with the job either stops a step or undoes it" {
     serve(signer, 1 + ran.size, [1], 1, 1)
   })
 }
+
+test "zones are listed by name, a page at a time" {
+  with_server(() => {
+    admin = log_in()
+    for name in ["c.example", "a.example", "b.example"] { register(admin, name) }
+    expect roll(admin, 2, "c.example").status() == 201
+
+    first = admin.get("/zones?limit=2")
+    expect first.int_at("items.size") == 2 and first.text_at("items.0.name") == "a.example"
+    rest = admin.get("/zones?after={first.text_at("next")}")
+    expect rest.int_at("items.size") == 1 and rest.text_at("items.0.rollover.status") == "rolling"
+  })
+}
+
+test "a zone is removed only between rollovers, and its signer's key goes with it" {
+  with_server(() => {
+    (admin, signer) = published()
+    expect admin.delete("/zones/example.com").text_at("code") == "rollover_under_way"
+    expect abort(admin).status() == 200
+    serve(signer, 3, [1], 1, 1)
+
+    expect admin.delete("/zones/example.com").status() == 204
+    expect admin.get("/zones/example.com").status() == 404
+    register(admin)
+    expect signer.get("/signer/keys").status() == 401
+  })
+}
+
+test "a zone isn't removed from under a rollover that starts at the same time" {
+  with_server(() => {
+    admin = log_in()
+    register(admin)
+    statuses = tasks.map_index(2, i => {
+      if i == 0 { roll(admin).status() } else { admin.delete("/zones/example.com").status() }
+    })
+
+    expect statuses == [201, 409] or statuses == [404, 204]
+  })
+}

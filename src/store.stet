@@ -44,6 +44,20 @@ pub fn zone_named(edit tx: Tx, name: dns.Name) -> ZoneId {
   error.found(tx.one<ZoneId>("select id from {Zones.rows()} where name = {name}"))
 }
 
+data Listed is Row { id: ZoneId, name: Text }
+
+// In order of name.
+pub fn zone_ids(edit tx: Tx, wanted: db.PageRequest) -> db.Page<ZoneId> {
+  page = tx.page<Listed>(Zones.rows(), "name", wanted)
+  db.Page { items: page.items.map(zone => zone.id), next: page.next }
+}
+
+// A zone has to stay until its rollover has ended, since its plan says what resolvers may hold.
+pub fn remove_zone(edit tx: Tx, id: ZoneId) {
+  if load(edit tx, id).current() is not none { fail to_error(:rollover_under_way) }
+  tx.must_change("delete from {Zones.rows()} where id = {id}")
+}
+
 data NamedStep is Row { action: Text, step: Step }
 
 pub fn load(edit tx: Tx, id: ZoneId) -> Plan {

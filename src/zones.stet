@@ -1,18 +1,22 @@
 // The operators' routes for zones and their rollovers.
 
 import json { Json }
-import server/db { Tx }
+import server/db { Page, Tx }
 import server/http { Created }
+import server/owned
 import server/verbs { Verbs }
 import ./access { Operator }
 import ./dns { Dnskey }
 import ./plan { Event, Timing }
+import ./signers
 import ./store
 import ./views { ZoneView }
 
 pub fn add_routes(edit router: http.Router<Text>) {
   router.change("POST /zones", register)
+  router.query("GET /zones", list)
   router.query("GET /zones/:name", show)
+  router.change("DELETE /zones/:name", remove)
   router.change("POST /zones/:name/rollover", start)
   router.change("POST /zones/:name/rollover/postpone", postpone)
   router.change("POST /zones/:name/rollover/abort", abort)
@@ -26,9 +30,20 @@ fn register(_: Operator, edit tx: Tx, new: NewZone) -> Created<ZoneView> {
   Created(views.zone(id, store.load(edit tx, id)))
 }
 
+fn list(_: Operator, edit tx: Tx, paging: owned.Wanted<100>) -> Page<ZoneView> {
+  ids = store.zone_ids(edit tx, paging.page())
+  Page { items: ids.items.map(id => views.zone(id, store.load(edit tx, id))), next: ids.next }
+}
+
 fn show(_: Operator, edit tx: Tx, name: dns.Name) -> ZoneView {
   id = store.zone_named(edit tx, name)
   views.zone(id, store.load(edit tx, id))
+}
+
+fn remove(_: Operator, edit tx: Tx, name: dns.Name) {
+  id = store.zone_named(edit tx, name)
+  store.remove_zone(edit tx, id)
+  signers.sign_out(edit tx, id)
 }
 
 fn apply(edit tx: Tx, name: dns.Name, event: Event) -> ZoneView {
