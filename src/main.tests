@@ -6,7 +6,8 @@ import sim
 import tasks
 import server/db { Schema }
 import server/scenarios {
-  TestClient, anonymous, becomes_true, checkpoint, consistently, day, kill, move_clock, start, wait,
+  Reply, TestClient, anonymous, becomes_true, checkpoint, consistently, day, kill, move_clock,
+  start, wait,
 }
 import server/test_db
 import ./scene {
@@ -315,5 +316,37 @@ test "a zone isn't removed from under a rollover that starts at the same time" {
     })
 
     expect statuses == [201, 409] or statuses == [404, 204]
+  })
+}
+
+fn add_operator(by: TestClient, name: Str) -> Reply {
+  by.post("/operators", json.object().put("name", name).put("password", scene.password).finish())
+}
+
+test "only an admin adds or removes an operator, whose signers go on working" {
+  with_server(() => {
+    admin = log_in()
+    id = add_operator(admin, "ann").text_at("id")
+    ann = log_in("ann")
+    expect admin.get("/operators").text_at("1.id") == id
+    expect add_operator(ann, "bo").status() == 403 and ann.get("/operators").status() == 403
+    expect ann.delete("/operators/{admin.get("/operators").text_at("0.id")}").status() == 403
+
+    register(admin)
+    signer = new_signer(ann)
+    expect admin.delete("/operators/{id}").status() == 204
+    expect ann.get("/zones").status() == 401 and signer.get("/signer/keys").status() == 200
+  })
+}
+
+test "a session ends at a logout or a new password" {
+  with_server(() => {
+    (first, second) = (log_in(), log_in())
+    expect first.post("/logout", "").status() == 204 and first.get("/zones").status() == 401
+
+    body = json.object().put("old_password", scene.password).put("new_password", "another long one")
+    expect second.post("/password", body.finish()).status() == 200
+    expect second.get("/zones").status() == 401
+    expect try_log_in("admin", "another long one").status() == 200
   })
 }

@@ -1,9 +1,13 @@
-// The operators' accounts.
+// The operators' accounts. An admin adds and removes them, and nobody can sign up.
 
-import server/http { Anyone, NoLimit, Request }
+import json { Json }
+import server/account
+import server/db { Tx }
+import server/http { Anyone, NoLimit, Request, Staff }
 import server/members
+import server/members_sql
 import server/verbs { Verbs }
-import ./access { accounts }
+import ./access { Operator, accounts }
 
 pub fn add_first_admin() {
   members.add_admin_from_env("ADMIN_NAME", "ADMIN_PASSWORD", accounts, access.admin_role)
@@ -15,5 +19,44 @@ pub fn add_routes(edit router: http.Router<Text>) {
     group.write("POST /login", (_: Anyone<NoLimit>, request: Request) => {
       members.log_in_by_name(request, accounts)
     })
+
+    group.write("POST /password", change_password)
+    group.write("POST /operators", add)
   })
+
+  router.write("POST /logout", (operator: Operator, request: Request) => {
+    members.log_out(request, operator, accounts)
+  })
+
+  router.read("GET /operators", list)
+  router.change("DELETE /operators/:id", remove)
+}
+
+data NewPassword is Json { old_password: account.Password, new_password: account.Password }
+
+// This ends all of the operator's sessions, and the reply has a new token.
+fn change_password(operator: Operator, request: Request, given: NewPassword) -> http.Response {
+  members.new_password(
+    request,
+    operator,
+    given.old_password,
+    given.new_password,
+    accounts,
+    (_, member) => member.to_response(),
+  )
+}
+
+fn add(_: Staff<Text>, request: Request) -> http.Response {
+  login = members.login_in(request, "name")
+  members.sign_up(request, login, accounts, (_, added) => added.to_member().to_response(201))
+}
+
+data Listed is Json { id: Text, name: Text }
+
+fn list(_: Staff<Text>) -> List<Listed> {
+  members_sql.list().items.map(member => Listed { id: member.id, name: member.name })
+}
+
+fn remove(admin: Staff<Text>, edit tx: Tx, id: Str) {
+  members.remove_account(edit tx, id, members.as_staff(admin), accounts)
 }
