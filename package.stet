@@ -7,3 +7,6 @@ limits src/main.stet
 
   // One file reads and writes the zones and their plans.
   only src/store may use server/tables, server/db_group, db.unchecked
+
+  // Plans go by the database's clock, so none of this program's own code reads this machine's.
+  only deps/server may use Clock.now

@@ -1,0 +1,156 @@
+#!/usr/bin/env python3
+"""Rolls 300 zones at once on two copies of the built server, killing each along the way."""
+
+import base64
+import datetime
+import json
+import os
+import subprocess
+import time
+import urllib.error
+import urllib.request
+from concurrent.futures import ThreadPoolExecutor
+from http.client import HTTPException
+
+ZONES = 300
+PASSWORD = "a long test password"
+PORTS = [int(os.environ["PORT"]), int(os.environ["PORT"]) + 1]
+TIMING = {"key_ttl": 1, "max_record_ttl": 2, "delegation_ttl": 3, "margin": 1}
+FORWARD = [("publish_new", 0), ("sign_with_new", 2), ("delegate_to_new", 0), ("retire_old", 4)]
+# By the number of steps that ran before the abort.
+BACK = {
+    1: [("withdraw_new", 0)],
+    2: [("sign_with_old", 0), ("withdraw_new", 3)],
+    3: [("sign_with_old", 0), ("delegate_to_old", 0), ("withdraw_new", 4)],
+}
+DEADLINE = time.monotonic() + 240
+servers = {}
+
+
+def start(port):
+    settings = {"PORT": str(port), "ADMIN_NAME": "admin", "ADMIN_PASSWORD": PASSWORD}
+    with open(f"{port}.log", "a") as log:
+        servers[port] = subprocess.Popen(
+            [os.environ["PROGRAM"]], env=os.environ | settings, stdout=log, stderr=log
+        )
+
+
+def call(method, path, token=None, body=None, status=200, first=0):
+    """Sends a request, and tries the other copy for as long as one is down or busy."""
+    headers = {"content-type": "application/json"}
+    if token:
+        headers["authorization"] = f"Bearer {token}"
+    data = None if body is None else json.dumps(body).encode()
+    while time.monotonic() < DEADLINE:
+        url = f"http://127.0.0.1:{PORTS[first % 2]}{path}"
+        try:
+            reply = urllib.request.urlopen(urllib.request.Request(url, data, headers, method=method))
+            got, text = reply.status, reply.read()
+        except urllib.error.HTTPError as refusal:
+            got, text = refusal.code, refusal.read()
+        except (OSError, HTTPException):
+            got = None
+        if got not in (None, 503):
+            answer = json.loads(text) if text else {}
+            # A confirmation whose reply was lost in a kill may be out of date when it's sent again.
+            assert got == status or answer.get("code") == "wrong_version", (path, got, text)
+            return answer
+        first += 1
+        time.sleep(0.05)
+    raise TimeoutError(path)
+
+
+def new_key(algorithm=13, size=64):
+    return f"257 3 {algorithm} {base64.b64encode(os.urandom(size)).decode()}"
+
+
+class Zone:
+    """A zone's signer and its operator. Three in four are aborted, each after a different step."""
+
+    def __init__(self, number):
+        self.number, self.path = number, f"/zones/zone{number}.example"
+        self.old, self.new = new_key(), new_key()
+        self.abort_after = number % 4
+        self.is_done = False
+        body = {"name": f"zone{number}.example", "key": self.old, "timing": TIMING}
+        call("POST", "/zones", admin, body, 201, number)
+        self.token = call("POST", f"{self.path}/signer-key", admin, {"password": PASSWORD}, 201, number)["key"]
+
+    def roll(self):
+        call("POST", f"{self.path}/rollover", admin, {"new_key": self.new}, 201, self.number)
+
+    def take_turn(self):
+        keys = call("GET", "/signer/keys", self.token, first=self.number)
+        assert keys["sign_records_with"] in keys["publish"], keys
+        if self.abort_after and keys["version"] == 1 + self.abort_after:
+            call("POST", f"{self.path}/rollover/abort", admin, first=self.number)
+            return
+        call("POST", "/signer/confirm", self.token, {"version": keys["version"]}, 204, self.number + 1)
+        rollover = call("GET", self.path, admin, first=self.number)["rollover"]
+        if rollover["waiting_for"] == "parent":
+            call("POST", f"{self.path}/delegation", admin, {"ds": keys["ds"]}, first=self.number)
+        self.is_done = rollover["waiting_for"] is None
+
+    def check(self):
+        shown = call("GET", self.path, admin)
+        rollover = shown["rollover"]
+        expected = FORWARD[: self.abort_after] + BACK[self.abort_after] if self.abort_after else FORWARD
+        ran = [step for step in rollover["steps"] if step["ran_at"]]
+        assert [(step["action"], step["wait"]) for step in ran] == expected, shown
+        assert shown["key_set"]["version"] == 1 + len(ran), shown
+        assert shown["key_set"]["publish"] == [self.old if self.abort_after else self.new], shown
+
+        previous = rollover["requested_at"]
+        for step in ran:
+            assert seconds(step["ran_at"]) - seconds(previous) >= step["wait"], shown
+            previous = step["completed_at"] or rollover["aborted_at"]
+
+
+def seconds(text):
+    return datetime.datetime.fromisoformat(text.replace("Z", "+00:00")).timestamp()
+
+
+def check_largest_zone():
+    name = ".".join(["a" * 63] * 3 + ["a" * 61])
+    timing = dict.fromkeys(TIMING, 2**31 - 1)
+    call("POST", "/zones", admin, {"name": name, "key": new_key(8, 1027), "timing": timing}, 201)
+    started = call("POST", f"/zones/{name}/rollover", admin, {"new_key": new_key(8, 1027)}, 201)
+    assert started["rollover"]["steps"][3]["wait"] == 2**32 - 2
+
+
+def count_listed():
+    page = call("GET", "/zones", admin)
+    count = len(page["items"])
+    while page.get("next"):
+        page = call("GET", f"/zones?after={page['next']}", admin)
+        count += len(page["items"])
+    return count
+
+
+try:
+    for port in PORTS:
+        start(port)
+    admin = call("POST", "/login", body={"name": "admin", "password": PASSWORD})["token"]
+    check_largest_zone()
+
+    with ThreadPoolExecutor(8) as pool:
+        zones = list(pool.map(Zone, range(ZONES)))
+        list(pool.map(Zone.roll, zones))
+        rounds = 0
+        while waiting := [zone for zone in zones if not zone.is_done]:
+            turns = pool.map(Zone.take_turn, waiting)
+            time.sleep(0.3)
+            if rounds < 4:
+                port = PORTS[rounds % 2]
+                servers[port].kill()
+                servers[port].wait()
+                start(port)
+            list(turns)
+            rounds += 1
+        list(pool.map(Zone.check, zones))
+
+    assert count_listed() == ZONES + 1
+finally:
+    for server in servers.values():
+        server.kill()
+        server.wait()
