@@ -167,6 +167,9 @@ pub fn Plan.apply(edit self, event: Event, now: Moment) {
   // The times that the rules go by are true ones, and are never rewritten.
   claim if succeeds and rules.is_valid(old self) { rules.records_truly(old self, self, event, now) }
 
+  // Only a new rollover changes which keys the steps are about.
+  claim if succeeds and event is not :start(_) { rules.has_same_keys(old self, self) }
+
   // A step runs just when it may, and the job is woken at the first such moment.
   claim if event is :run_if_due and rules.is_valid(old self) {
     succeeds and every action: Action {

@@ -134,6 +134,12 @@ pub spec fn records_truly(before: Plan, after: Plan, event: Event, now: Moment) 
   }
 }
 
+pub spec fn has_same_keys(before: Plan, after: Plan) -> Bool {
+  after.zone.first_key == before.zone.first_key
+    and after.rollover?.old_key == before.rollover?.old_key
+    and after.rollover?.new_key == before.rollover?.new_key
+}
+
 spec fn confirms(plan: Plan, event: Event, action: Action) -> Bool {
   rollover = plan.rollover else return false
   match action {
