@@ -22,3 +22,19 @@
 4. An abort returns only to a state where both of those still hold.
 5. No resolver fails to validate the zone, whatever mix of unexpired records it has cached.
 6. A signer can fetch and confirm its own zone's keys, and do nothing else.
+
+## Other rules
+- An abort begins at once, even if the last step is unconfirmed, and lifts any postponement.
+  It's refused once the old key has been retired. Aborting again changes nothing.
+- A postponement holds back an abort's steps too. It has to be to a future time, and replaces the
+  last one, so it can be shortened. It's refused once the last step has run.
+- A zone has one rollover at a time, and only the latest is kept. The log has a line for each step.
+- A key is a DNSKEY record's data, with flags 257 and algorithm 5, 7, 8, 10 or 13 to 16. A new key
+  has to differ from the current one, and have the same algorithm.
+- DS records have SHA-256 digests, and a confirmation has to give that form.
+- A signer that confirms any version but the latest gets 409 `wrong_version`, and should fetch again.
+- Zone names are in ASCII, and ignore case and a final dot. TTLs and margins are 0 to 2^31 - 1.
+- A zone's timing can't be edited. Remove the zone between rollovers, and register it again. If a TTL
+  has been lowered, first let the old one run out.
+- A zone has one signer's key, so issuing another ends the last. It also ends when the zone is
+  removed, but not when the operator who issued it is.

@@ -1,3 +1,87 @@
 # Scheduled key rollover service
 
-An HTTP service that rolls the signing keys of DNSSEC zones, and keeps each plan in Postgres.
+An HTTP service that rolls the signing keys of DNSSEC zones. It keeps each zone's plan in Postgres,
+and a background job runs each step at its earliest safe time by the database's clock. It only ever
+holds public keys. NOTES.md has the open questions and the finer rules.
+
+| Step | Runs this long after the last one is complete | Is complete when |
+|-|-|-|
+| `publish_new` | At once | The signer confirms |
+| `sign_with_new` | Key TTL + margin | The signer confirms |
+| `delegate_to_new` | At once | The signer confirms, and then an operator does for the parent |
+| `retire_old` | The longer of the record and delegation TTLs + margin | The signer confirms |
+
+An abort undoes the steps that have run, by `sign_with_old`, `delegate_to_old` and `withdraw_new`.
+The new key stays published until no cached signature or delegation can need it.
+
+## Running it
+With Postgres 14 or later installed, this serves http://127.0.0.1:8080 on a development database:
+
+    ADMIN_NAME=admin ADMIN_PASSWORD='choose a long password' stet run
+
+`stet release` builds the program for production. It also reads DATABASE_URL, HOST, PORT and HOSTS,
+and any number of copies can share a database.
+
+An operator logs in, registers a zone (times are in seconds), gets a key for its signer, and asks
+for a rollover:
+
+    api=http://127.0.0.1:8080
+    field() { python3 -c "import json, sys; print(json.load(sys.stdin)['$1'])"; }
+    operator="Authorization: Bearer $(curl -s $api/login \
+      --json '{"name": "admin", "password": "choose a long password"}' | field token)"
+
+    curl $api/zones -H "$operator" --json '{"name": "example.com",
+      "key": "257 3 15 l02Woi0iS8Aa25FQkUd9RMzZHJpBoRQwAQEX1SxZJA4=",
+      "timing": {"key_ttl": 3600, "max_record_ttl": 86400, "delegation_ttl": 86400, "margin": 600}}'
+    signer="Authorization: Bearer $(curl -s $api/zones/example.com/signer-key -H "$operator" \
+      --json '{"password": "choose a long password"}' | field key)"
+    curl $api/zones/example.com/rollover -H "$operator" \
+      --json '{"new_key": "257 3 15 zPnZ/QwEe7S8C5SPz2OfS5RR40ATk2/rYnE9xHIEijs="}'
+
+The signer polls for its keys, and confirms each version once it has re-signed the zone and serves
+it. The operator watches:
+
+    sleep 1
+    curl $api/signer/keys -H "$signer"
+    curl $api/signer/confirm -H "$signer" --json '{"version": 2}'
+    curl $api/zones/example.com -H "$operator"
+
+A signer publishes the DNSKEY records in `publish`, signs those with every key in `sign_keys_with`,
+signs all other records with `sign_records_with`, and may publish `ds` as its CDS record.
+
+| Route | Body | What it does |
+|-|-|-|
+| `GET /zones`, `GET /zones/:name` | | Shows plans. `rollover.waiting_for` is `time`, `signer` or `parent`. The list takes `limit` and `after` |
+| `POST /zones` | `name`, `key`, `timing` | Registers a zone |
+| `DELETE /zones/:name` | | Removes it |
+| `POST /zones/:name/rollover` | `new_key` | Starts a rollover |
+| `POST /zones/:name/rollover/postpone` | `until`, in RFC 3339 | Runs no step before then |
+| `POST /zones/:name/rollover/abort` | | Goes back to the old key |
+| `POST /zones/:name/delegation` | `ds` | Confirms that the parent serves this DS record, and has no other change pending |
+| `POST /zones/:name/signer-key` | `password` | Issues the signer's key. `DELETE` revokes it |
+| `GET /signer/keys` | | For a signer: its zone's key set |
+| `POST /signer/confirm` | `version` | For a signer: it serves that version |
+| `POST /login`, `POST /logout` | `name` and `password`, to log in | Begins or ends a session |
+| `POST /password` | `old_password`, `new_password` | Changes your password |
+| `POST /operators` | `name`, `password` | For an admin: adds an operator. `GET` lists them, and `DELETE /operators/:id` removes one |
+| `GET /healthz` | | Says whether the server is ready |
+
+A change to a zone or its plan takes an `Idempotency-Key` header, so that it's safe to retry.
+
+## What's proved
+These are about the code that decides (src/plan.stet), for every order of events, aborts included.
+- No step runs before the previous step's completion plus the wait from the zone's TTLs and margin.
+  This is also checked before each commit. An abort's first step has no previous one.
+- A step is due as soon as that wait and any postponement are over, and runs if it's tried then.
+- A step runs once. Trying it again, however much later, advances nothing.
+- The key that signs the zone is published, and so is any key that the parent may be naming.
+- Within a rollover, a resolver's cached keys include the key that any of its cached signatures or
+  delegations needs. That assumes that the TTLs, the margin and the confirmations are true, and that
+  caches held nothing stale when the rollover began.
+
+## What's only tested
+- That resolvers validate from one rollover into the next, that fair requests are accepted, and that
+  a plan ends on the new key, or after an abort on the old one.
+- Saving plans, and the job: under simulated crashes and races, and with 300 zones on two real
+  servers that are killed as they work (test/many_zones.py).
+- Who may call each route, what the replies hold, and the DS records.
