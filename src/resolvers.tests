@@ -55,14 +55,14 @@ fn World.play(edit self, move: Move) {
     :postpone(seconds) => @send(:postpone(@now + seconds * 1s))
     :job_runs => @send(:run_if_due)
     :signer_fetches => {
-      @old_key_lists.push(Cached { answer: @served.publish, until: @expiry(timing.key_ttl) })
-      @old_uses.push(Cached { answer: @served.sign_with, until: @expiry(timing.max_record_ttl) })
+      cache(edit @old_key_lists, @served.publish, @expiry(timing.key_ttl))
+      cache(edit @old_uses, @served.sign_with, @expiry(timing.max_record_ttl))
       @served = @plan.key_set()
       @served_version = @plan.zone.version
     }
     :signer_confirms => @send(:signer_serves(@served_version))
     :parent_acts => {
-      @old_uses.push(Cached { answer: @delegation, until: @expiry(timing.delegation_ttl) })
+      cache(edit @old_uses, @delegation, @expiry(timing.delegation_ttl))
       @delegation = @served.delegate_to
     }
     :operator_confirms => @send(:parent_names(@delegation))
@@ -80,6 +80,15 @@ fn World.play(edit self, move: Move) {
   }
 
   expect rules.is_valid(@plan) and @validates()
+}
+
+// Only an answer's latest expiry matters, so a long run keeps just a few entries.
+fn cache<T: Copy + Equal + Owned>(edit answers: List<Cached<T>>, take answer: T, until: Moment) {
+  if answers.find_where(cached => cached.answer == answer) is some(index) {
+    answers[index].until = max(answers[index].until, until)
+  } else {
+    answers.push(Cached { answer, until })
+  }
 }
 
 fn still_cached<T: Copy + Owned>(answers: [Cached<T>], now: Moment) -> List<T> {
