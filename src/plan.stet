@@ -6,6 +6,7 @@
 
 import json { Json }
 import sql { Row }
+import ./changes
 import ./dns { Dnskey, Ttl }
 import ./rules
 
@@ -166,6 +167,11 @@ pub fn Plan.apply(edit self, event: Event, now: Moment) {
 
   // The times that the rules go by are true ones, and are never rewritten.
   claim if succeeds and rules.is_valid(old self) { rules.records_truly(old self, self, event, now) }
+
+  // Each of the other facts that the rules go by is changed only by the event that it records.
+  claim if succeeds { changes.keeps_postponement(old self, self, event) }
+  claim if succeeds { changes.keeps_dates(old self, self, event, now) }
+  claim if succeeds { changes.keeps_zone(old self, self, event) }
 
   // Only a new rollover changes which keys the steps are about.
   claim if succeeds and event is not :start(_) { rules.has_same_keys(old self, self) }

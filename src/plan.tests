@@ -126,6 +126,17 @@ test "a postponement made while a step is unconfirmed holds back the next" {
   expect plan.zone.due_at == at(500)
 }
 
+test "the parent's confirmation doesn't end a hold on the old key's retirement" {
+  var plan = started()
+  plan.finish_steps(2)
+  _ = plan.run_next()
+  plan.apply(:postpone(at(500)), at(28))
+  plan.apply(:signer_serves(4), at(29))
+  plan.apply(:parent_names(key(2)), at(30))
+  plan.apply(:run_if_due, at(499))
+  expect plan.zone.due_at == at(500) and plan.key_set() == keys([1, 2], 2, 2)
+}
+
 test "an abort before the first step ends the rollover at once" {
   var plan = started()
   plan.apply(:abort, at(0))
@@ -173,6 +184,13 @@ test "a second abort changes nothing" {
   before = copy plan
   plan.apply(:abort, at(200))
   expect plan == before
+}
+
+test "a second abort doesn't end a hold on the first one's steps" {
+  var plan = aborted_after(each(1..4))
+  plan.apply(:postpone(at(500)), at(101))
+  plan.apply(:abort, at(102))
+  expect plan.zone.due_at == at(500) and plan.rollover?.aborted_at == at(100)
 }
 
 test "there's no abort or postponement before a rollover, or once the old key is retired" {
