@@ -1,7 +1,8 @@
 // What each event may do to a plan. Like rules.stet, this reads only a plan's data. None of it is
 // built into the server.
 
-import ./plan { Event, Plan }
+import ./plan { Event, Plan, Refusal }
+import ./rules { has_run }
 
 // A hold is set by a postponement, and ends only with a first abort or a new rollover.
 pub spec fn keeps_postponement(before: Plan, after: Plan, event: Event) -> Bool {
@@ -32,4 +33,39 @@ pub spec fn keeps_zone(before: Plan, after: Plan, event: Event) -> Bool {
       :signer_serves(_) => before.zone.version
       else => before.zone.signer_version
     }
+}
+
+// ## Which events are accepted
+
+// Returns why the plan has to refuse this event, or none if it has to accept it.
+pub spec fn refusal(plan: Plan, event: Event, now: Moment) -> Refusal? {
+  is_under_way = rules.has_unfinished_step(plan)
+  match event {
+    :start(_) if is_under_way => :rollover_under_way
+    :start(key) if key == rules.final_key(plan) => :same_key
+    :start(key) if key.algorithm != rules.final_key(plan).algorithm => :other_algorithm
+    :signer_serves(version) if version != plan.zone.version => :wrong_version
+    :parent_names(key) if key != rules.latest_key(plan, :delegate_to_new, :delegate_to_old) =>
+      :wrong_delegation
+    :parent_names(_) if awaits_parent(plan) and plan.zone.signer_version != plan.zone.version =>
+      :signer_behind
+    :postpone(_) if not is_under_way => :no_rollover
+    :postpone(_) if has_run(plan, :retire_old) or has_run(plan, :withdraw_new) => :too_late
+    :postpone(until) if until <= now => :time_has_passed
+    :abort if plan.rollover is none => :no_rollover
+    :abort if has_run(plan, :retire_old) => :too_late
+    else => none
+  }
+}
+
+spec fn awaits_parent(plan: Plan) -> Bool {
+  rules.is_unconfirmed(plan, :delegate_to_new) or rules.is_unconfirmed(plan, :delegate_to_old)
+}
+
+// A claim says nothing of a call that panics, so this rules out that way of refusing an event.
+pub fn apply_never_panics(edit plan: Plan, event: Event, now: Moment) {
+  require rules.is_valid(plan), plan.zone.version < Int.max_value()
+  claim never panics
+
+  plan.apply(event, now)
 }

@@ -89,6 +89,12 @@ fn Plan.wait_start(self, action: Action) -> Moment? {
 }
 
 fn Plan.next_due(self) -> Moment? {
+  claim every later: Moment {
+    if rules.is_valid(self) {
+      (result is some(due_at) and due_at <= later) == rules.may_run_any(self, later)
+    }
+  }
+
   action = try @current()
   step = try @step(action)
   if step.ran_at is not none { return none }
@@ -162,6 +168,13 @@ pub type Refusal =
 
 // `now` is by the database's clock. This fails with a Refusal if the event doesn't suit the plan.
 pub fn Plan.apply(edit self, event: Event, now: Moment) {
+  // Every fair event is accepted, and any other is refused for its own reason and changes nothing.
+  claim if rules.is_valid(old self) {
+    if changes.refusal(old self, event, now) is some(reason) { fails reason } else { succeeds }
+  }
+
+  claim if fails { identical(self, old self) }
+
   // No step runs before the previous one's completion plus its wait.
   claim if succeeds and rules.is_valid(old self) { rules.is_valid(self) }
 
@@ -216,6 +229,8 @@ pub fn Plan.apply(edit self, event: Event, now: Moment) {
 }
 
 fn Plan.start(edit self, new_key: Dnskey, now: Moment) {
+  claim if succeeds and rules.is_valid(old self) { rules.is_valid(self) }
+
   // A rollover begins just where the last one ended.
   claim if succeeds and rules.is_valid(old self) {
     not rules.has_unfinished_step(old self) and @key_set() == (old self).key_set()
@@ -243,6 +258,8 @@ fn Timing.wait_before_removal(self) -> Wait { max(@max_record_ttl, @delegation_t
 fn Plan.add_step(edit self, action: Action, wait: Wait) { @steps[action.name] = Step { wait } }
 
 fn Plan.run_if_due(edit self, now: Moment) {
+  claim if rules.is_valid(old self) { rules.is_valid(self) }
+
   due_at = @next_due() else return
   if now < due_at { return }
   action = @current() else panic("a step is due")
@@ -252,12 +269,16 @@ fn Plan.run_if_due(edit self, now: Moment) {
 
 // A version names the one step that made it, so a repeat can't confirm a later step.
 fn Plan.confirm_signer(edit self, version: Int, now: Moment) {
+  claim if succeeds and rules.is_valid(old self) { rules.is_valid(self) }
+
   if version != @zone.version { fail Refusal.wrong_version }
   @zone.signer_version = version
   if @current() is some(action) and not action.needs_parent { @complete_if_run(action, now) }
 }
 
 fn Plan.confirm_parent(edit self, key: Dnskey, now: Moment) {
+  claim if succeeds and rules.is_valid(old self) { rules.is_valid(self) }
+
   if key != @key_set().delegate_to { fail Refusal.wrong_delegation }
   if @current() is some(action) and action.needs_parent {
     if @awaited() is some(:signer) { fail Refusal.signer_behind }
@@ -274,9 +295,11 @@ fn Plan.complete_if_run(edit self, action: Action, now: Moment) {
 
 // This replaces an earlier postponement, so one that was too long can be shortened.
 fn Plan.postpone(edit self, until: Moment, now: Moment) {
+  claim if succeeds and rules.is_valid(old self) { rules.is_valid(self) }
+
   if @current() is none { fail Refusal.no_rollover }
   if @has_run(:retire_old) or @has_run(:withdraw_new) { fail Refusal.too_late }
-  if until < now { fail Refusal.time_has_passed }
+  if until <= now { fail Refusal.time_has_passed }
   edit rollover = @rollover else panic("a rollover is under way")
   rollover.postponed_until = until
 }
@@ -284,6 +307,8 @@ fn Plan.postpone(edit self, until: Moment, now: Moment) {
 // Going back is a rollover too, since resolvers may have cached whatever a step made public. A step
 // that has run is undone even if it wasn't confirmed, since it may have taken effect all the same.
 fn Plan.abort(edit self, now: Moment) {
+  claim if succeeds and rules.is_valid(old self) { rules.is_valid(self) }
+
   if @is_aborted() { return }
   if @has_run(:retire_old) { fail Refusal.too_late }
   edit rollover = @rollover else fail Refusal.no_rollover

@@ -115,7 +115,7 @@ test "a postponement holds a step back, and never brings it forward" {
 
   plan.apply(:postpone(at(3)), at(2))
   expect plan.zone.due_at == at(26)
-  expect plan.apply(:postpone(at(1)), at(2)) fails :time_has_passed
+  expect plan.apply(:postpone(at(each(1, 2))), at(2)) fails :time_has_passed
 }
 
 test "a postponement made while a step is unconfirmed holds back the next" {

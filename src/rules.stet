@@ -112,6 +112,30 @@ pub spec fn has_unfinished_step(plan: Plan) -> Bool {
   })
 }
 
+// Whether this step has run and is waiting to be confirmed, which one that's canceled isn't.
+pub spec fn is_unconfirmed(plan: Plan, action: Action) -> Bool {
+  has_run(plan, action)
+    and completed_at(plan, action) is none
+    and (action.is_undo or plan.rollover?.aborted_at is none)
+}
+
+// The key that the zone has once its rollover, or the abort of that, has finished.
+pub spec fn final_key(plan: Plan) -> Dnskey {
+  rollover = plan.rollover else return plan.zone.first_key
+  if rollover.aborted_at is none { rollover.new_key } else { rollover.old_key }
+}
+
+// The key that was last chosen for a job, where one step gives it to the new key and another gives
+// it back.
+pub spec fn latest_key(plan: Plan, to_new: Action, to_old: Action) -> Dnskey {
+  rollover = plan.rollover else return plan.zone.first_key
+  if has_run(plan, to_new) and not has_run(plan, to_old) {
+    rollover.new_key
+  } else {
+    rollover.old_key
+  }
+}
+
 pub spec fn run_count(plan: Plan) -> Int { Action.all.count(action => has_run(plan, action)) }
 
 // Whether a step's times are only ever set once, to the present, and by the event that they record.
