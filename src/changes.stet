@@ -1,8 +1,9 @@
 // What each event may do to a plan. Like rules.stet, this reads only a plan's data. None of it is
 // built into the server.
 
-import ./plan { Event, Plan, Refusal }
-import ./rules { has_run }
+import ./dns { Dnskey }
+import ./plan { Action, Event, Plan, Refusal }
+import ./rules { completed_at, has_run, ran_at }
 
 // A hold is set by a postponement, and ends only with a first abort or a new rollover.
 pub spec fn keeps_postponement(before: Plan, after: Plan, event: Event) -> Bool {
@@ -33,6 +34,25 @@ pub spec fn keeps_zone(before: Plan, after: Plan, event: Event) -> Bool {
       :signer_serves(_) => before.zone.version
       else => before.zone.signer_version
     }
+}
+
+// A step that's waiting for a confirmation is completed by it, at that moment. If the clock has
+// been set back to before the step ran, the later time counts.
+pub spec fn completes(before: Plan, after: Plan, event: Event, now: Moment) -> Bool {
+  every action: Action {
+    if rules.is_unconfirmed(before, action) and rules.confirms(before, event, action) {
+      completed_at(after, action) == max(now, ran_at(before, action) else now)
+    } else {
+      event is :start(_) or completed_at(after, action) == completed_at(before, action)
+    }
+  }
+}
+
+// A new rollover is from the key that the last one ended on to the one that was asked for.
+pub spec fn begins(before: Plan, after: Plan, new_key: Dnskey) -> Bool {
+  after.rollover?.old_key == rules.final_key(before)
+    and after.rollover?.new_key == new_key
+    and after.zone.version == before.zone.version
 }
 
 // ## Which events are accepted

@@ -95,6 +95,10 @@ fn Plan.next_due(self) -> Moment? {
     }
   }
 
+  claim if rules.is_valid(self) and rules.has_unfinished_step(self) {
+    result is not none or rules.has_unconfirmed_step(self)
+  }
+
   action = try @current()
   step = try @step(action)
   if step.ran_at is not none { return none }
@@ -125,6 +129,12 @@ pub fn Plan.key_set(self) -> KeySet {
 
   claim every key: Dnskey {
     if rules.is_valid(self) and rules.parent_may_name(self, key) { result.publish.has(key) }
+  }
+
+  // A finished rollover is on the new key alone, and a finished abort is on the old key alone.
+  claim if rules.is_valid(self) and not rules.has_unfinished_step(self) {
+    key = rules.final_key(self)
+    result.publish == [key] and result.sign_with == key and result.delegate_to == key
   }
 
   Rollover { old_key, new_key, .. } = @rollover else {
@@ -186,6 +196,12 @@ pub fn Plan.apply(edit self, event: Event, now: Moment) {
   claim if succeeds { changes.keeps_dates(old self, self, event, now) }
   claim if succeeds { changes.keeps_zone(old self, self, event) }
 
+  // An accepted confirmation or request takes effect.
+  claim if succeeds and rules.is_valid(old self) { changes.completes(old self, self, event, now) }
+  claim if succeeds and rules.is_valid(old self) and event is :start(new_key) {
+    changes.begins(old self, self, new_key)
+  }
+
   // Only a new rollover changes which keys the steps are about.
   claim if succeeds and event is not :start(_) { rules.has_same_keys(old self, self) }
 
@@ -201,6 +217,11 @@ pub fn Plan.apply(edit self, event: Event, now: Moment) {
     if succeeds and rules.is_valid(old self) {
       (@zone.due_at is some(due_at) and due_at <= later) == rules.may_run_any(self, later)
     }
+  }
+
+  // A plan is never stuck. Until it has finished, it's waiting for a time or for a confirmation.
+  claim if succeeds and rules.is_valid(old self) and rules.has_unfinished_step(self) {
+    @zone.due_at is not none or rules.has_unconfirmed_step(self)
   }
 
   // Once a step has run, a retry finds nothing to do, however late it comes.

@@ -119,6 +119,10 @@ pub spec fn is_unconfirmed(plan: Plan, action: Action) -> Bool {
     and (action.is_undo or plan.rollover?.aborted_at is none)
 }
 
+pub spec fn has_unconfirmed_step(plan: Plan) -> Bool {
+  Action.all.any(action => is_unconfirmed(plan, action))
+}
+
 // The key that the zone has once its rollover, or the abort of that, has finished.
 pub spec fn final_key(plan: Plan) -> Dnskey {
   rollover = plan.rollover else return plan.zone.first_key
@@ -164,7 +168,7 @@ pub spec fn has_same_keys(before: Plan, after: Plan) -> Bool {
     and after.rollover?.new_key == before.rollover?.new_key
 }
 
-spec fn confirms(plan: Plan, event: Event, action: Action) -> Bool {
+pub spec fn confirms(plan: Plan, event: Event, action: Action) -> Bool {
   rollover = plan.rollover else return false
   match action {
     :delegate_to_new => event is :parent_names(key) and key == rollover.new_key
