@@ -1,5 +1,5 @@
 // The harm that a rollover mustn't do, from a resolver's side. None of this is built into the
-// server.
+// server, and history.stet carries it from one rollover to the next.
 //
 // A resolver caches a zone's keys, its signatures and its delegation apart, each for its own TTL. A
 // step's change may be served from the moment that the step runs, and is sure to be served by every
@@ -13,20 +13,20 @@ spec fn may_show(plan: Plan, action: Action, at: Moment) -> Bool {
   ran_at(plan, action) is some(ran) and ran <= at
 }
 
-spec fn surely_shows(plan: Plan, action: Action, at: Moment) -> Bool {
+pub spec fn surely_shows(plan: Plan, action: Action, at: Moment) -> Bool {
   completed_at(plan, action) is some(completed) and completed + plan.zone.timing.margin * 1s <= at
 }
 
 // Whether an answer given at that time may depend on this key, where one step moves such answers to
 // the new key and another moves them back.
-spec fn may_use(plan: Plan, key: Dnskey, to_new: Action, to_old: Action, at: Moment) -> Bool {
+pub spec fn may_use(plan: Plan, key: Dnskey, to_new: Action, to_old: Action, at: Moment) -> Bool {
   rollover = plan.rollover else return key == plan.zone.first_key
   may_use_old = not surely_shows(plan, to_new, at) or may_show(plan, to_old, at)
   may_use_new = may_show(plan, to_new, at) and not surely_shows(plan, to_old, at)
   (key == rollover.old_key and may_use_old) or (key == rollover.new_key and may_use_new)
 }
 
-spec fn is_surely_published(plan: Plan, key: Dnskey, at: Moment) -> Bool {
+pub spec fn is_surely_published(plan: Plan, key: Dnskey, at: Moment) -> Bool {
   rollover = plan.rollover else return key == plan.zone.first_key
   has_old = not may_show(plan, :retire_old, at)
   has_new = surely_shows(plan, :publish_new, at) and not may_show(plan, :withdraw_new, at)
@@ -34,7 +34,7 @@ spec fn is_surely_published(plan: Plan, key: Dnskey, at: Moment) -> Bool {
 }
 
 // With a TTL of 0, an answer is still used at the moment that it's fetched.
-spec fn is_cached(fetched_at: Moment, ttl: Int, now: Moment) -> Bool {
+pub spec fn is_cached(fetched_at: Moment, ttl: Int, now: Moment) -> Bool {
   fetched_at == now or fetched_at < now < fetched_at + ttl * 1s
 }
 
