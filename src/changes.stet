@@ -89,3 +89,10 @@ pub fn apply_never_panics(edit plan: Plan, event: Event, now: Moment) {
 
   plan.apply(event, now)
 }
+
+// `Plan.apply` in a form that a claim can call.
+pub fn applied(plan: Plan, event: Event, now: Moment) -> Plan {
+  var changed = copy plan
+  changed.apply(event, now)
+  changed
+}

@@ -3,8 +3,10 @@
 import cores
 import settings
 import system
+import server/api_keys_sql
 import server/config
 import server/db { Db }
+import server/db_group
 import server/http
 import server/session
 import server/session_sql
@@ -14,6 +16,17 @@ import ./operators
 import ./signers
 import ./store
 import ./zones
+
+// Apart from the library's own, these are the only writes, and only the first changes a plan.
+claim never uses Db.write except [store.apply, store.add_zone, store.remove_zone]
+claim never uses db_group.update except [store.apply]
+
+// Nobody but a zone's signer says which keys it serves.
+claim before store.apply(_, id, event) inside http.run_route, store.run_step {
+  if event is :signer_serves(_) {
+    any api_keys_sql.lock_device(_, _) returned device { id == signers.zone_of(device) }
+  }
+}
 
 fn add_routes(edit router: http.Router<Text>) {
   operators.add_routes(edit router)

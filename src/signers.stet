@@ -28,7 +28,7 @@ pub fn add_routes(edit router: http.Router<Text>) {
 // Ids are never reused, so an old key can't reach a zone that's registered under the same name.
 fn device_id(zone: ZoneId) -> Text { "{zone.value}" }
 
-fn zone_of(device: Str) -> ZoneId {
+pub fn zone_of(device: Str) -> ZoneId {
   ZoneId(device.to_int() else panic("a device's id is its zone's"))
 }
 
@@ -71,6 +71,16 @@ fn fetch(signer: SignedIn<Text>) -> KeySetView {
 data Served is Json { version: Int }
 
 fn confirm(signer: SignedIn<Text>, edit tx: Tx, served: Served) {
+  // A signer confirms just the version that it named, and only for its own zone.
+  claim before store.apply(_, id, event) {
+    event == :signer_serves(served.version)
+      and last api_keys_sql.lock_device(_, caller) returned device
+      and caller.id == signer.id
+      and id == zone_of(device)
+  }
+
+  claim if succeeds { store.apply returned _ }
+
   zone = zone_of(api_keys_sql.lock_device(edit tx, signer))
   _ = store.apply(edit tx, zone, :signer_serves(served.version))
 }

@@ -8,6 +8,7 @@ import server/jobs_sql
 import server/row
 import server/row_ids { Id }
 import server/tables
+import ./changes
 import ./dns { Dnskey }
 import ./plan { Event, Plan, Refusal, Rollover, Step, Timing, Zone }
 import ./rules
@@ -54,6 +55,11 @@ pub fn zone_ids(edit tx: Tx, wanted: db.PageRequest) -> db.Page<ZoneId> {
 
 // A zone has to stay until its rollover has ended, since its plan says what resolvers may hold.
 pub fn remove_zone(edit tx: Tx, id: ZoneId) {
+  claim before Tx.must_change(_, _) {
+    last load(_, id) returned whole
+      and if rules.is_valid(whole) { not rules.has_unfinished_step(whole) }
+  }
+
   if load(edit tx, id).current() is not none { fail to_error(:rollover_under_way) }
   tx.must_change("delete from {Zones.rows()} where id = {id}")
 }
@@ -75,20 +81,34 @@ fn plan_tables(edit whole: Plan, edit tables: db_group.Tables) {
 
 // The only way to change a plan. Returns the plan as it's now stored.
 pub fn apply(edit tx: Tx, id: ZoneId, event: Event) -> Plan {
+  // It applies this event and no other, at the database's time, and saves once.
+  claim before Plan.apply(_, applied, at) { applied == event and last database_now returned at }
+  claim if succeeds { db_group.update returned _ }
+  claim db_group.update.calls.size <= 1
+  claim before db_group.key(values) { values == ["{id}"] }
+
+  // db_group checks this before each commit.
+  claim if succeeds { rules.is_valid(result) }
+
   // The job locks the zone's row before it gets here, so take that lock first or risk a deadlock.
   zone = error.found(tx.one<Zone>("select * from {Zones.rows()} where id = {id} for update"))
-
-  // This is when the transaction began. That's after any confirmation that it records was sent, and
-  // before any step that it runs can be seen, so it errs on the safe side of both.
-  now = row.required(tx.one<Moment>("select now()"))
+  now = database_now(edit tx)
 
   key = db_group.key(["{id}"])
   (_, saved) = db_group.update(edit tx, key, Plan { zone }, plan_tables, rules.is_valid, whole => {
+    // What's saved is just what the event makes of what was loaded, so Plan.apply's claims hold of
+    // it.
+    claim if succeeds { identical(whole, changes.applied(old whole, event, now)) }
+
     whole.apply(event, now) catch refusal { fail to_error(refusal) }
   })
 
   saved
 }
+
+// This is when the transaction began. That's after any confirmation that it records was sent, and
+// before any step that it runs can be seen, so it errs on the safe side of both.
+fn database_now(edit tx: Tx) -> Moment { row.required(tx.one<Moment>("select now()")) }
 
 // Runs each zone's next step when its time comes, until the server stops. A step and the clearing
 // of its time are one transaction, so a crash leaves both or neither.
@@ -97,6 +117,12 @@ pub fn run_due_steps() {
 }
 
 fn run_step(_: Text, edit tx: Tx, key: Str) {
+  claim if succeeds {
+    apply.calls.size == 1 and any apply(_, zone, event) returned _ {
+      zone.value == key.to_int() and event is :run_if_due
+    }
+  }
+
   id = ZoneId(key.to_int() else panic("a zone's id is an integer"))
   saved = apply(edit tx, id, :run_if_due)
   if saved.zone.due_at is none and saved.current() is some(action) {

@@ -46,6 +46,14 @@ fn remove(_: Operator, edit tx: Tx, name: dns.Name) {
   signers.sign_out(edit tx, id)
 }
 
+// Whether this event, and no other, was applied to the zone with this name, and the reply shows the
+// plan that was then stored.
+spec fn was_applied(name: dns.Name, event: Event, reply: ZoneView) -> Bool {
+  store.apply.calls.size == 1 and any store.apply(_, id, applied) returned saved {
+    store.zone_named(_, name) returned id and applied == event and reply == views.zone(id, saved)
+  }
+}
+
 fn apply(edit tx: Tx, name: dns.Name, event: Event) -> ZoneView {
   id = store.zone_named(edit tx, name)
   views.zone(id, store.apply(edit tx, id, event))
@@ -54,21 +62,37 @@ fn apply(edit tx: Tx, name: dns.Name, event: Event) -> ZoneView {
 data NewRollover is Json { new_key: Dnskey }
 
 fn start(_: Operator, edit tx: Tx, name: dns.Name, new: NewRollover) -> Created<ZoneView> {
+  claim if succeeds { was_applied(name, :start(new.new_key), result.value) }
+
   Created(apply(edit tx, name, :start(new.new_key)))
 }
 
 data Postponement is Json { until: Moment }
 
 fn postpone(_: Operator, edit tx: Tx, name: dns.Name, wanted: Postponement) -> ZoneView {
+  claim if succeeds { was_applied(name, :postpone(wanted.until), result) }
+
   apply(edit tx, name, :postpone(wanted.until))
 }
 
-fn abort(_: Operator, edit tx: Tx, name: dns.Name) -> ZoneView { apply(edit tx, name, :abort) }
+fn abort(_: Operator, edit tx: Tx, name: dns.Name) -> ZoneView {
+  claim if succeeds { was_applied(name, :abort, result) }
+
+  apply(edit tx, name, :abort)
+}
 
 data Delegation is Json { ds: Text }
 
 // The operator has seen the parent serve this record, and knows of no other change that's pending.
 fn confirm_delegation(_: Operator, edit tx: Tx, name: dns.Name, seen: Delegation) -> ZoneView {
+  claim if succeeds {
+    any store.apply(_, _, event) returned _ {
+      event is :parent_names(named)
+        and dns.is_same_ds(named.ds(name), seen.ds)
+        and was_applied(name, event, result)
+    }
+  }
+
   id = store.zone_named(edit tx, name)
   published = store.load(edit tx, id).key_set().publish
   key = published.first_where(one => dns.is_same_ds(one.ds(name), seen.ds))
