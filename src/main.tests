@@ -217,6 +217,18 @@ fn published() -> (TestClient, TestClient) {
   (admin, signer)
 }
 
+test "a signer is given no keys from a plan that another program has broken" {
+  with_server(() => {
+    (admin, signer) = published()
+    with db.Pool = db.new_pool(), db.Db = test_db.of_scene() {
+      _ = db.execute("update step set ran_at = now() where action = 'retire_old'")
+    }
+
+    expect signer.get("/signer/keys").status() == 500
+    expect rollover_field(admin, "steps.3.status") == "unconfirmed"
+  })
+}
+
 test "a postponed step runs at the time that the operator chose" {
   with_server(() => {
     (admin, signer) = published()

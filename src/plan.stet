@@ -131,6 +131,10 @@ pub fn Plan.key_set(self) -> KeySet {
     if rules.is_valid(self) and rules.parent_may_name(self, key) { result.publish.has(key) }
   }
 
+  // Signing and the delegation move only when their steps run.
+  claim result.sign_with == rules.latest_key(self, :sign_with_new, :sign_with_old)
+  claim result.delegate_to == rules.latest_key(self, :delegate_to_new, :delegate_to_old)
+
   // A finished rollover is on the new key alone, and a finished abort is on the old key alone.
   claim if rules.is_valid(self) and not rules.has_unfinished_step(self) {
     key = rules.final_key(self)

@@ -1,5 +1,6 @@
 // Each zone's signer machine: its key for signing in, and the routes that it calls.
 
+import error
 import json { Json }
 import server/account
 import server/api_keys_sql
@@ -11,6 +12,7 @@ import server/members
 import server/verbs { Verbs }
 import ./access { Operator, accounts }
 import ./dns
+import ./rules
 import ./store { ZoneId }
 import ./views { KeySetView }
 
@@ -64,8 +66,23 @@ pub fn sign_out(edit tx: Tx, zone: ZoneId) {
 }
 
 fn fetch(signer: SignedIn<Text>) -> KeySetView {
+  // A signer is given its own zone's keys, and only ever keys that are safe to serve.
+  claim if succeeds {
+    any api_keys_sql.device_of(caller) returned device {
+      caller.id == signer.id and any store.load(_, id) returned loaded {
+        id == zone_of(device)
+          and result == views.key_set(loaded)
+          and views.is_safe_to_serve(result, loaded)
+      }
+    }
+  }
+
   zone = zone_of(api_keys_sql.device_of(signer))
-  views.key_set(db.snapshot(tx => store.load(edit tx, zone)))
+  whole = db.snapshot(tx => store.load(edit tx, zone))
+
+  // Only another program can have saved such a plan. The signer is safer with the keys that it has.
+  if not rules.is_valid(whole) { fail error.other("a zone's stored plan breaks its rules") }
+  views.key_set(whole)
 }
 
 data Served is Json { version: Int }

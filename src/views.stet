@@ -4,6 +4,7 @@ import json { Json }
 import server/row_ids
 import ./dns { Dnskey }
 import ./plan { Action, Awaited, Plan, Rollover, Step, Timing }
+import ./rules
 import ./store { ZoneId }
 
 pub data KeySetView {
@@ -17,7 +18,26 @@ pub data KeySetView {
 
 pub KeySetView is Json
 
+// Whether a zone validates if its signer does as this says. A delegation only validates anything if
+// the key that it names is published and also signs the DNSKEY records.
+pub spec fn is_safe_to_serve(view: KeySetView, whole: Plan) -> Bool {
+  view.publish.has(view.sign_records_with)
+    and (every key in view.publish { view.sign_keys_with.has(key) })
+    and (every key: Dnskey {
+      if rules.parent_may_name(whole, key) { view.publish.has(key) }
+    })
+}
+
 pub fn key_set(whole: Plan) -> KeySetView {
+  claim if rules.is_valid(whole) { is_safe_to_serve(result, whole) }
+
+  // These are the keys that the claims about resolvers are about, under the version that a
+  // confirmation has to name.
+  claim result.zone == whole.zone.name and result.version == whole.zone.version
+  claim result.publish == whole.key_set().publish and result.sign_keys_with == result.publish
+  claim result.sign_records_with == whole.key_set().sign_with
+  claim result.ds == whole.key_set().delegate_to.ds(whole.zone.name)
+
   keys = whole.key_set()
   KeySetView {
     zone: whole.zone.name,
@@ -75,6 +95,18 @@ pub data StepView {
 pub StepView is Json { writes_null = true }
 
 pub fn zone(id: ZoneId, whole: Plan) -> ZoneView {
+  // An operator hands this DS record to the registrar.
+  claim result.key_set == key_set(whole)
+
+  // And may destroy the other key's private half, once told that a rollover has ended.
+  claim if rules.is_valid(whole) and result.rollover is some(shown) {
+    match shown.status {
+      :completed => result.key_set.publish == [shown.new_key]
+      :aborted => result.key_set.publish == [shown.old_key]
+      :rolling | :aborting => rules.has_unfinished_step(whole)
+    }
+  }
+
   ZoneView {
     id,
     name: whole.zone.name,
