@@ -180,6 +180,22 @@ test "after a long outage, the plan goes on one step at a time" {
   })
 }
 
+test "a server that loses its database connection as it restarts still comes up" {
+  set_time_limit(5m)
+  with_server(() => {
+    admin = log_in()
+    kill()
+    since = checkpoint()
+    simulate(only: [:lost_request, :lost_reply], () => {
+      start([])
+      wait(100ms)
+    })
+
+    expect becomes_true(2m, () => admin.get("/zones").end is :status(200))
+    expect since.exit_codes().is_empty()
+  })
+}
+
 test "whatever fails while a step runs, the plan advances once" {
   set_time_limit(5m)
   with_server(() => {

@@ -1,5 +1,6 @@
 // The operators' accounts. An admin adds and removes them, and nobody can sign up.
 
+import backoff
 import json { Json }
 import server/account
 import server/db { Tx }
@@ -9,8 +10,14 @@ import server/members_sql
 import server/verbs { Verbs }
 import ./access { Operator, accounts }
 
+// This runs at every start, so a lost connection mustn't end a server that has plans to run. It's
+// safe to repeat, since each name is used only once.
 pub fn add_first_admin() {
-  members.add_admin_from_env("ADMIN_NAME", "ADMIN_PASSWORD", accounts, access.admin_role)
+  backoff.retry(
+    () => members.add_admin_from_env("ADMIN_NAME", "ADMIN_PASSWORD", accounts, access.admin_role),
+    should_retry: failure => failure.status is 503 | 504,
+    max_attempts: 8,
+  )
 }
 
 pub fn add_routes(edit router: http.Router<Text>) {
