@@ -19,7 +19,7 @@ import ./samples { key }
 with scenarios
 with Keys, keys.KeyChecks = scene.fake_keys()
 
-fn with_server(steps: fn()) {
+pub fn with_server(steps: fn()) {
   test_db.run(
     main,
     database.Migrations.steps,

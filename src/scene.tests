@@ -53,14 +53,17 @@ pub fn confirm_delegation(operator: TestClient, seen: u8) -> Reply {
 
 pub fn version(signer: TestClient) -> Int { signer.get("/signer/keys").int_at("version") }
 
-// Waits for the job to make this version, checks its keys, and confirms it.
-pub fn serve(signer: TestClient, wanted: Int, publish: [u8], sign_with: u8, delegate_to: u8) {
-  expect becomes_true(1m, () => version(signer) == wanted)
-  fetched = signer.get("/signer/keys")
+pub fn expect_keys(fetched: Reply, publish: [u8], sign_with: u8, delegate_to: u8) {
   expect fetched.json_at("publish") == json.encode(publish.map(key))
   expect fetched.json_at("sign_keys_with") == fetched.json_at("publish")
   expect fetched.text_at("sign_records_with") == "{key(sign_with)}"
   expect fetched.text_at("ds") == key(delegate_to).ds(samples.name())
+}
+
+// Waits for the job to make this version, checks its keys, and confirms it.
+pub fn serve(signer: TestClient, wanted: Int, publish: [u8], sign_with: u8, delegate_to: u8) {
+  expect becomes_true(1m, () => version(signer) == wanted)
+  expect_keys(signer.get("/signer/keys"), publish, sign_with, delegate_to)
   expect confirm(signer, wanted).status() == 204
 }
 
