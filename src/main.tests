@@ -10,6 +10,7 @@ import server/scenarios {
   start, wait,
 }
 import server/test_db
+import server/two_worlds
 import ./scene {
   abort, postpone, confirm, confirm_delegation, expect_prompt, log_in, new_signer, register, roll,
   rollover_field, serve, try_log_in, version, zone_body,
@@ -105,6 +106,32 @@ test "a signer fetches and confirms only its own zone's keys" {
   })
 }
 
+test "a signer or a stranger can't tell what's done with another zone" {
+  set_time_limit(5m)
+  is_registered = each(true, false)
+  two_worlds.run(with_server, worlds => {
+    admin = log_in()
+    register(admin, "a.example")
+    signer = new_signer(admin, "a.example")
+    if is_registered { register(admin, "b.example") }
+    _ = worlds.secretly(owner: admin, outsiders: [signer, anonymous()], () => {
+      if is_registered {
+        roll(admin, 2, "b.example")
+      } else {
+        admin.post("/zones", zone_body("b.example"))
+      }
+    })
+
+    worlds.also_get(["/zones/b.example"])
+    for outsider in [signer, anonymous()] {
+      for sent in [1, 2] { _ = confirm(outsider, sent) }
+      _ = roll(outsider, 3, "b.example")
+      _ = outsider.post("/zones/b.example/rollover/postpone", `{"until":"2100-01-01T00:00:00Z"}`)
+      _ = outsider.post("/zones/b.example/rollover/abort", "")
+    }
+  })
+}
+
 // This finds the routes by itself, so it covers any that are added.
 test "a signer or a stranger can call none of the operators' routes" {
   with_server(() => {
@@ -132,6 +159,28 @@ test "a signer's key takes a password, and ends when it's replaced or revoked" {
     expect first.get("/signer/keys").status() == 401 and second.get("/signer/keys").status() == 200
     expect admin.delete("/zones/example.com/signer-key").status() == 204
     expect second.get("/signer/keys").status() == 401 and confirm(second, 1).status() == 401
+  })
+}
+
+test "of several signer's keys that are issued at once, only one works" {
+  with_server(() => {
+    admin = log_in()
+    register(admin)
+    signers = tasks.map_index(3, _ => new_signer(admin))
+    expect signers.map(signer => signer.get("/signer/keys").status()).sorted() == [200, 401, 401]
+  })
+}
+
+test "a signer's key outlasts its issuer's password, and years of waiting" {
+  with_server(() => {
+    admin = log_in()
+    register(admin)
+    signer = new_signer(admin)
+    body = json.object().put("old_password", scene.password).put("new_password", "another long one")
+    expect admin.post("/password", body.finish()).status() == 200
+    move_clock(day * 3_650)
+    wait(5s)
+    serve(signer, 1, [1], 1, 1)
   })
 }
 
