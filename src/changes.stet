@@ -1,5 +1,5 @@
-// What each event may do to a plan. Like rules.stet, this reads only a plan's data. None of it is
-// built into the server.
+// What each event may do to a plan. Like those of rules.stet, these rules read only a plan's data.
+// None of this is built into the server.
 
 import ./dns { Dnskey }
 import ./plan { Action, Event, Plan, Refusal }
@@ -81,6 +81,8 @@ pub spec fn refusal(plan: Plan, event: Event, now: Moment) -> Refusal? {
 spec fn awaits_parent(plan: Plan) -> Bool {
   rules.is_unconfirmed(plan, :delegate_to_new) or rules.is_unconfirmed(plan, :delegate_to_old)
 }
+
+// ## Calls of Plan.apply, for proofs
 
 // A claim says nothing of a call that panics, so this rules out that way of refusing an event.
 pub fn apply_never_panics(edit plan: Plan, event: Event, now: Moment) {

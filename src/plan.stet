@@ -241,6 +241,11 @@ pub fn Plan.apply(edit self, event: Event, now: Moment) {
     (old self).key_set().publish.size == 1 and not rules.has_unfinished_step(old self)
   }
 
+  // A signer confirms by version, so the keys never change without it.
+  claim if succeeds and rules.is_valid(old self) and @zone.version == old @zone.version {
+    @key_set() == (old self).key_set()
+  }
+
   match event {
     :start(new_key) => @start(new_key, now)
     :run_if_due => @run_if_due(now)

@@ -44,6 +44,13 @@ fn issue_key(
   name: dns.Name,
   given: WithPassword,
 ) -> http.Response {
+  // A key is only made after the password check, and only for the zone that was named.
+  claim before api_keys_sql.device_key_rights(device) {
+    members.confirm_caller returned _
+      and last store.zone_named(_, name) returned id
+      and zone_of(device) == id
+  }
+
   members.confirm_caller(request, operator, given.password, accounts)
   idempotency_sql.write(request, operator, tx => {
     zone = store.zone_named(edit tx, name)
