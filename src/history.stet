@@ -100,6 +100,7 @@ pub proof fn needs_only_final_key(
   claim if may_need(earlier, latest, key, fetched_at, now) { key == final_key(latest) }
   decreases earlier.size
 
+  // Any key that's needed is published now, and a finished plan publishes only one.
   resolvers.every_resolver_validates(latest, key, now, fetched_at, now)
   if earlier.last() is some(previous) {
     needs_only_final_key(earlier[..earlier.size - 1], previous, key, fetched_at, now)

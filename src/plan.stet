@@ -181,6 +181,7 @@ pub type Refusal =
   | too_late
 
 // `now` is by the database's clock. This fails with a Refusal if the event doesn't suit the plan.
+// Each helper repeats the claim that the plan stays valid, which keeps this one's proof short.
 pub fn Plan.apply(edit self, event: Event, now: Moment) {
   // Every fair event is accepted, and any other is refused for its own reason and changes nothing.
   claim if rules.is_valid(old self) {
