@@ -27,7 +27,8 @@
 - An abort begins at once, even if the last step is unconfirmed, and lifts any postponement.
   It's refused once the old key has been retired. Aborting again changes nothing.
 - A postponement holds back an abort's steps too. It has to be to a future time, and replaces the
-  last one, so it can be shortened. It's refused once the last step has run.
+  last one, so it can be shortened. No confirmation ends it. It's refused once the last step has
+  run.
 - A zone has one rollover at a time, and only the latest is kept. The log has a line for each step.
 - A key is a DNSKEY record's data, with flags 257 and algorithm 5, 7, 8, 10 or 13 to 16. A new key
   has to differ from the current one, and have the same algorithm.
@@ -37,4 +38,6 @@
 - A zone's timing can't be edited. Remove the zone between rollovers, and register it again. If a TTL
   has been lowered, first let the old one run out.
 - A zone has one signer's key, so issuing another ends the last. It also ends when the zone is
-  removed, but not when the operator who issued it is.
+  removed, but not when the operator who issued it is, or changes their password.
+- If another program has left a zone's plan breaking the rules, its signer gets a 500 and no keys.
+  Operators can still see the plan.

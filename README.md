@@ -69,19 +69,54 @@ signs all other records with `sign_records_with`, and may publish `ds` as its CD
 A change to a zone or its plan takes an `Idempotency-Key` header, so that it's safe to retry.
 
 ## What's proved
-These are about the code that decides (src/plan.stet), for every order of events, aborts included.
-- No step runs before the previous step's completion plus the wait from the zone's TTLs and margin.
-  This is also checked before each commit. An abort's first step has no previous one.
+**The plan** (src/plan.stet), for every order of events, aborts included. These hold from a newly
+registered zone on, as long as no other program writes its rows.
+- No step runs before the previous step's completion plus the wait from the zone's TTLs and margin,
+  or during a postponement. An abort's first step has no previous one.
 - A step is due as soon as that wait and any postponement are over, and runs if it's tried then.
 - A step runs once. Trying it again, however much later, advances nothing.
 - The key that signs the zone is published, and so is any key that the parent may be naming.
-- Within a rollover, a resolver's cached keys include the key that any of its cached signatures or
-  delegations needs. That assumes that the TTLs, the margin and the confirmations are true, and that
-  caches held nothing stale when the rollover began.
+- Only another postponement, a first abort or a new rollover changes a postponement. A request, an
+  abort and a confirmation are each dated once, and only the signer's confirmation sets its version.
+  The keys never change without a new version.
+- Every start, confirmation, postponement and abort is accepted and takes effect, unless one of the
+  reasons in `refusal` (src/changes.stet) applies. It's then refused for that, and changes nothing.
+- An unfinished plan is always waiting for a time or a confirmation. A finished rollover is on the
+  new key alone, and a finished abort is on the old key alone.
+
+**Resolvers** (src/resolvers.stet and src/history.stet). Through any number of rollovers and aborts,
+a resolver's cached keys include the key that any of its cached signatures or delegations needs.
+That assumes that the TTLs, the margin and the confirmations are true, that the database's clock
+keeps time, and that the zone had only its first key in any cache when it was registered.
+Registering it again begins a new history.
+
+**Routes and the job.**
+- A route that starts, postpones, aborts or confirms applies just the event that was asked for, to
+  the zone that was looked up, at the time that was read from the database. The job only tries the
+  next step. What's handed over to be saved is just what that event makes of the loaded plan.
+- The program's own code has no other write to the database but registering and removing a zone.
+  Removal is refused if the plan that was loaded is under way.
+- A signer's key is made only after a password check, for the zone that was looked up. A signer is
+  given only that zone's keys, and nobody else can confirm a version for it.
+- In a signer's reply, the key that signs the records is published. Any key that the parent may be
+  naming is published and in `sign_keys_with`, and `ds` is worked out from the key that the parent
+  was last asked for.
+- An operator is shown `completed` only when the new key alone is published, and `aborted` only when
+  the old one is.
+
+These proofs stop at SQL and at JSON. They don't say which rows a statement reads or writes, which
+path leads to which handler, or how a request and its reply are spelled.
+
+## What's checked as it runs
+Before each commit of a plan, and before a signer is given its keys, the plan is checked to have the
+right steps and waits, with none run early. If it fails that check, the request gets a 500.
 
 ## What's only tested
-- That resolvers validate from one rollover into the next, that fair requests are accepted, and that
-  a plan ends on the new key, or after an abort on the old one.
-- Saving plans, and the job: under simulated crashes and races, and with 300 zones on two real
-  servers that are killed as they work (test/many_zones.py).
-- Who may call each route, what the replies hold, and the DS records.
+- Finding, locking, loading and saving plans, and that the job wakes. Each kind of step is simulated
+  with crashes and lost replies, and four of the seven with a sample of every other fault. Callers
+  also race, and 300 zones roll on two real servers that are killed as they work
+  (test/many_zones.py). No test has the database's clock differ from the server's.
+- Signing in, who may call each route, and that no reply tells a signer or a stranger about another
+  zone.
+- Reading keys and names, working out and comparing DS records, the replies' JSON, and the rest of
+  what an operator is shown, such as `waiting_for`.
