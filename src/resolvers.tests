@@ -37,6 +37,9 @@ fn World.new(timing: Timing) -> World {
   World { plan: first, now: at(0), served: first.key_set(), served_version: 1, delegation: key(1) }
 }
 
+// The keys that README.md tells a signer to sign its CDS record with.
+fn cds_signing_keys(served: KeySet) -> List<Dnskey> { [served.sign_with] }
+
 // The slowest name server gives the old answer for the whole margin.
 fn World.expiry(self, ttl: Int) -> Moment { @now + (@plan.zone.timing.margin + ttl) * 1s - 1us }
 
@@ -120,4 +123,15 @@ test "every resolver validates, whatever happens in whatever order" (
     for _ in 0..4 { world.play(:everyone_hurries) }
     expect world.plan.current() is none and world.served.publish == [world.delegation]
   }
+}
+
+test "each request to the parent is signed by the key that the parent still names" {
+  var world = World(samples.usual_timing)
+  world.play(:start(2))
+  for _ in 0..3 { world.play(:everyone_hurries) }
+  expect world.served.delegate_to == key(2) and cds_signing_keys(world.served).has(key(1))
+
+  world.play(:abort)
+  for _ in 0..2 { world.play(:everyone_hurries) }
+  expect world.served.delegate_to == key(1) and cds_signing_keys(world.served).has(key(2))
 }
