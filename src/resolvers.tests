@@ -65,6 +65,8 @@ fn World.play(edit self, move: Move) {
     }
     :signer_confirms => @send(:signer_serves(@served_version))
     :parent_acts => {
+      // It only trusts a request that's signed by the key that it names (RFC 7344, section 4.1).
+      if not cds_signing_keys(@served).has(@delegation) { return }
       cache(edit @old_uses, @delegation, @expiry(timing.delegation_ttl))
       @delegation = @served.delegate_to
     }
