@@ -46,8 +46,9 @@ it. The operator watches:
     curl $api/signer/confirm -H "$signer" --json '{"version": 2}'
     curl $api/zones/example.com -H "$operator"
 
-A signer publishes the DNSKEY records in `publish`, signs those with every key in `sign_keys_with`,
-signs all other records with `sign_records_with`, and may publish `ds` as its CDS record.
+A signer publishes the DNSKEY records in `publish`, and may publish `ds` as its CDS record. It signs
+both with every key in `sign_keys_with`, since a parent ignores a CDS record unless the key that it
+still names has signed it. It signs all other records with `sign_records_with`.
 
 | Route | Body | What it does |
 |-|-|-|

@@ -117,8 +117,8 @@ pub fn Plan.awaited(self) -> Awaited? {
   if @zone.signer_version != @zone.version { :signer } else { :parent }
 }
 
-// What a signer should serve. It signs the DNSKEY records with every key in `publish`, so that they
-// validate whichever key a resolver's copy of the delegation names.
+// What a signer should serve. It signs the DNSKEY and CDS records with every key in `publish`, so
+// that resolvers and the parent trust them whichever key their delegation names.
 pub data KeySet { publish: List<Dnskey>, sign_with: Dnskey, delegate_to: Dnskey }
 
 pub fn Plan.key_set(self) -> KeySet {

@@ -37,8 +37,8 @@ fn World.new(timing: Timing) -> World {
   World { plan: first, now: at(0), served: first.key_set(), served_version: 1, delegation: key(1) }
 }
 
-// The keys that README.md tells a signer to sign its CDS record with.
-fn cds_signing_keys(served: KeySet) -> List<Dnskey> { [served.sign_with] }
+// README.md tells a signer to sign its CDS record with `sign_keys_with`, which is all of these.
+fn cds_signing_keys(served: KeySet) -> List<Dnskey> { served.publish }
 
 // The slowest name server gives the old answer for the whole margin.
 fn World.expiry(self, ttl: Int) -> Moment { @now + (@plan.zone.timing.margin + ttl) * 1s - 1us }

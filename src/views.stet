@@ -11,7 +11,7 @@ pub data KeySetView {
   zone: dns.Name,
   version: Int,
   publish: List<Dnskey>,
-  sign_keys_with: List<Dnskey>,
+  sign_keys_with: List<Dnskey>,  // These sign the DNSKEY and CDS records.
   sign_records_with: Dnskey,
   ds: Text,  // What the parent should serve, and so the zone's CDS record.
 }
