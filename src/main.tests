@@ -333,6 +333,25 @@ test "an abort undoes each step that has run, and then withdraws the new key" {
   })
 }
 
+test "a rollover isn't shown as ended until the signer has dropped the other key" {
+  is_aborted = each(false, true)
+  with_server(() => {
+    (admin, signer) = published()
+    if is_aborted {
+      expect abort(admin).status() == 200
+    } else {
+      serve(signer, 3, [1, 2], 2, 1)
+      serve(signer, 4, [1, 2], 2, 2)
+      expect confirm_delegation(admin, 2).status() == 200
+    }
+
+    expect becomes_true(1m, () => signer.get("/signer/keys").int_at("publish.size") == 1)
+    expect rollover_field(admin, "status") == if is_aborted { "aborting" } else { "rolling" }
+    expect confirm(signer, version(signer)).status() == 204
+    expect rollover_field(admin, "status") == if is_aborted { "aborted" } else { "completed" }
+  })
+}
+
 test "an abort that races with the job either stops a step or undoes it" {
   set_time_limit(5m)
   with_server(() => {

@@ -98,12 +98,20 @@ pub fn zone(id: ZoneId, whole: Plan) -> ZoneView {
   // An operator hands this DS record to the registrar.
   claim result.key_set == key_set(whole)
 
-  // And may destroy the other key's private half, once told that a rollover has ended.
+  // And may destroy the other key's private half, once told that a rollover has ended. The signer
+  // needs that until it has confirmed the last step.
+  claim result.rollover?.old_key == whole.rollover?.old_key
+  claim result.rollover?.new_key == whole.rollover?.new_key
+  claim if rules.is_valid(whole) and result.rollover is some(shown) {
+    (shown.status is :rolling | :aborting) == rules.has_unfinished_step(whole)
+  }
+
   claim if rules.is_valid(whole) and result.rollover is some(shown) {
     match shown.status {
       :completed => result.key_set.publish == [shown.new_key]
       :aborted => result.key_set.publish == [shown.old_key]
-      :rolling | :aborting => rules.has_unfinished_step(whole)
+      :rolling => whole.rollover?.aborted_at is none
+      :aborting => whole.rollover?.aborted_at is not none
     }
   }
 
