@@ -116,7 +116,9 @@ right steps and waits, with none run early. If it fails that check, the request 
 - Finding, locking, loading and saving plans, and that the job wakes. Each kind of step is simulated
   with crashes and lost replies, and four of the seven with a sample of every other fault. Callers
   also race, and 300 zones roll on two real servers that are killed as they work
-  (test/many_zones.py). No test has the database's clock differ from the server's.
+  (test/many_zones.py).
+- That plans go by the database's clock when it's days behind or ahead of the server's
+  (test/database_clock.py).
 - Signing in, who may call each route, and that no reply tells a signer or a stranger about another
   zone.
 - Reading keys and names, working out and comparing DS records, the replies' JSON, and the rest of
