@@ -22,8 +22,8 @@ With Postgres 14 or later installed, this serves http://127.0.0.1:8080 on a deve
 `stet release` builds the program for production. It also reads DATABASE_URL, HOST, PORT and HOSTS,
 and any number of copies can share a database.
 
-An operator logs in, registers a zone (times are in seconds), gets a key for its signer, and asks
-for a rollover:
+An operator logs in, registers a zone, gets a key for its signer, and asks for a rollover. Times are
+in seconds, and the margin has to cover a change reaching every name server, the parent's too:
 
     api=http://127.0.0.1:8080
     field() { python3 -c "import json, sys; print(json.load(sys.stdin)['$1'])"; }
@@ -65,7 +65,7 @@ still names has signed it. It signs all other records with `sign_records_with`.
 | `POST /login`, `POST /logout` | `name` and `password`, to log in | Begins or ends a session |
 | `POST /password` | `old_password`, `new_password` | Changes your password |
 | `POST /operators` | `name`, `password` | For an admin: adds an operator. `GET` lists them, and `DELETE /operators/:id` removes one |
-| `GET /healthz` | | Says whether the server is ready |
+| `GET /healthz` | | Says whether the server is up, even if its database isn't |
 
 A change to a zone or its plan takes an `Idempotency-Key` header, so that it's safe to retry.
 
@@ -95,15 +95,15 @@ Registering it again begins a new history.
 - A route that starts, postpones, aborts or confirms applies just the event that was asked for, to
   the zone that was looked up, at the time that was read from the database. The job only tries the
   next step. What's handed over to be saved is just what that event makes of the loaded plan.
-- The program's own code has no other write to the database but registering and removing a zone.
-  Removal is refused if the plan that was loaded is under way.
-- A signer's key is made only after a password check, for the zone that was looked up. A signer is
-  given only that zone's keys, and nobody else can confirm a version for it.
+- Apart from what the library saves, such as accounts and signers' keys, the only other writes are
+  to register and remove a zone. Removal is refused if the plan that was loaded is under way.
+- A signer's key is made only after a password check, for the zone that was looked up. It's given
+  only that zone's keys, and a version can't be confirmed without it. Any operator can issue one.
 - In a signer's reply, the key that signs the records is published. Any key that the parent may be
   naming is published and in `sign_keys_with`, and `ds` is worked out from the key that the parent
   was last asked for.
-- An operator is shown `completed` only when the new key alone is published, and `aborted` only when
-  the old one is.
+- An operator is shown `completed` or `aborted` just when no step is left to run or to be confirmed.
+  The new key alone is then published if it's `completed`, and the old one if it's `aborted`.
 
 These proofs stop at SQL and at JSON. They don't say which rows a statement reads or writes, which
 path leads to which handler, or how a request and its reply are spelled.
@@ -119,6 +119,8 @@ right steps and waits, with none run early. If it fails that check, the request 
   (test/many_zones.py).
 - That plans go by the database's clock when it's days behind or ahead of the server's
   (test/database_clock.py).
+- That a zone is registered with the key and TTLs that were sent, and that a fair request succeeds.
+- That a parent which checks the CDS record's signature can always act on it.
 - Signing in, who may call each route, and that no reply tells a signer or a stranger about another
   zone.
 - Reading keys and names, working out and comparing DS records, the replies' JSON, and the rest of
