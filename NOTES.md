@@ -1,31 +1,16 @@
 # Notes
 
 ## Open questions about the spec
-- **When is a step complete?** The spec doesn't say. Waits that ran while the signer was offline
-  would protect nobody, so a step is complete only once the signer confirms that it serves the new
-  key set. A signer that fetches and never confirms holds its plan still.
-- **How is the parent asked?** Through the CDS record that the signer publishes, or by an operator
-  who hands the DS record to the registrar. The service makes no DNS queries, so an operator
-  confirms that the parent serves the record and has no other change pending. That is taken on
-  trust.
 - **Should an abort wait longer for the parent?** If the parent was asked for the new key and hasn't
   acted yet, it still serves the old record, so that's easy to confirm. The new key is then
   withdrawn, and the zone fails if the parent acts late. A zone could have a longest time for its
   parent to act, which the withdrawal would also wait for.
-- **Who makes the keys?** The signer does, and keeps the private halves. An operator gives the
-  service each public key.
-- **One key per zone, or a key-signing key and a zone-signing key?** One, since the spec's plan
-  changes both the signing and the delegation. A zone with split keys isn't supported.
-- **Do operators share zones?** Yes. They are one team, and each may manage every zone.
 - **Should removing an operator end the signers' keys that they issued?** It doesn't, so that
   signers go on working. One who kept a copy can still confirm a version that isn't served yet,
   which starts the next wait early. Issue those zones new keys when someone leaves.
-- **What if the database's clock jumps?** The spec trusts it. A jump forward shortens a wait by that
-  much, and so does a confirmation while it's slow. Only the margin covers that.
 - **Should RSA keys be held to the usual sizes?** They aren't, since odd sizes are legal. So one
   that was cut short when it was pasted is accepted, and given to the signer with a wrong DS record.
   Allowing only 1,024, 2,048, 3,072 and 4,096 bits would catch nearly all of those.
-- **Are classless reverse zones needed?** A name with a slash, as in RFC 2317, is refused.
 
 ## Rules that must always hold
 1. No step runs before the previous step's completion time plus the wait that the plan computed from
@@ -38,6 +23,15 @@
 6. A signer can fetch and confirm its own zone's keys, and do nothing else.
 
 ## Other rules
+- A step is complete at its confirmation, so a signer that fetches and never confirms holds its plan
+  still.
+- The parent is asked through the signer's CDS record, or by an operator who hands the DS record to
+  the registrar. The service makes no DNS queries, and takes an operator's confirmation on trust.
+- The signer makes the keys, and keeps the private halves. A zone has one key, which signs both its
+  keys and its records.
+- Operators share zones, so each may manage every zone.
+- The database's clock is trusted. A jump forward shortens a wait by that much, and so does a
+  confirmation while it's slow. Only the margin covers that.
 - An abort begins at once, even if the last step is unconfirmed, and lifts any postponement.
   It's refused once the old key has been retired. Aborting again changes nothing.
 - A postponement holds back an abort's steps too. It has to be to a future time, and replaces the
@@ -49,11 +43,12 @@
 - DS records have SHA-256 digests, and a confirmation has to give that form.
 - A signer that confirms any version but the latest gets 409 `wrong_version`, and should fetch
   again.
-- Zone names are in ASCII, and ignore case and a final dot. TTLs and margins are 0 to 2^31 - 1.
+- Zone names are in ASCII, and ignore case and a final dot. One with a slash, as in RFC 2317, is
+  refused. TTLs and margins are 0 to 2^31 - 1.
 - A zone's timing can't be edited. Remove the zone between rollovers, and register it again. If a
   TTL has been lowered, first let the old one run out.
 - A zone has one signer's key, so issuing another ends the last. It also ends when the zone is
   removed, but not when the operator who issued it is, or changes their password.
 - If another program has left a zone's plan breaking the rules, its signer gets a 500 and no keys.
-  Operators can still see the plan, with no warning, but may have to repair it in SQL. A value that
-  can't be read, such as a negative TTL, gives them a 500 too, even for its page of the list.
+  Operators can still see the plan, with no warning, and it's repaired in SQL. A value that can't be
+  read, such as a negative TTL, gives them a 500 too, even for its page of the list.
