@@ -57,5 +57,9 @@ pub Migrations is db.Schema {
           primary key (zone_id, action))
         """,
     ),
+    db.step(
+      "add_zone_parent_delay",
+      "alter table zone add column parent_delay bigint not null default 0",
+    ),
   ]
 }

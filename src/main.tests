@@ -49,6 +49,24 @@ test "a zone with a bad name or TTL is refused" {
   })
 }
 
+test "a zone's parent_delay is shown with its timing, and is 0 if it's left out" {
+  with_server(() => {
+    admin = log_in()
+    for delay in ["-1", "2147483648", "1.5", "null"] {
+      expect register_with_delay(admin, "a.example", ",\"parent_delay\":{delay}").status() == 400
+    }
+
+    expect register_with_delay(admin, "a.example", `,"parent_delay":2147483647`).status() == 201
+    expect register_with_delay(admin, "b.example", "").status() == 201
+    expect admin.get("/zones/a.example").int_at("timing.parent_delay") == 2_147_483_647
+    expect admin.get("/zones/b.example").int_at("timing.parent_delay") == 0
+  })
+}
+
+fn register_with_delay(operator: TestClient, name: Str, field: Str) -> Reply {
+  operator.post("/zones", zone_body(name).replace(`,"parent_delay":0`, field))
+}
+
 test "a rollover's plan has the waits that the zone's TTLs call for" {
   with_server(() => {
     admin = log_in()

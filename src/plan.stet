@@ -10,8 +10,15 @@ import ./changes
 import ./dns { Dnskey, Ttl }
 import ./rules
 
-// In seconds. `margin` covers the time that a change takes to reach all of the name servers.
-pub data Timing { key_ttl: Ttl, max_record_ttl: Ttl, delegation_ttl: Ttl, margin: Ttl }
+// In seconds.
+pub data Timing {
+  key_ttl: Ttl,
+  max_record_ttl: Ttl,
+  delegation_ttl: Ttl,
+  margin: Ttl,            // Covers the time that a change takes to reach all of the name servers.
+  parent_delay: Ttl = 0,  // How long the parent may act on a request that's no longer being made.
+}
+
 pub Timing is Json, Row
 
 pub data Zone {

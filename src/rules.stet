@@ -22,7 +22,7 @@ pub fn is_valid(plan: Plan) -> Bool {
 }
 
 fn has_steps_forward(plan: Plan, rollover: Rollover) -> Bool {
-  Timing { key_ttl, max_record_ttl, delegation_ttl, margin } = plan.zone.timing
+  Timing { key_ttl, max_record_ttl, delegation_ttl, margin, .. } = plan.zone.timing
   longer_ttl = max(max_record_ttl, delegation_ttl)
 
   follows(plan, :publish_new, rollover.requested_at, 0)

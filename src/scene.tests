@@ -5,6 +5,7 @@ import json
 import keys { FakeKeys }
 import time
 import server/scenarios { Reply, TestClient, anonymous, as_user, becomes_true }
+import ./plan
 import ./samples { key }
 
 // The test database accepts any client, so its password is empty.
@@ -21,8 +22,8 @@ pub fn log_in(name: Str = "admin") -> TestClient {
 }
 
 // The zone has key 1. Its waits are 25 s before signing and 45 s before retiring.
-pub fn zone_body(name: Str) -> Text {
-  json.object().put("name", name).put("key", key(1)).put("timing", samples.usual_timing).finish()
+pub fn zone_body(name: Str, timing: plan.Timing = samples.usual_timing) -> Text {
+  json.object().put("name", name).put("key", key(1)).put("timing", timing).finish()
 }
 
 pub fn register(operator: TestClient, name: Str = "example.com") {

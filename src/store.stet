@@ -33,9 +33,10 @@ pub fn add_zone(edit tx: Tx, name: dns.Name, key: Dnskey, timing: Timing) -> Zon
   zone = Zone { name, first_key: key, timing }
   tx.execute_one<ZoneId>("""
     insert into {Zones.rows()}
-      (name, first_key, key_ttl, max_record_ttl, delegation_ttl, margin, version, signer_version)
+      (name, first_key, key_ttl, max_record_ttl, delegation_ttl, margin, parent_delay, version,
+        signer_version)
     values ({name}, {key}, {timing.key_ttl}, {timing.max_record_ttl}, {timing.delegation_ttl},
-      {timing.margin}, {zone.version}, {zone.signer_version})
+      {timing.margin}, {timing.parent_delay}, {zone.version}, {zone.signer_version})
     on conflict (name) do nothing returning id
     """)
     else fail error.conflict("That zone is already registered.", code: "zone_exists")
