@@ -5,6 +5,7 @@ import ./plan { Event, KeySet, Timing }
 import ./samples { at, key }
 
 type Seconds = Int where 0 <= it <= 6
+type Delay = Int where 0 <= it <= 30  // It may be longer than all of an abort's waits.
 type KeyNumber = u8 where 1 <= it <= 3
 
 type Move =
@@ -15,12 +16,19 @@ type Move =
   | job_runs
   | signer_fetches
   | signer_confirms
+  | parent_queues
+  | parent_acts_on_oldest
   | parent_acts
   | operator_confirms
   | everyone_hurries
+  | all_but_parent_hurry
 
 // The last moment at which a resolver may hold an answer that's no longer served.
 data Cached<T> { answer: T, until: Moment }
+
+// A delegation that the parent has yet to serve. It has no deadline while the signer still asks for
+// it.
+data Queued { key: Dnskey, deadline: Moment? = none }
 
 data World {
   plan: Plan,
@@ -28,6 +36,7 @@ data World {
   served: KeySet,
   served_version: Int,
   delegation: Dnskey,
+  parent_queue: List<Queued> = [],  // Oldest first. The operator can't see it.
   old_key_lists: List<Cached<List<Dnskey>>> = [],
   old_uses: List<Cached<Dnskey>> = [],  // Signatures and delegations.
 }
@@ -49,6 +58,19 @@ fn World.send(edit self, event: Event) {
   @plan = changed
 }
 
+// The parent acts on its requests in order.
+fn World.delegate_while(edit self, is_ready: fn(Queued) -> Bool) {
+  while @parent_queue.first() is some(oldest) and is_ready(oldest) { @delegate_oldest() }
+}
+
+fn World.delegate_oldest(edit self) {
+  if @parent_queue.is_empty() { return }
+  Queued { key: asked, deadline } = @parent_queue.remove(0)
+  overdue = @now - min(@now, deadline else @now)
+  cache(edit @old_uses, @delegation, @expiry(@plan.zone.timing.delegation_ttl) - overdue)
+  @delegation = asked
+}
+
 fn World.play(edit self, move: Move) {
   timing = @plan.zone.timing
   match move {
@@ -62,29 +84,43 @@ fn World.play(edit self, move: Move) {
       cache(edit @old_uses, @served.sign_with, @expiry(timing.max_record_ttl))
       @served = @plan.key_set()
       @served_version = @plan.zone.version
+      for edit queued in @parent_queue {
+        if queued.deadline is none and queued.key != @served.delegate_to {
+          queued.deadline = @now + timing.parent_delay * 1s
+        }
+      }
     }
     :signer_confirms => @send(:signer_serves(@served_version))
-    :parent_acts => {
+    :parent_queues => {
       // It only trusts a request that's signed by the key that it names (RFC 7344, section 4.1).
       if not cds_signing_keys(@served).has(@delegation) { return }
-      cache(edit @old_uses, @delegation, @expiry(timing.delegation_ttl))
-      @delegation = @served.delegate_to
+      @parent_queue.push_unique(Queued { key: @served.delegate_to })
+    }
+    :parent_acts_on_oldest => @delegate_oldest()
+    :parent_acts => {
+      @play(:parent_queues)
+      @delegate_while(_ => true)
     }
     :operator_confirms => @send(:parent_names(@delegation))
-    :everyone_hurries => {
-      @now = max(@now, @plan.zone.due_at else @now)
-      hurried: List<Move> = [
-        :job_runs,
-        :signer_fetches,
-        :signer_confirms,
-        :parent_acts,
-        :operator_confirms,
-      ]
-      for next in hurried { @play(next) }
-    }
+    :everyone_hurries => @hurry(:parent_acts)
+    :all_but_parent_hurry => @hurry(:parent_queues)
   }
 
+  now = @now
+  @delegate_while(queued => queued.deadline is some(deadline) and deadline <= now)
   expect rules.is_valid(@plan) and @validates()
+}
+
+fn World.hurry(edit self, by_parent: Move) {
+  @now = max(@now, @plan.zone.due_at else @now)
+  hurried: List<Move> = [
+    :job_runs,
+    :signer_fetches,
+    :signer_confirms,
+    by_parent,
+    :operator_confirms,
+  ]
+  for next in hurried { @play(next) }
 }
 
 // Only an answer's latest expiry matters, so a long run keeps just a few entries.
@@ -104,10 +140,12 @@ fn World.validates(self) -> Bool {
   key_lists = still_cached(@old_key_lists, @now) + [@served.publish]
   needed = still_cached(@old_uses, @now) + [@served.sign_with, @delegation]
   key_lists.all(keys => needed.all(one => keys.has(one)))
+    and @parent_queue.all(queued => @served.publish.has(queued.key))
 }
 
 test "every resolver validates, whatever happens in whatever order" (
   ttls: [Seconds; 4],
+  parent_delay: Delay,
   rounds: List<(KeyNumber, List<Move>)>,
 ) {
   var world = World(Timing {
@@ -115,6 +153,7 @@ test "every resolver validates, whatever happens in whatever order" (
     max_record_ttl: ttls[1],
     delegation_ttl: ttls[2],
     margin: ttls[3],
+    parent_delay,
   })
 
   for (number, moves) in rounds {
@@ -136,4 +175,25 @@ test "each request to the parent is signed by the key that the parent still name
   world.play(:abort)
   for _ in 0..2 { world.play(:everyone_hurries) }
   expect world.served.delegate_to == key(1) and cds_signing_keys(world.served).has(key(2))
+}
+
+// Few of the runs above are aborted at just this point, so these all are.
+test "an abort withdraws no key that a slow parent names or will name" (
+  ttl: Seconds,
+  parent_delay: Delay,
+  before: List<Move>,
+  after: List<Move>,
+) {
+  var world = World(Timing {
+    key_ttl: ttl,
+    max_record_ttl: ttl,
+    delegation_ttl: ttl,
+    margin: 0,
+    parent_delay,
+  })
+
+  world.play(:start(2))
+  for _ in 0..3 { world.play(:all_but_parent_hurry) }
+  for move in before + [Move.abort] + after { world.play(move) }
+  for _ in 0..4 { world.play(:all_but_parent_hurry) }
 }
