@@ -1,10 +1,9 @@
 # Notes
 
 ## Open questions about the spec
-- **Should an abort wait longer for the parent?** If the parent was asked for the new key and hasn't
-  acted yet, it still serves the old record, so that's easy to confirm. The new key is then
-  withdrawn, and the zone fails if the parent acts late. A zone could have a longest time for its
-  parent to act, which the withdrawal would also wait for.
+- **Can a parent act on its requests out of order?** It's assumed not to. An abort has no hold once
+  the parent has been confirmed for the new key, so a parent that went back to the old key, and then
+  replayed an earlier request for the new one, could still break the zone.
 - **Should removing an operator end the signers' keys that they issued?** It doesn't, so that
   signers go on working. One who kept a copy can still confirm a version that isn't served yet,
   which starts the next wait early. Issue those zones new keys when someone leaves.
@@ -21,6 +20,8 @@
 4. An abort returns only to a state where both of those still hold.
 5. No resolver fails to validate the zone, whatever mix of unexpired records it has cached.
 6. A signer can fetch and confirm its own zone's keys, and do nothing else.
+7. If the parent acts within `parent_delay`, and an operator only confirms a record that it's
+   serving, no abort withdraws a key that it names or will name.
 
 ## Other rules
 - A step is complete at its confirmation, so a signer that fetches and never confirms holds its plan
@@ -34,6 +35,10 @@
   confirmation while it's slow. Only the margin covers that.
 - An abort begins at once, even if the last step is unconfirmed, and lifts any postponement.
   It's refused once the old key has been retired. Aborting again changes nothing.
+- During an abort's hold for the parent, `wrong_delegation` and `signer_behind` come before
+  `parent_may_still_act`. Nothing moves `parent_settled_at`, and reaching it confirms nothing. It's
+  shown until the next rollover. If the clock was set back to before `delegate_to_old` ran, the
+  hold counts from when it ran.
 - A postponement holds back an abort's steps too. It has to be to a future time, and replaces the
   last one, so it can be shortened. No confirmation ends it. It's refused once the last step has
   run.
@@ -44,9 +49,9 @@
 - A signer that confirms any version but the latest gets 409 `wrong_version`, and should fetch
   again.
 - Zone names are in ASCII, and ignore case and a final dot. One with a slash, as in RFC 2317, is
-  refused. TTLs and margins are 0 to 2^31 - 1.
+  refused. TTLs, margins and `parent_delay` are 0 to 2^31 - 1.
 - A zone's timing can't be edited. Remove the zone between rollovers, and register it again. If a
-  TTL has been lowered, first let the old one run out.
+  TTL has been lowered, first let the old one run out. A zone from before `parent_delay` has 0.
 - A zone has one signer's key, so issuing another ends the last. It also ends when the zone is
   removed, but not when the operator who issued it is, or changes their password.
 - If another program has left a zone's plan breaking the rules, its signer gets a 500 and no keys.

@@ -14,13 +14,21 @@ holds public keys. NOTES.md has the open questions and the finer rules.
 An abort undoes the steps that have run, by `sign_with_old`, `delegate_to_old` and `withdraw_new`.
 The new key stays published until no cached signature or delegation can need it.
 
+A parent that hasn't yet acted on `delegate_to_new` still serves the old DS record, so seeing that
+record proves nothing. A zone's `parent_delay` says how long its parent may still act on a request
+after the signer has stopped making it, and is 0 if it's left out. If `delegate_to_new` had run but
+wasn't complete at the abort, the parent can't be confirmed for `delegate_to_old` until that long
+after the signer first confirmed the step. The rollover shows that moment as `parent_settled_at`,
+which is otherwise null, and an earlier confirmation gets 409 `parent_may_still_act`.
+
 ## Running it
 With Postgres 14 or later installed, this serves http://127.0.0.1:8080 on a development database:
 
     ADMIN_NAME=admin ADMIN_PASSWORD='choose a long password' stet run
 
 `stet release` builds the program for production. It also reads DATABASE_URL, HOST, PORT and HOSTS,
-and any number of copies can share a database.
+and any number of copies can share a database. Stop any copy from before `parent_delay` when you
+upgrade, since it doesn't keep the hold. It won't start again on the upgraded database.
 
 An operator logs in, registers a zone, gets a key for its signer, and asks for a rollover. Times are
 in seconds, and the margin has to cover a change reaching every name server, the parent's too:
@@ -32,7 +40,8 @@ in seconds, and the margin has to cover a change reaching every name server, the
 
     curl $api/zones -H "$operator" --json '{"name": "example.com",
       "key": "257 3 15 l02Woi0iS8Aa25FQkUd9RMzZHJpBoRQwAQEX1SxZJA4=",
-      "timing": {"key_ttl": 3600, "max_record_ttl": 86400, "delegation_ttl": 86400, "margin": 600}}'
+      "timing": {"key_ttl": 3600, "max_record_ttl": 86400, "delegation_ttl": 86400, "margin": 600,
+        "parent_delay": 259200}}'
     signer="Authorization: Bearer $(curl -s $api/zones/example.com/signer-key -H "$operator" \
       --json '{"password": "choose a long password"}' | field key)"
     curl $api/zones/example.com/rollover -H "$operator" \
@@ -58,7 +67,7 @@ still names has signed it. It signs all other records with `sign_records_with`.
 | `POST /zones/:name/rollover` | `new_key` | Starts a rollover |
 | `POST /zones/:name/rollover/postpone` | `until`, in RFC 3339 | Runs no step before then |
 | `POST /zones/:name/rollover/abort` | | Goes back to the old key |
-| `POST /zones/:name/delegation` | `ds` | Confirms that the parent serves this DS record, and has no other change pending |
+| `POST /zones/:name/delegation` | `ds` | Confirms that the parent serves this DS record |
 | `POST /zones/:name/signer-key` | `password` | Issues the signer's key. `DELETE` revokes it |
 | `GET /signer/keys` | | For a signer: its zone's key set |
 | `POST /signer/confirm` | `version` | For a signer: it serves that version |

@@ -27,6 +27,19 @@ pub spec fn keeps_dates(before: Plan, after: Plan, event: Event, now: Moment) ->
     }
 }
 
+// A hold for the parent ends `parent_delay` after the signer's first confirmation that it no longer
+// asks for the new key. Nothing else sets or moves that moment, and a new rollover has none.
+pub spec fn keeps_parent_settled_at(before: Plan, after: Plan, event: Event, now: Moment) -> Bool {
+  settled_at = before.rollover?.parent_settled_at
+  after.rollover?.parent_settled_at == match event {
+    :start(_) => none
+    :signer_serves(_) if settled_at is none and rules.is_held_for_parent(before) => some(
+      max(now, ran_at(before, :delegate_to_old) else now) + before.zone.timing.parent_delay * 1s
+    )
+    else => settled_at
+  }
+}
+
 // Only the signer says which version it serves, and nothing changes a zone's name.
 pub spec fn keeps_zone(before: Plan, after: Plan, event: Event) -> Bool {
   after.zone.name == before.zone.name
@@ -69,6 +82,8 @@ pub spec fn refusal(plan: Plan, event: Event, now: Moment) -> Refusal? {
       :wrong_delegation
     :parent_names(_) if awaits_parent(plan) and plan.zone.signer_version != plan.zone.version =>
       :signer_behind
+    :parent_names(_) if awaits_parent(plan) and not is_parent_settled(plan, now) =>
+      :parent_may_still_act
     :postpone(_) if not is_under_way => :no_rollover
     :postpone(_) if has_run(plan, :retire_old) or has_run(plan, :withdraw_new) => :too_late
     :postpone(until) if until <= now => :time_has_passed
@@ -80,6 +95,11 @@ pub spec fn refusal(plan: Plan, event: Event, now: Moment) -> Refusal? {
 
 spec fn awaits_parent(plan: Plan) -> Bool {
   rules.is_unconfirmed(plan, :delegate_to_new) or rules.is_unconfirmed(plan, :delegate_to_old)
+}
+
+spec fn is_parent_settled(plan: Plan, now: Moment) -> Bool {
+  not rules.is_held_for_parent(plan)
+    or (plan.rollover?.parent_settled_at is some(settled_at) and settled_at <= now)
 }
 
 // ## Calls of Plan.apply, for proofs

@@ -61,5 +61,11 @@ pub Migrations is db.Schema {
       "add_zone_parent_delay",
       "alter table zone add column parent_delay bigint not null default 0",
     ),
+
+    // An older build would let a slow parent be confirmed early, so it mustn't start.
+    db.step(
+      "add_rollover_parent_settled_at",
+      "alter table rollover add column parent_settled_at timestamptz",
+    ).block_rollback(),
   ]
 }

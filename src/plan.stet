@@ -38,6 +38,8 @@ pub data Rollover {
   requested_at: Moment,
   postponed_until: Moment? = none,
   aborted_at: Moment? = none,
+  // When an abort's hold for the parent ends, once that's known.
+  parent_settled_at: Moment? = none,
 }
 
 pub Rollover is Row
@@ -113,6 +115,19 @@ fn Plan.next_due(self) -> Moment? {
   if @rollover?.postponed_until is some(until) { max(safe_at, until) } else { safe_at }
 }
 
+// Returns whether an abort has to outwait a request for the new key that may be in the parent's
+// queue. Until the parent gets to that, it serves the old record just as if nothing were pending.
+fn Plan.has_parent_hold(self) -> Bool {
+  @zone.timing.parent_delay > 0
+    and @has_run(:delegate_to_old)
+    and @completed_at(:delegate_to_new) is none
+}
+
+fn Plan.parent_may_still_act(self, now: Moment) -> Bool {
+  settled_at = @rollover?.parent_settled_at else return @has_parent_hold()
+  now < settled_at
+}
+
 pub type Awaited = time | signer | parent
 
 // Returns what the rollover needs in order to go on, or none if there's none under way.
@@ -183,6 +198,7 @@ pub type Refusal =
   | wrong_version
   | wrong_delegation
   | signer_behind
+  | parent_may_still_act
   | no_rollover
   | time_has_passed
   | too_late
@@ -207,6 +223,9 @@ pub fn Plan.apply(edit self, event: Event, now: Moment) {
   claim if succeeds { changes.keeps_postponement(old self, self, event) }
   claim if succeeds { changes.keeps_dates(old self, self, event, now) }
   claim if succeeds { changes.keeps_zone(old self, self, event) }
+  claim if succeeds and rules.is_valid(old self) {
+    changes.keeps_parent_settled_at(old self, self, event, now)
+  }
 
   // An accepted confirmation or request takes effect.
   claim if succeeds and rules.is_valid(old self) { changes.completes(old self, self, event, now) }
@@ -312,6 +331,16 @@ fn Plan.confirm_signer(edit self, version: Int, now: Moment) {
   if version != @zone.version { fail Refusal.wrong_version }
   @zone.signer_version = version
   if @current() is some(action) and not action.needs_parent { @complete_if_run(action, now) }
+  if @has_parent_hold() { @date_parent_hold(now) }
+}
+
+// The signer has stopped asking for the new key. As with a step's wait, a repeat changes nothing,
+// and a clock that has been set back doesn't shorten the hold.
+fn Plan.date_parent_hold(edit self, now: Moment) {
+  ran_at = @step(:delegate_to_old)?.ran_at else panic("a hold begins with that step")
+  settled_at = max(now, ran_at) + @zone.timing.parent_delay * 1s
+  edit rollover = @rollover else panic("a step has run")
+  if rollover.parent_settled_at is none { rollover.parent_settled_at = settled_at }
 }
 
 fn Plan.confirm_parent(edit self, key: Dnskey, now: Moment) {
@@ -320,6 +349,7 @@ fn Plan.confirm_parent(edit self, key: Dnskey, now: Moment) {
   if key != @key_set().delegate_to { fail Refusal.wrong_delegation }
   if @current() is some(action) and action.needs_parent {
     if @awaited() is some(:signer) { fail Refusal.signer_behind }
+    if @parent_may_still_act(now) { fail Refusal.parent_may_still_act }
     @complete_if_run(action, now)
   }
 }

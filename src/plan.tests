@@ -178,6 +178,39 @@ test "an abort keeps the new key until the old delegation is back in every cache
   expect plan.steps.size == 4 and not plan.is_aborted()
 }
 
+// The parent may take 1,000 s. It's asked for the new key, and for the old one again at second 101.
+fn asking_slow_parent_to_go_back() -> Plan {
+  var plan = started(Timing { ..usual_timing, parent_delay: 1_000 })
+  plan.finish_steps(2)
+  _ = plan.run_next()
+  if each(true, false) { plan.apply(:signer_serves(4), at(30)) }
+  plan.apply(:abort, at(100))
+
+  // Neither of these is about the step that the hold goes by.
+  plan.apply(:parent_names(key(2)), at(100))
+  plan.finish_steps(1)
+  plan.apply(:signer_serves(5), at(101))
+  expect plan.run_next() == at(101) and plan.rollover?.parent_settled_at is none
+  plan
+}
+
+test "a hold for the parent ends parent_delay after the signer's confirmation, to the microsecond" {
+  var plan = asking_slow_parent_to_go_back()
+  plan.apply(:signer_serves(6), at(200))
+  plan.apply(:signer_serves(6), at(300))
+  expect plan.rollover?.parent_settled_at == at(1_200) and plan.zone.due_at is none
+  expect plan.apply(:parent_names(key(1)), at(1_200) - 1us) fails :parent_may_still_act
+
+  plan.apply(:parent_names(key(1)), at(1_200))
+  expect plan.zone.due_at == at(1_245)
+}
+
+test "a clock that's set back doesn't shorten a hold for the parent" {
+  var plan = asking_slow_parent_to_go_back()
+  plan.apply(:signer_serves(6), at(-100))
+  expect plan.rollover?.parent_settled_at == at(1_101)
+}
+
 test "a second abort changes nothing" {
   var plan = aborted_after(each(1..4))
   plan.finish_steps(1)

@@ -19,6 +19,7 @@ type Move =
   | parent_queues
   | parent_acts_on_oldest
   | parent_acts
+  | operator_waits
   | operator_confirms
   | everyone_hurries
   | all_but_parent_hurry
@@ -101,9 +102,10 @@ fn World.play(edit self, move: Move) {
       @play(:parent_queues)
       @delegate_while(_ => true)
     }
+    :operator_waits => @now = max(@now, @plan.rollover?.parent_settled_at else @now)
     :operator_confirms => @send(:parent_names(@delegation))
-    :everyone_hurries => @hurry(:parent_acts)
-    :all_but_parent_hurry => @hurry(:parent_queues)
+    :everyone_hurries => @hurry([:parent_acts, :operator_waits])
+    :all_but_parent_hurry => @hurry([:parent_queues])
   }
 
   now = @now
@@ -111,16 +113,11 @@ fn World.play(edit self, move: Move) {
   expect rules.is_valid(@plan) and @validates()
 }
 
-fn World.hurry(edit self, by_parent: Move) {
+fn World.hurry(edit self, for_parent: [Move]) {
   @now = max(@now, @plan.zone.due_at else @now)
-  hurried: List<Move> = [
-    :job_runs,
-    :signer_fetches,
-    :signer_confirms,
-    by_parent,
-    :operator_confirms,
-  ]
-  for next in hurried { @play(next) }
+  for next in [Move.job_runs, Move.signer_fetches, Move.signer_confirms] { @play(next) }
+  for next in for_parent { @play(next) }
+  @play(:operator_confirms)
 }
 
 // Only an answer's latest expiry matters, so a long run keeps just a few entries.
@@ -196,4 +193,7 @@ test "an abort withdraws no key that a slow parent names or will name" (
   for _ in 0..3 { world.play(:all_but_parent_hurry) }
   for move in before + [Move.abort] + after { world.play(move) }
   for _ in 0..4 { world.play(:all_but_parent_hurry) }
+
+  for _ in 0..4 { world.play(:everyone_hurries) }
+  expect world.plan.current() is none and world.served.publish == [world.delegation]
 }

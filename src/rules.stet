@@ -19,6 +19,7 @@ pub fn is_valid(plan: Plan) -> Bool {
   rollover.old_key != rollover.new_key
     and has_steps_forward(plan, rollover)
     and has_steps_back(plan, rollover)
+    and outwaits_parent(plan, rollover)
 }
 
 fn has_steps_forward(plan: Plan, rollover: Rollover) -> Bool {
@@ -52,6 +53,25 @@ fn has_steps_back(plan: Plan, rollover: Rollover) -> Bool {
       and follows(plan, :delegate_to_old, completed_at(plan, :sign_with_old), 0)
       and follows(plan, :withdraw_new, completed_at(plan, :delegate_to_old), longer_ttl + margin)
   }
+}
+
+// Returns whether the parent was asked to go back while it may have had a request for the new key
+// in its queue.
+pub fn is_held_for_parent(plan: Plan) -> Bool {
+  has_run(plan, :delegate_to_new)
+    and completed_at(plan, :delegate_to_new) is none
+    and has_run(plan, :delegate_to_old)
+    and plan.zone.timing.parent_delay != 0
+}
+
+// Returns whether any hold for the parent is long enough, and it wasn't confirmed during that.
+fn outwaits_parent(plan: Plan, rollover: Rollover) -> Bool {
+  confirmed = completed_at(plan, :delegate_to_old)
+  settled = rollover.parent_settled_at else return confirmed is none or not is_held_for_parent(plan)
+  is_held_for_parent(plan)
+    and ran_at(plan, :delegate_to_old) is some(ran)
+    and ran + plan.zone.timing.parent_delay * 1s <= settled
+    and settled <= (confirmed else settled)
 }
 
 fn lacks(plan: Plan, action: Action) -> Bool { not plan.steps.has(action.name) }

@@ -1,10 +1,14 @@
 // Aborts a rollover on the real server, for a zone whose parent takes three days to act.
 
 import keys
-import server/scenarios { TestClient, becomes_true, move_clock }
+import tasks
+import server/scenarios { TestClient, becomes_true, consistently, kill, move_clock, start, wait }
 import ./main { with_server }
 import ./plan { Timing }
-import ./scene { abort, confirm_delegation, log_in, new_signer, roll, serve, version }
+import ./scene {
+  abort, confirm, confirm_delegation, log_in, new_signer, roll, rollover_field, rollover_time,
+  serve, version,
+}
 
 with scenarios
 with Keys, keys.KeyChecks = scene.fake_keys()
@@ -43,5 +47,78 @@ test "the old delegation can't be confirmed while the parent may still act on th
     ask_for_old_delegation(admin, signer)
     serve(signer, 6, [1, 2], 1, 1)
     expect confirm_delegation(admin, 1).status() == 409
+    expect rollover_field(admin, "waiting_for") == "parent"
+    settled_at = rollover_time(admin, "parent_settled_at")
+    expect 259_200s <= settled_at - rollover_time(admin, "steps.5.ran_at") < 259_202s
+
+    before = admin.get("/zones/example.com").body
+    move_clock(259_199s)
+    refused = confirm_delegation(admin, 1)
+    expect refused.status() == 409 and refused.text_at("code") == "parent_may_still_act"
+    expect admin.get("/zones/example.com").body == before
+
+    wait(1s)
+    expect confirm_delegation(admin, 1).status() == 200
+    move_clock(86_999s)
+    serve(signer, 7, [1], 1, 1)
+    scene.expect_prompt(admin, 6, 87_000s)
+    expect rollover_time(admin, "parent_settled_at") == settled_at
+    expect roll(admin).json_at("rollover.parent_settled_at") == "null"
+  })
+}
+
+fn has_no_settled_at(admin: TestClient) -> Bool {
+  admin.get("/zones/example.com").json_at("rollover.parent_settled_at") == "null"
+}
+
+test "a hold counts from the signer's first confirmation, and its end confirms nothing" {
+  with_server(() => {
+    (admin, signer) = waiting_for_parent()
+    ask_for_old_delegation(admin, signer)
+    move_clock(1_000s)
+    expect has_no_settled_at(admin)
+    expect confirm_delegation(admin, 1).text_at("code") == "signer_behind"
+
+    expect confirm(signer, 6).status() == 204
+    settled_at = rollover_time(admin, "parent_settled_at")
+    expect 260_200s <= settled_at - rollover_time(admin, "steps.5.ran_at") < 260_202s
+
+    move_clock(500s)
+    replies = tasks.map_index(4, i => match i {
+      0 => confirm(signer, 6)
+      1 => abort(admin)
+      2 => scene.postpone(admin, "{settled_at + 1h}")
+      else => confirm_delegation(admin, 1)
+    })
+
+    expect replies.map(reply => reply.status()) == [204, 200, 200, 409]
+    kill()
+    start([])
+    expect rollover_time(admin, "parent_settled_at") == settled_at
+    expect confirm_delegation(admin, 2).text_at("code") == "wrong_delegation"
+
+    move_clock(999_500s)
+    expect consistently(3s, () => rollover_field(admin, "waiting_for") == "parent")
+    serve(signer, 6, [1, 2], 1, 1)
+  })
+}
+
+test "there's no hold once the parent was confirmed for the new key" {
+  with_server(() => {
+    (admin, signer) = waiting_for_parent()
+    expect confirm_delegation(admin, 2).status() == 200 and has_no_settled_at(admin)
+    ask_for_old_delegation(admin, signer)
+    serve(signer, 6, [1, 2], 1, 1)
+    expect has_no_settled_at(admin)
+    expect confirm_delegation(admin, 1).status() == 200 and has_no_settled_at(admin)
+  })
+}
+
+test "there's no hold with a delay of 0" {
+  with_server(() => {
+    (admin, signer) = waiting_for_parent(0)
+    ask_for_old_delegation(admin, signer)
+    serve(signer, 6, [1, 2], 1, 1)
+    expect confirm_delegation(admin, 1).status() == 200 and has_no_settled_at(admin)
   })
 }

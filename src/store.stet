@@ -144,6 +144,10 @@ pub fn to_error(refusal: Refusal) -> error.Error {
     )
     :signer_behind =>
       error.conflict("The signer hasn't confirmed the latest key set.", code: "signer_behind")
+    :parent_may_still_act => error.conflict(
+      "The parent may still act on the request for the new key.",
+      code: "parent_may_still_act",
+    )
     :no_rollover => error.conflict("No rollover is under way.", code: "no_rollover")
     :time_has_passed => error.bad_request("That time has passed.", code: "time_has_passed")
     :too_late => error.conflict("The rollover's last step has run.", code: "too_late")

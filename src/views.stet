@@ -77,6 +77,7 @@ pub data RolloverView {
   requested_at: Moment,
   postponed_until: Moment?,
   aborted_at: Moment?,
+  parent_settled_at: Moment?,
   steps: List<StepView>,
 }
 
@@ -142,6 +143,7 @@ fn rollover_view(whole: Plan, rollover: Rollover) -> RolloverView {
     requested_at: rollover.requested_at,
     postponed_until: rollover.postponed_until,
     aborted_at: rollover.aborted_at,
+    parent_settled_at: rollover.parent_settled_at,
     steps: Action.all.filter_map(action => step_view(whole, action)),
   }
 }

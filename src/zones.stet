@@ -83,7 +83,7 @@ fn abort(_: Operator, edit tx: Tx, name: dns.Name) -> ZoneView {
 
 data Delegation is Json { ds: Text }
 
-// The operator has seen the parent serve this record, and knows of no other change that's pending.
+// The operator has seen the parent serve this record.
 fn confirm_delegation(_: Operator, edit tx: Tx, name: dns.Name, seen: Delegation) -> ZoneView {
   claim if succeeds {
     any store.apply(_, _, event) returned _ {
