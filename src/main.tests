@@ -49,6 +49,37 @@ test "a zone with a bad name or TTL is refused" {
   })
 }
 
+test "a damaged RSA key gets the 400 that any bad key does" {
+  with_server(() => {
+    admin = log_in()
+    body = zone_body("example.com").replace("{key(1)}", samples.whole_rsa_text())
+    expect admin.post("/zones", body).status() == 201
+
+    damaged = [
+      samples.cut_rsa_text(),
+      samples.rsa_text([0; 260], 0),
+      samples.rsa_text([0, 0, 3, 1, 0, 1], 256),
+      samples.rsa_text([4, 0, 1, 0, 1], 256),
+      samples.rsa_text([3, 1, 0, 1, 0], 255),
+    ]
+    for text in damaged {
+      for reply in offer_key(admin, text) { expect reply.status() == 400 }
+      expect offer_key(admin, text).map(reply => reply.text_at("message"))
+        == offer_key(admin, "257 3 8 ?").map(reply => reply.text_at("message"))
+    }
+
+    for reply in offer_key(admin, samples.rsa_text([1, 3], 160)) { expect reply.status() == 201 }
+  })
+}
+
+// Sends a key as another zone's first, and as the new key of example.com.
+fn offer_key(operator: TestClient, text: Str) -> List<Reply> {
+  [
+    operator.post("/zones", zone_body("other.example").replace("{key(1)}", text)),
+    operator.post("/zones/example.com/rollover", json.object().put("new_key", text).finish()),
+  ]
+}
+
 test "a zone's parent_delay is shown with its timing, and is 0 if it's left out" {
   with_server(() => {
     admin = log_in()
