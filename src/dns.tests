@@ -41,6 +41,49 @@ test "a key that can't sign a whole zone is refused" {
   expect Dnskey.read(each("", "257 3 15", "257 3 15 l02Woi0i", "257 3 15 ?")) is none
 }
 
+table Rsa    | number: u8 {
+  sha1       | 5
+  sha1_nsec3 | 7
+  sha256     | 8
+  sha512     | 10
+}
+
+fn reads(algorithm: Rsa, public_key: [u8]) -> Bool {
+  Dnskey.read("257 3 {algorithm.number} {codec.base64(public_key)}") is not none
+}
+
+fn number(first: u8, size: Size) -> List<u8> {
+  List.filled_by(size, at => if at == 0 { first } else { u8(0) })
+}
+
+const usual_bits: List<Int> = [1_024, 1_280, 1_536, 2_048, 3_072, 4_096]
+
+test "an RSA key that's cut short or runs on is refused, unless its modulus has a usual size" (
+  algorithm: Rsa,
+  exponent_size: u8,
+) {
+  whole = [exponent_size] + List.filled(1_100, u8(0xC1))
+  accepted =
+    List.filled_by(whole.size, size => size).filter(size => reads(algorithm, whole[..size]))
+  expected = usual_bits.map(bits => 1 + Int(exponent_size) + bits / 8)
+  expect accepted == if exponent_size == 0 { [] } else { expected }
+}
+
+type ExponentSize = u8 where it >= 1
+
+test "an RSA key is accepted only in its shortest encoding" (
+  algorithm: Rsa,
+  exponent_size: ExponentSize,
+  exponent_first: u8,
+  modulus_first: u8,
+) {
+  for bits in usual_bits {
+    numbers = number(exponent_first, Int(exponent_size)) + number(modulus_first, bits / 8)
+    expect reads(algorithm, [exponent_size] + numbers) == (exponent_first > 0 and modulus_first > 0)
+    expect not reads(algorithm, [0, 0, exponent_size] + numbers)
+  }
+}
+
 test "DS records are compared by their data" {
   expect is_same_ds("3613 15 2 3aa5ab37", " 3613\t15 2 3AA5 AB37")
   expect not is_same_ds("3613 15 2 3aa5ab37", each("", "3613 15 2 3aa5ab38", "361 315 2 3aa5ab37"))
