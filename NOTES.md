@@ -7,9 +7,6 @@
 - **Should removing an operator end the signers' keys that they issued?** It doesn't, so that
   signers go on working. One who kept a copy can still confirm a version that isn't served yet,
   which starts the next wait early. Issue those zones new keys when someone leaves.
-- **Should RSA keys be held to the usual sizes?** They aren't, since odd sizes are legal. So one
-  that was cut short when it was pasted is accepted, and given to the signer with a wrong DS record.
-  Allowing only 1,024, 2,048, 3,072 and 4,096 bits would catch nearly all of those.
 
 ## Rules that must always hold
 1. No step runs before the previous step's completion time plus the wait that the plan computed from
@@ -22,6 +19,8 @@
 6. A signer can fetch and confirm its own zone's keys, and do nothing else.
 7. If the parent acts within `parent_delay`, and an operator only confirms a record that it's
    serving, no abort withdraws a key that it names or will name.
+8. A key that's already stored keeps working, whatever its form. Its zone is shown and served, and
+   can finish, abort or start a rollover.
 
 ## Other rules
 - A step is complete at its confirmation, so a signer that fetches and never confirms holds its plan
@@ -44,7 +43,8 @@
   run.
 - A zone has one rollover at a time, and only the latest is kept. The log has a line for each step.
 - A key is a DNSKEY record's data, with flags 257 and algorithm 5, 7, 8, 10 or 13 to 16. A new key
-  has to differ from the current one, and have the same algorithm.
+  has to differ from the current one, and have the same algorithm. Keys are compared as records, so
+  a stored RSA key in a longer encoding can be rolled to its shortest one.
 - DS records have SHA-256 digests, and a confirmation has to give that form.
 - A signer that confirms any version but the latest gets 409 `wrong_version`, and should fetch
   again.

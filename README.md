@@ -47,6 +47,10 @@ in seconds, and the margin has to cover a change reaching every name server, the
     curl $api/zones/example.com/rollover -H "$operator" \
       --json '{"new_key": "257 3 15 zPnZ/QwEe7S8C5SPz2OfS5RR40ATk2/rYnE9xHIEijs="}'
 
+An RSA key has to be one length byte that isn't zero, an exponent of that length, and a modulus of
+128, 160, 192, 256, 384 or 512 bytes, and neither number may begin with a zero byte. Damage that
+keeps this form isn't caught, such as a changed character, or a cut that leaves one of those sizes.
+
 The signer polls for its keys, and confirms each version once it has re-signed the zone and serves
 it. The operator watches:
 

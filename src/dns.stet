@@ -67,6 +67,24 @@ fn is_key_size(algorithm: u8, bytes: Int) -> Bool {
   }
 }
 
+// A key that an operator may give a zone. A stored key may be from before an RSA key's form was
+// checked, and its zone has to keep working, so Dnskey itself mustn't ask for this.
+pub type NewKey = Dnskey
+  where it.is_well_formed(),
+    "must be a DNSKEY record's data: 257 3, a known algorithm, and a key of the right size"
+
+// An RSA key is its exponent's length, its exponent and its modulus (RFC 3110). Few sizes are
+// allowed, so that a key that was cut short seldom has one, and only the shortest encoding.
+fn Dnskey.is_well_formed(self) -> Bool {
+  if @algorithm is not 5 | 7 | 8 | 10 { return true }
+  exponent_size = Int(@public_key.first() else return false)
+  modulus_at = 1 + exponent_size
+  exponent_size > 0
+    and @public_key.size - modulus_at is 128 | 160 | 192 | 256 | 384 | 512
+    and @public_key[1] != 0
+    and @public_key[modulus_at] != 0
+}
+
 // Returns the data of the DS record by which the parent names this key, with a SHA-256 digest
 // (RFC 4509).
 pub fn Dnskey.ds(self, zone: Name) -> Text {

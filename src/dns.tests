@@ -1,3 +1,5 @@
+import json
+
 test "a name has one spelling" {
   name = Name.read(each("example.com", "Example.COM", "example.com.")) else panic("it's valid")
   expect "{name}" == "example.com"
@@ -49,7 +51,8 @@ table Rsa    | number: u8 {
 }
 
 fn reads(algorithm: Rsa, public_key: [u8]) -> Bool {
-  Dnskey.read("257 3 {algorithm.number} {codec.base64(public_key)}") is not none
+  text = "257 3 {algorithm.number} {codec.base64(public_key)}"
+  json.try_decode<NewKey>(json.quote(text)) is not none
 }
 
 fn number(first: u8, size: Size) -> List<u8> {

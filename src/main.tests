@@ -3,6 +3,7 @@
 import json
 import keys
 import sim
+import sql
 import tasks
 import server/db { Schema }
 import server/scenarios {
@@ -20,11 +21,15 @@ import ./samples { key }
 with scenarios
 with Keys, keys.KeyChecks = scene.fake_keys()
 
-pub fn with_server(steps: fn()) {
+pub fn with_server(steps: fn()) { with_database(database.Migrations.steps, [], steps) }
+
+// The server runs any other migrations as it starts.
+pub fn with_database(migrated: [db.Step], inserts: [Sql], steps: fn()) {
   test_db.run(
     main,
-    database.Migrations.steps,
+    migrated,
     settings: ["ADMIN_NAME=admin", "ADMIN_PASSWORD={scene.password}"],
+    inserts: inserts,
     steps,
   )
 }
@@ -64,8 +69,8 @@ test "a damaged RSA key gets the 400 that any bad key does" {
     ]
     for text in damaged {
       for reply in offer_key(admin, text) { expect reply.status() == 400 }
-      expect offer_key(admin, text).map(reply => reply.text_at("message"))
-        == offer_key(admin, "257 3 8 ?").map(reply => reply.text_at("message"))
+      expect offer_key(admin, text).map(reply => copy reply.body)
+        == offer_key(admin, "257 3 8 ?").map(reply => copy reply.body)
     }
 
     for reply in offer_key(admin, samples.rsa_text([1, 3], 160)) { expect reply.status() == 201 }

@@ -9,7 +9,7 @@ import server/row
 import server/row_ids { Id }
 import server/tables
 import ./changes
-import ./dns { Dnskey }
+import ./dns { NewKey }
 import ./plan { Event, Plan, Refusal, Rollover, Step, Timing, Zone }
 import ./rules
 
@@ -29,7 +29,7 @@ Steps is tables.Shared { name = "step" }
 
 pub type ZoneId = Id<Zones>
 
-pub fn add_zone(edit tx: Tx, name: dns.Name, key: Dnskey, timing: Timing) -> ZoneId {
+pub fn add_zone(edit tx: Tx, name: dns.Name, key: NewKey, timing: Timing) -> ZoneId {
   zone = Zone { name, first_key: key, timing }
   tx.execute_one<ZoneId>("""
     insert into {Zones.rows()}

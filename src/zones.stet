@@ -6,7 +6,7 @@ import server/http { Created }
 import server/owned
 import server/verbs { Verbs }
 import ./access { Operator }
-import ./dns { Dnskey }
+import ./dns { NewKey }
 import ./plan { Event, Timing }
 import ./signers
 import ./store
@@ -23,7 +23,7 @@ pub fn add_routes(edit router: http.Router<Text>) {
   router.change("POST /zones/:name/delegation", confirm_delegation)
 }
 
-data NewZone is Json { name: dns.Name, key: Dnskey, timing: Timing }
+data NewZone is Json { name: dns.Name, key: NewKey, timing: Timing }
 
 fn register(_: Operator, edit tx: Tx, new: NewZone) -> Created<ZoneView> {
   id = store.add_zone(edit tx, new.name, new.key, new.timing)
@@ -59,7 +59,7 @@ fn apply(edit tx: Tx, name: dns.Name, event: Event) -> ZoneView {
   views.zone(id, store.apply(edit tx, id, event))
 }
 
-data NewRollover is Json { new_key: Dnskey }
+data NewRollover is Json { new_key: NewKey }
 
 fn start(_: Operator, edit tx: Tx, name: dns.Name, new: NewRollover) -> Created<ZoneView> {
   claim if succeeds { was_applied(name, :start(new.new_key), result.value) }

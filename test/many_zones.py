@@ -60,8 +60,13 @@ def call(method, path, token=None, body=None, status=200, first=0):
     raise TimeoutError(path)
 
 
-def new_key(algorithm=13, size=64):
-    return f"257 3 {algorithm} {base64.b64encode(os.urandom(size)).decode()}"
+def new_key():
+    return f"257 3 13 {base64.b64encode(os.urandom(64)).decode()}"
+
+
+def largest_key():
+    exponent, modulus = b"\xff" + os.urandom(254), b"\xff" + os.urandom(511)
+    return f"257 3 8 {base64.b64encode(bytes([len(exponent)]) + exponent + modulus).decode()}"
 
 
 class Zone:
@@ -112,9 +117,9 @@ def seconds(text):
 
 def check_largest_zone():
     name = ".".join(["a" * 63] * 3 + ["a" * 61])
-    timing = dict.fromkeys(TIMING, 2**31 - 1)
-    call("POST", "/zones", admin, {"name": name, "key": new_key(8, 1027), "timing": timing}, 201)
-    started = call("POST", f"/zones/{name}/rollover", admin, {"new_key": new_key(8, 1027)}, 201)
+    timing = dict.fromkeys([*TIMING, "parent_delay"], 2**31 - 1)
+    call("POST", "/zones", admin, {"name": name, "key": largest_key(), "timing": timing}, 201)
+    started = call("POST", f"/zones/{name}/rollover", admin, {"new_key": largest_key()}, 201)
     assert started["rollover"]["steps"][3]["wait"] == 2**32 - 2
 
 

@@ -1,0 +1,95 @@
+// Starts the real server on rows that an earlier version wrote.
+
+import json
+import keys
+import sql
+import server/db { Schema }
+import server/scenarios { TestClient, becomes_true, move_clock }
+import ./database
+import ./main
+import ./samples { cut_rsa_text, whole_rsa_text }
+import ./scene { abort, confirm, log_in, new_signer, rollover_field }
+
+with scenarios
+with Keys, keys.KeyChecks = scene.fake_keys()
+
+// The first version had nine migrations.
+fn with_old_rows(inserts: [Sql], steps: fn()) {
+  main.with_database(database.Migrations.steps[..9], inserts, steps)
+}
+
+const zone_with_cut_key: Sql = """
+  insert into zone
+    (name, first_key, key_ttl, max_record_ttl, delegation_ttl, margin, version, signer_version)
+  values ('example.com', '257 3 8 AwEAAcHB' || repeat('wcHB', 82), 20, 30, 40, 5, 1, 1)
+  """
+
+// Its new key is the longest that was allowed, and all zeros.
+const rollover_to_zeros: Sql = """
+  insert into rollover (zone_id, old_key, new_key, requested_at)
+  select id, first_key, '257 3 8 ' || repeat('AAAA', 342) || 'AA==', now() from zone;
+  insert into step (zone_id, action, wait, ran_at)
+  select id, action, wait, ran_at from zone, (values ('publish_new', 0, now()),
+    ('sign_with_new', 25, null), ('delegate_to_new', 0, null), ('retire_old', 45, null))
+    as planned (action, wait, ran_at);
+  update zone set version = 2
+  """
+
+// Confirms whatever the plan asks for until it has this status, and checks the key that's left.
+fn finish(admin: TestClient, signer: TestClient, status: Str, key: Str) {
+  expect becomes_true(2m, () => {
+    fetched = signer.get("/signer/keys")
+    _ = confirm(signer, fetched.int_at("version"))
+    match rollover_field(admin, "status") {
+      "rolling" | "aborting" => {}
+      else => return true
+    }
+
+    body = json.object().put("ds", fetched.text_at("ds")).finish()
+    _ = admin.post("/zones/example.com/delegation", body)
+    move_clock(20s)
+    false
+  })
+
+  expect rollover_field(admin, "status") == status
+  expect signer.get("/signer/keys").json_at("publish") == json.encode([key])
+}
+
+fn roll_to_whole_key(admin: TestClient, signer: TestClient) {
+  body = json.object().put("new_key", whole_rsa_text()).finish()
+  retrying = admin.with_header("idempotency-key", "roll")
+  for _ in 0..2 {
+    expect retrying.post("/zones/example.com/rollover", body).status() == 201
+  }
+
+  finish(admin, signer, "completed", whole_rsa_text())
+}
+
+test "a zone with a stored key that was cut short is listed, served and rolled" {
+  with_old_rows([zone_with_cut_key], () => {
+    admin = log_in()
+    listed = admin.get("/zones")
+    expect listed.text_at("items.0.key_set.sign_records_with") == cut_rsa_text()
+    expect listed.int_at("items.0.timing.parent_delay") == 0
+
+    signer = new_signer(admin)
+    expect signer.get("/signer/keys").text_at("publish.0") == cut_rsa_text()
+    roll_to_whole_key(admin, signer)
+  })
+}
+
+test "a stored rollover between damaged keys can finish or abort, and another can follow" {
+  is_aborted = each(false, true)
+  with_old_rows([zone_with_cut_key, rollover_to_zeros], () => {
+    admin = log_in()
+    signer = new_signer(admin)
+    if is_aborted {
+      expect abort(admin).status() == 200
+      finish(admin, signer, "aborted", cut_rsa_text())
+    } else {
+      finish(admin, signer, "completed", samples.rsa_text([0; 1_027], 0))
+    }
+
+    roll_to_whole_key(admin, signer)
+  })
+}
