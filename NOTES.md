@@ -4,9 +4,6 @@
 - **Can a parent act on its requests out of order?** It's assumed not to. An abort has no hold once
   the parent has been confirmed for the new key, so a parent that went back to the old key, and then
   replayed an earlier request for the new one, could still break the zone.
-- **Should removing an operator end the signers' keys that they issued?** It doesn't, so that
-  signers go on working. One who kept a copy can still confirm a version that isn't served yet,
-  which starts the next wait early. Issue those zones new keys when someone leaves.
 
 ## Rules that must always hold
 1. No step runs before the previous step's completion time plus the wait that the plan computed from
@@ -53,7 +50,10 @@
 - A zone's timing can't be edited. Remove the zone between rollovers, and register it again. If a
   TTL has been lowered, first let the old one run out. A zone from before `parent_delay` has 0.
 - A zone has one signer's key, so issuing another ends the last. It also ends when the zone is
-  removed, but not when the operator who issued it is, or changes their password.
+  removed, but not when the operator who issued it is, or changes their password. A leaver who
+  kept a copy can still confirm versions, so issue new keys for the zones that show their name.
+- For a key from before `signer_key` was shown, `issued_by` is null if its operator had already been
+  removed at the upgrade.
 - If another program has left a zone's plan breaking the rules, its signer gets a 500 and no keys.
   Operators can still see the plan, with no warning, and it's repaired in SQL. A value that can't be
   read, such as a negative TTL, gives them a 500 too, even for its page of the list.

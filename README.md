@@ -28,7 +28,8 @@ With Postgres 14 or later installed, this serves http://127.0.0.1:8080 on a deve
 
 `stet release` builds the program for production. It also reads DATABASE_URL, HOST, PORT and HOSTS,
 and any number of copies can share a database. Stop any copy from before `parent_delay` when you
-upgrade, since it doesn't keep the hold. It won't start again on the upgraded database.
+upgrade, since it doesn't keep the hold or record who issues a signer's key. It won't start again on
+the upgraded database.
 
 An operator logs in, registers a zone, gets a key for its signer, and asks for a rollover. Times are
 in seconds, and the margin has to cover a change reaching every name server, the parent's too:
@@ -80,6 +81,9 @@ still names has signed it. It signs all other records with `sign_records_with`.
 | `POST /operators` | `name`, `password` | For an admin: adds an operator. `GET` lists them, and `DELETE /operators/:id` removes one |
 | `GET /healthz` | | Says whether the server is up, even if its database isn't |
 
+Wherever an operator is shown a zone, `signer_key` is null if it has none, and otherwise has
+`issued_by`, the operator's name, and `issued_at`. Both outlast that operator, as the key does.
+
 A change to a zone or its plan takes an `Idempotency-Key` header, so that it's safe to retry.
 
 ## What's proved
@@ -109,7 +113,8 @@ Registering it again begins a new history.
   the zone that was looked up, at the time that was read from the database. The job only tries the
   next step. What's handed over to be saved is just what that event makes of the loaded plan.
 - Apart from what the library saves, such as accounts and signers' keys, the only other writes are
-  to register and remove a zone. Removal is refused if the plan that was loaded is under way.
+  to register and remove a zone, and to record who issued its signer's key. Removal is refused if
+  the plan that was loaded is under way.
 - A signer's key is made only after a password check, for the zone that was looked up. It's given
   only that zone's keys, and a version can't be confirmed without it. Any operator can issue one.
 - In a signer's reply, the key that signs the records is published. Any key that the parent may be

@@ -67,5 +67,24 @@ pub Migrations is db.Schema {
       "add_rollover_parent_settled_at",
       "alter table rollover add column parent_settled_at timestamptz",
     ).block_rollback(),
+
+    // The library forgets an operator's name when they're removed, so this keeps a copy for as long
+    // as the key lasts. The insert reads the library's tables as they were when it was written
+    // (`stet doc MIGRATIONS.library`).
+    db.step(
+      "create_signer_key",
+      """
+        create table signer_key (
+          zone_id bigint primary key references zone on delete cascade,
+          key_id text not null unique references st_key on delete cascade,
+          issued_by text,
+          issued_at timestamptz not null);
+        insert into signer_key (zone_id, key_id, issued_by, issued_at)
+        select zone.id, st_key.id, st_member.name, st_key.made
+        from zone
+        join st_key on st_key.holder = 'tenant:device:' || zone.id
+        left join st_member on st_member.id = st_key.maker
+        """,
+    ),
   ]
 }

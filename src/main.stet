@@ -18,7 +18,13 @@ import ./store
 import ./zones
 
 // Apart from the library's own, these are the only writes, and only the first changes a plan.
-claim never uses Db.write except [store.apply, store.add_zone, store.remove_zone]
+claim never uses Db.write except [
+  store.apply,
+  store.add_zone,
+  store.remove_zone,
+  store.record_signer_key,
+]
+
 claim never uses db_group.update except [store.apply]
 
 // Nobody but a zone's signer says which keys it serves.

@@ -5,6 +5,7 @@ import keys
 import sim
 import sql
 import tasks
+import time
 import server/db { Schema }
 import server/scenarios {
   Reply, TestClient, anonymous, becomes_true, checkpoint, consistently, day, kill, move_clock,
@@ -454,6 +455,7 @@ test "a zone is removed only between rollovers, and its signer's key goes with i
     expect admin.get("/zones/example.com").status() == 404
     register(admin)
     expect signer.get("/signer/keys").status() == 401
+    expect admin.get("/zones/example.com").json_at("signer_key") == "null"
   })
 }
 
@@ -486,6 +488,72 @@ test "only an admin adds or removes an operator, whose signers go on working" {
     signer = new_signer(ann)
     expect admin.delete("/operators/{id}").status() == 204
     expect ann.get("/zones").status() == 401 and signer.get("/signer/keys").status() == 200
+  })
+}
+
+test "a zone shows who issued its signer's key and when, even once they've been removed" {
+  with_server(() => {
+    admin = log_in()
+    id = add_operator(admin, "leaver").text_at("id")
+    expect admin.post("/zones", zone_body("example.com")).json_at("signer_key") == "null"
+    register(admin, "other.example")
+
+    before = scene.database_now()
+    signer = new_signer(log_in("leaver"))
+    after = scene.database_now()
+    move_clock(1h)
+    expect admin.delete("/operators/{id}").status() == 204
+
+    shown = admin.get("/zones/example.com")
+    expect shown.text_at("signer_key.issued_by") == "leaver"
+    expect time.parse(shown.text_at("signer_key.issued_at")) is some(at) and before <= at <= after
+    expect admin.get("/zones").json_at("items.0.signer_key") == shown.json_at("signer_key")
+    expect admin.get("/zones").json_at("items.1.signer_key") == "null"
+    fetched = signer.get("/signer/keys")
+    expect fetched.status() == 200 and fetched.body == shown.json_at("key_set")
+
+    changes = [
+      confirm_delegation(admin, 1),
+      roll(admin),
+      postpone(admin, "2100-01-01T00:00:00Z"),
+      abort(admin),
+    ]
+    for reply in changes {
+      expect reply.json_at("signer_key") == shown.json_at("signer_key")
+    }
+
+    _ = new_signer(admin)
+    expect admin.get("/zones/example.com").text_at("signer_key.issued_by") == "admin"
+    expect admin.get("/zones").text_at("items.0.signer_key.issued_by") == "admin"
+    expect admin.delete("/zones/example.com/signer-key").status() == 204
+    expect admin.get("/zones/example.com").json_at("signer_key") == "null"
+    expect admin.get("/zones").json_at("items.0.signer_key") == "null"
+  })
+}
+
+test "whoever issues or revokes signers' keys at once, a zone shows the one that works" {
+  is_revoked = each(false, true)
+  with_server(() => {
+    admin = log_in()
+    register(admin)
+    names: List<Text> = ["ann", "bo", "cy"]
+    for name in names { expect add_operator(admin, name).status() == 201 }
+    operators = names.map(name => log_in(name))
+    signers = tasks.map_index(3, i => {
+      signer = new_signer(operators[i])
+      if is_revoked and i == 1 {
+        expect admin.delete("/zones/example.com/signer-key").status() == 204
+      }
+
+      signer
+    })
+
+    shown = admin.get("/zones/example.com")
+    if signers.find_where(signer => signer.get("/signer/keys").status() == 200) is some(index) {
+      expect shown.text_at("signer_key.issued_by") == names[index]
+    } else {
+      expect is_revoked and shown.json_at("signer_key") == "null"
+    }
   })
 }
 

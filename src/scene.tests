@@ -5,6 +5,7 @@ import json
 import keys { FakeKeys }
 import time
 import server/scenarios { Reply, TestClient, anonymous, as_user, becomes_true }
+import server/test_db
 import ./plan
 import ./samples { key }
 
@@ -66,6 +67,11 @@ pub fn serve(signer: TestClient, wanted: Int, publish: [u8], sign_with: u8, dele
   expect becomes_true(1m, () => version(signer) == wanted)
   expect_keys(signer.get("/signer/keys"), publish, sign_with, delegate_to)
   expect confirm(signer, wanted).status() == 204
+}
+
+pub fn database_now() -> Moment {
+  [[some(text)]] = test_db.rows("select to_json(now()) #>> '\{}'") else panic("it's one value")
+  time.parse(text) else panic("it should be a time")
 }
 
 pub fn rollover_field(operator: TestClient, field: Str) -> Text {

@@ -9,6 +9,7 @@ import server/db { Tx }
 import server/http { Request, SignedIn }
 import server/idempotency_sql
 import server/members
+import server/members_sql
 import server/verbs { Verbs }
 import ./access { Operator, accounts }
 import ./dns
@@ -52,13 +53,15 @@ fn issue_key(
   }
 
   members.confirm_caller(request, operator, given.password, accounts)
+  issuer = members_sql.get(operator.id) else fail error.new(401, "That operator has been removed.")
   idempotency_sql.write(request, operator, tx => {
     zone = store.zone_named(edit tx, name)
     sign_out(edit tx, zone)
     token = auth.new_prefixed_token("signer_")
     options = api_keys_sql.Options { sessions: accounts.sessions() }
     rights = api_keys_sql.device_key_rights(device_id(zone))
-    _ = api_keys_sql.add(edit tx, operator, "signer", token, options, rights)
+    key = api_keys_sql.add(edit tx, operator, "signer", token, options, rights)
+    store.record_signer_key(edit tx, zone, key.id, issuer.name)
     http.json_with_token(201, "key", token)
   })
 }

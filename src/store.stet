@@ -1,6 +1,7 @@
 // Reads and writes the zones and their plans.
 
 import error
+import json { Json }
 import sql { Row }
 import server/db { Tx }
 import server/db_group
@@ -26,6 +27,9 @@ Rollovers is tables.Shared { name = "rollover" }
 
 type Steps {}
 Steps is tables.Shared { name = "step" }
+
+type SignerKeys {}
+SignerKeys is tables.Shared { name = "signer_key" }
 
 pub type ZoneId = Id<Zones>
 
@@ -63,6 +67,23 @@ pub fn remove_zone(edit tx: Tx, id: ZoneId) {
 
   if load(edit tx, id).current() is not none { fail to_error(:rollover_under_way) }
   tx.must_change("delete from {Zones.rows()} where id = {id}")
+}
+
+// `issued_by` is none if the operator was removed before their name was first kept.
+pub data SignerKey { issued_by: Text?, issued_at: Moment }
+pub SignerKey is Row
+pub SignerKey is Json { writes_null = true }
+
+// The row is deleted with the key, so revoke the zone's last key first.
+pub fn record_signer_key(edit tx: Tx, id: ZoneId, key_id: Str, issued_by: Str) {
+  tx.execute("""
+    insert into {SignerKeys.rows()} (zone_id, key_id, issued_by, issued_at)
+    values ({id}, {key_id}, {issued_by}, now())
+    """)
+}
+
+pub fn signer_key(edit tx: Tx, id: ZoneId) -> SignerKey? {
+  tx.one<SignerKey>("select issued_by, issued_at from {SignerKeys.rows()} where zone_id = {id}")
 }
 
 data NamedStep is Row { action: Text, step: Step }

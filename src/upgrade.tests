@@ -93,3 +93,31 @@ test "a stored rollover between damaged keys can finish or abort, and another ca
     roll_to_whole_key(admin, signer)
   })
 }
+
+// Ann has issued the key of zone 1, and someone who has since been removed issued that of zone 2.
+const signers_keys: Sql = """
+  insert into zone
+    (name, first_key, key_ttl, max_record_ttl, delegation_ttl, margin, version, signer_version)
+  select other, first_key, 20, 30, 40, 5, 1, 1
+  from zone, unnest(array['gone.example', 'keyless.example']) as other;
+  insert into st_member (id, name, login_name, stamp) values ('m1', 'Ann', 'ann', '');
+  insert into st_key (id, sum, holder, maker, scopes, name, made, kind) values
+    ('k1', '1', 'tenant:device:1', 'm1', '', 'signer', '2026-01-02T03:04:05Z', 'device'),
+    ('k2', '2', 'tenant:device:2', 'm2', '', 'signer', '2026-06-07T08:09:10Z', 'device')
+  """
+
+test "a signer's key from an earlier version shows as much as is known of its issue" {
+  with_old_rows([zone_with_cut_key, signers_keys], () => {
+    admin = log_in()
+    expect admin.delete("/operators/m1").status() == 204
+    listed = admin.get("/zones")
+    expect listed.json_at("items.0.signer_key")
+      == `{"issued_by":"Ann","issued_at":"2026-01-02T03:04:05.000Z"}`
+    expect listed.json_at("items.1.signer_key")
+      == `{"issued_by":null,"issued_at":"2026-06-07T08:09:10.000Z"}`
+    expect listed.json_at("items.2.signer_key") == "null"
+
+    _ = new_signer(admin, "gone.example")
+    expect admin.get("/zones/gone.example").text_at("signer_key.issued_by") == "admin"
+  })
+}

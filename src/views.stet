@@ -5,7 +5,7 @@ import server/row_ids
 import ./dns { Dnskey }
 import ./plan { Action, Awaited, Plan, Rollover, Step, Timing }
 import ./rules
-import ./store { ZoneId }
+import ./store { SignerKey, ZoneId }
 
 pub data KeySetView {
   zone: dns.Name,
@@ -55,6 +55,7 @@ pub data ZoneView {
   timing: Timing,
   key_set: KeySetView,
   signer_version: Int,
+  signer_key: SignerKey?,
   rollover: RolloverView?,
 }
 
@@ -63,6 +64,7 @@ pub ZoneView is Json { writes_null = true }
 // These are deleted with the zone, so its id covers them when a reply is repeated.
 pub ZoneView is row_ids.Searchable {
   skip key_set
+  skip signer_key
   skip rollover
 }
 
@@ -95,7 +97,7 @@ pub data StepView {
 
 pub StepView is Json { writes_null = true }
 
-pub fn zone(id: ZoneId, whole: Plan) -> ZoneView {
+pub fn zone(id: ZoneId, whole: Plan, signer_key: SignerKey?) -> ZoneView {
   // An operator hands this DS record to the registrar.
   claim result.key_set == key_set(whole)
 
@@ -122,6 +124,7 @@ pub fn zone(id: ZoneId, whole: Plan) -> ZoneView {
     timing: whole.zone.timing,
     key_set: key_set(whole),
     signer_version: whole.zone.signer_version,
+    signer_key,
     rollover: whole.rollover.map(latest => rollover_view(whole, latest)),
   }
 }

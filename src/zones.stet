@@ -7,9 +7,9 @@ import server/owned
 import server/verbs { Verbs }
 import ./access { Operator }
 import ./dns { NewKey }
-import ./plan { Event, Timing }
+import ./plan { Event, Plan, Timing }
 import ./signers
-import ./store
+import ./store { ZoneId }
 import ./views { ZoneView }
 
 pub fn add_routes(edit router: http.Router<Text>) {
@@ -23,21 +23,25 @@ pub fn add_routes(edit router: http.Router<Text>) {
   router.change("POST /zones/:name/delegation", confirm_delegation)
 }
 
+fn view(edit tx: Tx, id: ZoneId, whole: Plan) -> ZoneView {
+  views.zone(id, whole, store.signer_key(edit tx, id))
+}
+
 data NewZone is Json { name: dns.Name, key: NewKey, timing: Timing }
 
 fn register(_: Operator, edit tx: Tx, new: NewZone) -> Created<ZoneView> {
   id = store.add_zone(edit tx, new.name, new.key, new.timing)
-  Created(views.zone(id, store.load(edit tx, id)))
+  Created(view(edit tx, id, store.load(edit tx, id)))
 }
 
 fn list(_: Operator, edit tx: Tx, paging: owned.Wanted<100>) -> Page<ZoneView> {
   ids = store.zone_ids(edit tx, paging.page())
-  Page { items: ids.items.map(id => views.zone(id, store.load(edit tx, id))), next: ids.next }
+  Page { items: ids.items.map(id => view(edit tx, id, store.load(edit tx, id))), next: ids.next }
 }
 
 fn show(_: Operator, edit tx: Tx, name: dns.Name) -> ZoneView {
   id = store.zone_named(edit tx, name)
-  views.zone(id, store.load(edit tx, id))
+  view(edit tx, id, store.load(edit tx, id))
 }
 
 fn remove(_: Operator, edit tx: Tx, name: dns.Name) {
@@ -50,13 +54,17 @@ fn remove(_: Operator, edit tx: Tx, name: dns.Name) {
 // plan that was then stored.
 spec fn was_applied(name: dns.Name, event: Event, reply: ZoneView) -> Bool {
   store.apply.calls.size == 1 and any store.apply(_, id, applied) returned saved {
-    store.zone_named(_, name) returned id and applied == event and reply == views.zone(id, saved)
+    store.zone_named(_, name) returned id
+      and applied == event
+      and any store.signer_key(_, zone) returned issued {
+        zone == id and reply == views.zone(id, saved, issued)
+      }
   }
 }
 
 fn apply(edit tx: Tx, name: dns.Name, event: Event) -> ZoneView {
   id = store.zone_named(edit tx, name)
-  views.zone(id, store.apply(edit tx, id, event))
+  view(edit tx, id, store.apply(edit tx, id, event))
 }
 
 data NewRollover is Json { new_key: NewKey }
@@ -97,5 +105,5 @@ fn confirm_delegation(_: Operator, edit tx: Tx, name: dns.Name, seen: Delegation
   published = store.load(edit tx, id).key_set().publish
   key = published.first_where(one => dns.is_same_ds(one.ds(name), seen.ds))
     else fail store.to_error(:wrong_delegation)
-  views.zone(id, store.apply(edit tx, id, :parent_names(key)))
+  view(edit tx, id, store.apply(edit tx, id, :parent_names(key)))
 }
