@@ -97,6 +97,9 @@ registered zone on, as long as no other program writes its rows.
 - Only another postponement, a first abort or a new rollover changes a postponement. A request, an
   abort and a confirmation are each dated once, and only the signer's confirmation sets its version.
   The keys never change without a new version.
+- In an abort with a hold, the parent isn't confirmed until `parent_delay` after the signer first
+  confirmed `delegate_to_old`. Nothing moves that moment, and no other plan has a hold. The new key
+  stays published for at least the delegation's TTL and the margin after it.
 - Every start, confirmation, postponement and abort is accepted and takes effect, unless one of the
   reasons in `refusal` (src/changes.stet) applies. It's then refused for that, and changes nothing.
 - An unfinished plan is always waiting for a time or a confirmation. A finished rollover is on the
@@ -106,7 +109,8 @@ registered zone on, as long as no other program writes its rows.
 a resolver's cached keys include the key that any of its cached signatures or delegations needs.
 That assumes that the TTLs, the margin and the confirmations are true, that the database's clock
 keeps time, and that the zone had only its first key in any cache when it was registered.
-Registering it again begins a new history.
+Registering it again begins a new history. A true confirmation of the parent also means that it has
+no request for another key left to act on. That the hold ensures this is only tested.
 
 **Routes and the job.**
 - A route that starts, postpones, aborts or confirms applies just the event that was asked for, to
@@ -128,7 +132,8 @@ path leads to which handler, or how a request and its reply are spelled.
 
 ## What's checked as it runs
 Before each commit of a plan, and before a signer is given its keys, the plan is checked to have the
-right steps and waits, with none run early. If it fails that check, the request gets a 500.
+right steps and waits, with none run early and the parent not confirmed during a hold. If it fails
+that check, the request gets a 500.
 
 ## What's only tested
 - Finding, locking, loading and saving plans, and that the job wakes. Each kind of step is simulated
@@ -138,6 +143,12 @@ right steps and waits, with none run early. If it fails that check, the request 
 - That plans go by the database's clock when it's days behind or ahead of the server's
   (test/database_clock.py).
 - That a zone is registered with the key and TTLs that were sent, and that a fair request succeeds.
+- That no abort withdraws a key that the parent names or will name, if it acts on its requests in
+  order and within `parent_delay`, and an operator only confirms what it serves. Generated runs play
+  such a parent (src/resolvers.tests).
+- That damaged RSA keys are refused, that stored ones keep working, and that an earlier version's
+  rows are upgraded (src/upgrade.tests).
+- Who is shown as having issued a signer's key, and when.
 - That a parent which checks the CDS record's signature can always act on it.
 - Signing in, who may call each route, and that no reply tells a signer or a stranger about another
   zone.

@@ -70,3 +70,16 @@ pub proof fn key_set_is_allowed_for(plan: Plan, key: Dnskey, now: Moment) {
   claim may_use(plan, plan.key_set().delegate_to, :delegate_to_new, :delegate_to_old, now)
   claim if is_surely_published(plan, key, now) { plan.key_set().publish.has(key) }
 }
+
+// A slow parent may begin to name the new key at any time until it has settled, which never comes
+// if the signer doesn't confirm. No abort withdraws that key before such a delegation has had time
+// to reach every name server and expire.
+pub proof fn new_key_outlasts_slow_parent(plan: Plan, acts_at: Moment, withdrawn_at: Moment) {
+  require rules.is_valid(plan), plan.zone.timing.parent_delay > 0
+  require rules.has_run(plan, :delegate_to_new), completed_at(plan, :delegate_to_new) is none
+  require acts_at <= (plan.rollover?.parent_settled_at else acts_at)
+
+  claim if may_show(plan, :withdraw_new, withdrawn_at) {
+    acts_at + (plan.zone.timing.margin + plan.zone.timing.delegation_ttl) * 1s <= withdrawn_at
+  }
+}

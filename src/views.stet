@@ -101,6 +101,9 @@ pub fn zone(id: ZoneId, whole: Plan, signer_key: SignerKey?) -> ZoneView {
   // An operator hands this DS record to the registrar.
   claim result.key_set == key_set(whole)
 
+  // And is told the moment that the plan goes by, when it's holding an abort for the parent.
+  claim result.rollover?.parent_settled_at == whole.rollover?.parent_settled_at
+
   // And may destroy the other key's private half, once told that a rollover has ended. The signer
   // needs that until it has confirmed the last step.
   claim result.rollover?.old_key == whole.rollover?.old_key
