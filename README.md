@@ -19,7 +19,9 @@ record proves nothing. A zone's `parent_delay` says how long its parent may stil
 after the signer has stopped making it, and is 0 if it's left out. If `delegate_to_new` had run but
 wasn't complete at the abort, the parent can't be confirmed for `delegate_to_old` until that long
 after the signer first confirmed the step. The rollover shows that moment as `parent_settled_at`,
-which is otherwise null, and an earlier confirmation gets 409 `parent_may_still_act`.
+which is otherwise null, and an earlier confirmation gets 409 `parent_may_still_act`. The margin
+isn't added, so the delay has to cover a name server that still has the earlier CDS record. With a
+delay of 0 there's no hold, and an operator has to know that the parent has nothing pending.
 
 ## Running it
 With Postgres 14 or later installed, this serves http://127.0.0.1:8080 on a development database:
