@@ -1,9 +1,7 @@
 # Notes
 
 ## Open questions about the spec
-- **Can a parent act on its requests out of order?** It's assumed not to. An abort has no hold once
-  the parent has been confirmed for the new key, so a parent that went back to the old key, and then
-  replayed an earlier request for the new one, could still break the zone.
+None.
 
 ## Rules that must always hold
 1. No step runs before the previous step's completion time plus the wait that the plan computed from
@@ -13,11 +11,17 @@
    a published key.
 4. An abort returns only to a state where both of those still hold.
 5. No resolver fails to validate the zone, whatever mix of unexpired records it has cached.
-6. A signer can fetch and confirm its own zone's keys, and do nothing else.
-7. If the parent acts within `parent_delay`, and an operator only confirms a record that it's
-   serving, no abort withdraws a key that it names or will name.
+6. A signer can fetch and confirm its own zone's keys, read and make its offer, and do nothing else.
+7. A parent is assumed to act on requests in order. If it acts within `parent_delay`, and an
+   operator only confirms a record that it's serving, no abort withdraws a key that it names or will
+   name.
 8. A key that's already stored keeps working, whatever its form. Its zone is shown and served, and
    can finish, abort or start a rollover.
+9. A schedule starts a rollover only when it's due and not paused, and only once for each offer,
+   whatever crashes or races.
+10. Once a signer's key has been replaced or revoked, no rollover takes an offer that was made with
+    it.
+11. Every rule for a rollover started by hand holds for a scheduled one.
 
 ## Other rules
 - A step is complete at its confirmation, so a signer that fetches and never confirms holds its plan
@@ -38,10 +42,21 @@
 - A postponement holds back an abort's steps too. It has to be to a future time, and replaces the
   last one, so it can be shortened. No confirmation ends it. It's refused once the last step has
   run.
-- A zone has one rollover at a time, and only the latest is kept. The log has a line for each step.
+- A zone has one rollover at a time, and only the latest is kept. The log has a line for each step,
+  and for each scheduled start.
 - A key is a DNSKEY record's data, with flags 257 and algorithm 5, 7, 8, 10 or 13 to 16. A new key
   has to differ from the current one, and have the same algorithm. Keys are compared as records, so
   a stored RSA key in a longer encoding can be rolled to its shortest one.
+- A key counts as used once a rollover to it has started, however soon that's aborted, or once it's
+  been held as an offer. A refused request uses no key. Only an offer is refused for `key_used`, so
+  an operator can still roll to such a key by naming it.
+- For a zone from before offers, the used keys are its first and the two of its latest rollover.
+- An offer can't be withdrawn or swapped. To be rid of one, issue a new signer's key.
+- `new_key` and `next_at` may be left out, but a null gets 400.
+- The background job starts a scheduled rollover, within about a second. So the reply that makes a
+  schedule due still shows it waiting for `time`.
+- A rollover by hand moves a paused schedule's `next_at` when it completes, and doesn't resume it.
+  An abort doesn't pause a schedule that's set later, and nor does one that's refused.
 - DS records have SHA-256 digests, and a confirmation has to give that form.
 - A signer that confirms any version but the latest gets 409 `wrong_version`, and should fetch
   again.
@@ -49,9 +64,11 @@
   refused. TTLs, margins and `parent_delay` are 0 to 2^31 - 1.
 - A zone's timing can't be edited. Remove the zone between rollovers, and register it again. If a
   TTL has been lowered, first let the old one run out. A zone from before `parent_delay` has 0.
+  Its schedule, its offer and its used keys are removed with it.
 - A zone has one signer's key, so issuing another ends the last. It also ends when the zone is
   removed, but not when the operator who issued it is, or changes their password. A leaver who
-  kept a copy can still confirm versions, so issue new keys for the zones that show their name.
+  kept a copy can still confirm versions and make offers, so issue new keys for the zones that show
+  their name.
 - For a key from before `signer_key` was shown, `issued_by` is null if its operator had already been
   removed at the upgrade.
 - If another program has left a zone's plan breaking the rules, its signer gets a 500 and no keys.
