@@ -49,6 +49,15 @@ pub spec fn keeps_zone(before: Plan, after: Plan, event: Event) -> Bool {
     }
 }
 
+// Only the signer makes an offer, and only a rollover to that key uses it up.
+pub spec fn keeps_offer(before: Plan, after: Plan, event: Event) -> Bool {
+  after.offer?.next_key == match event {
+    :offer(key, _) => some(key)
+    :start(key) if before.offer?.next_key == key => none
+    else => before.offer?.next_key
+  }
+}
+
 // A step that's waiting for a confirmation is completed by it, at that moment. If the clock has
 // been set back to before the step ran, the later time counts.
 pub spec fn completes(before: Plan, after: Plan, event: Event, now: Moment) -> Bool {
@@ -89,8 +98,21 @@ pub spec fn refusal(plan: Plan, event: Event, now: Moment) -> Refusal? {
     :postpone(until) if until <= now => :time_has_passed
     :abort if plan.rollover is none => :no_rollover
     :abort if has_run(plan, :retire_old) => :too_late
+    :offer(key, was_used) => offer_refusal(plan, key, was_used)
     else => none
   }
+}
+
+spec fn offer_refusal(plan: Plan, key: Dnskey, was_used: Bool) -> Refusal? {
+  first = plan.zone.first_key
+  (old_key, new_key) = (plan.rollover?.old_key else first, plan.rollover?.new_key else first)
+  if plan.offer?.next_key == key { return none }
+  if not (key.algorithm == first.algorithm == old_key.algorithm == new_key.algorithm) {
+    return :other_algorithm
+  }
+
+  if was_used or key == first or key == old_key or key == new_key { return :key_used }
+  if plan.offer is not none { :offer_held } else { none }
 }
 
 spec fn awaits_parent(plan: Plan) -> Bool {

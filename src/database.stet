@@ -86,5 +86,28 @@ pub Migrations is db.Schema {
         left join st_member on st_member.id = st_key.maker
         """,
     ),
+
+    // However a signer's key ends, its offer goes in the same statement.
+    db.step(
+      "create_offer",
+      """
+        create table offer (
+          zone_id bigint primary key references signer_key on delete cascade,
+          next_key text not null)
+        """,
+    ),
+
+    // An older build would start rollovers without adding their keys, so it mustn't start.
+    db.step(
+      "create_used_key",
+      """
+        create table used_key (
+          zone_id bigint not null references zone on delete cascade,
+          key text not null,
+          primary key (zone_id, key));
+        insert into used_key (zone_id, key)
+        select zone_id, old_key from rollover union select zone_id, new_key from rollover
+        """,
+    ).block_rollback(),
   ]
 }

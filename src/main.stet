@@ -27,9 +27,9 @@ claim never uses Db.write except [
 
 claim never uses db_group.update except [store.apply]
 
-// Nobody but a zone's signer says which keys it serves.
+// Nobody but a zone's signer says which keys it serves, or offers one.
 claim before store.apply(_, id, event) inside http.run_route, store.run_step {
-  if event is :signer_serves(_) {
+  if event is :signer_serves(_) | :offer(_, _) {
     any api_keys_sql.lock_device(_, _) returned device { id == signers.zone_of(device) }
   }
 }

@@ -62,8 +62,18 @@ pub type Wait = Int where 0 <= it <= 4_294_967_294
 pub data Step { wait: Wait, ran_at: Moment? = none, completed_at: Moment? = none }
 pub Step is Row
 
+// The key that the signer would roll to next. The database deletes this along with the signer's
+// key, which is the one change to a plan that isn't an Event.
+pub data Offer { next_key: Dnskey }
+pub Offer is Row
+
 // It has the zone's latest rollover, whose steps are kept under their actions' names.
-pub data Plan { zone: Zone, rollover: Rollover? = none, steps: Map<Text, Step> = Map() }
+pub data Plan {
+  zone: Zone,
+  rollover: Rollover? = none,
+  steps: Map<Text, Step> = Map(),
+  offer: Offer? = none,
+}
 
 // ## Reading a plan
 
@@ -190,6 +200,7 @@ pub type Event =
   | parent_names(Dnskey)
   | postpone(until: Moment)
   | abort
+  | offer(key: Dnskey, was_used: Bool)  // The store knows the keys that the plan no longer has.
 
 pub type Refusal =
   | rollover_under_way
@@ -202,6 +213,8 @@ pub type Refusal =
   | no_rollover
   | time_has_passed
   | too_late
+  | key_used
+  | offer_held
 
 // `now` is by the database's clock. This fails with a Refusal if the event doesn't suit the plan.
 // Each helper repeats the claim that the plan stays valid, which keeps this one's proof short.
@@ -223,6 +236,7 @@ pub fn Plan.apply(edit self, event: Event, now: Moment) {
   claim if succeeds { changes.keeps_postponement(old self, self, event) }
   claim if succeeds { changes.keeps_dates(old self, self, event, now) }
   claim if succeeds { changes.keeps_zone(old self, self, event) }
+  claim if succeeds { changes.keeps_offer(old self, self, event) }
   claim if succeeds and rules.is_valid(old self) {
     changes.keeps_parent_settled_at(old self, self, event, now)
   }
@@ -280,6 +294,7 @@ pub fn Plan.apply(edit self, event: Event, now: Moment) {
     :parent_names(key) => @confirm_parent(key, now)
     :postpone(until) => @postpone(until, now)
     :abort => @abort(now)
+    :offer(key, was_used) => @hold_offer(key, was_used)
   }
 
   @zone.due_at = @next_due()
@@ -300,6 +315,7 @@ fn Plan.start(edit self, new_key: Dnskey, now: Moment) {
   // A change of algorithm needs another order of steps (RFC 6781, section 4.1.4).
   if new_key.algorithm != old_key.algorithm { fail Refusal.other_algorithm }
 
+  if @offer?.next_key == new_key { @offer = none }
   timing = @zone.timing
   @rollover = Rollover { old_key, new_key, requested_at: now }
   @steps = Map()
@@ -394,4 +410,20 @@ fn Plan.abort(edit self, now: Moment) {
   } else if @has_run(:publish_new) {
     @add_step(:withdraw_new, 0)
   }
+}
+
+// An offer has to suit the zone whichever way a rollover that's under way ends.
+fn Plan.hold_offer(edit self, key: Dnskey, was_used: Bool) {
+  claim if succeeds and rules.is_valid(old self) { rules.is_valid(self) }
+
+  if @offer?.next_key == key { return }
+  if @has_key_where(own => own.algorithm != key.algorithm) { fail Refusal.other_algorithm }
+  if was_used or @has_key_where(own => own == key) { fail Refusal.key_used }
+  if @offer is not none { fail Refusal.offer_held }
+  @offer = Offer { next_key: key }
+}
+
+fn Plan.has_key_where(self, test: fn(Dnskey) -> Bool) -> Bool {
+  test(@zone.first_key)
+    or (@rollover is some(latest) and (test(latest.old_key) or test(latest.new_key)))
 }

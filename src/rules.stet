@@ -13,8 +13,21 @@ pub fn completed_at(plan: Plan, action: Action) -> Moment? {
 pub fn has_run(plan: Plan, action: Action) -> Bool { ran_at(plan, action) is not none }
 
 // Returns whether the plan has just the steps that it should, with the right waits, and none of
-// them has run early. The store also checks this before each commit.
-pub fn is_valid(plan: Plan) -> Bool {
+// them has run early, and it could roll to any key on offer. The store also checks this before each
+// commit.
+pub fn is_valid(plan: Plan) -> Bool { has_right_steps(plan) and could_take_offer(plan) }
+
+fn could_take_offer(plan: Plan) -> Bool {
+  offered = plan.offer?.next_key else return true
+  rollover = plan.rollover else return could_follow(offered, plan.zone.first_key)
+  could_follow(offered, rollover.old_key) and could_follow(offered, rollover.new_key)
+}
+
+fn could_follow(next: Dnskey, key: Dnskey) -> Bool {
+  next != key and next.algorithm == key.algorithm
+}
+
+fn has_right_steps(plan: Plan) -> Bool {
   rollover = plan.rollover else return plan.steps.is_empty()
   rollover.old_key != rollover.new_key
     and has_steps_forward(plan, rollover)

@@ -9,8 +9,9 @@ pub fn key(number: u8) -> Dnskey {
   Dnskey.read("257 3 15 {codec.base64([number; 32])}") else panic("it's valid")
 }
 
-pub fn p256_key() -> Dnskey {
-  Dnskey.read("257 3 13 {codec.base64([1; 64])}") else panic("it's valid")
+// Each letter gives a different key of algorithm 13.
+pub fn p256_key(letter: u8 = 'A') -> Dnskey {
+  Dnskey.read("257 3 13 {codec.base64([letter; 64])}") else panic("it's valid")
 }
 
 // An RSA key's text, from the bytes before its modulus and that many bytes of C1.

@@ -4,10 +4,10 @@
 import json
 import keys { FakeKeys }
 import time
-import server/scenarios { Reply, TestClient, anonymous, as_user, becomes_true }
+import server/scenarios { Reply, TestClient, anonymous, as_user, becomes_true, move_clock }
 import server/test_db
 import ./plan
-import ./samples { key }
+import ./samples { key, p256_key }
 
 // The test database accepts any client, so its password is empty.
 pub fn fake_keys() -> FakeKeys { FakeKeys.with_keys([("DATABASE_URL", "".bytes)]) }
@@ -98,4 +98,70 @@ pub fn postpone(operator: TestClient, until: Str) -> Reply {
 
 pub fn abort(operator: TestClient) -> Reply {
   operator.post("/zones/example.com/rollover/abort", "")
+}
+
+// ## A zone of algorithm 13, whose keys are named by letters
+
+// Returns an operator and the signer of a new zone with key A. Its waits are 4,200 s and 87,000 s.
+pub fn zone_with_key_a(name: Str = "example.com") -> (TestClient, TestClient) {
+  timing = plan.Timing {
+    key_ttl: 3_600,
+    max_record_ttl: 3_600,
+    delegation_ttl: 86_400,
+    margin: 600,
+  }
+
+  admin = log_in()
+  body = zone_body(name, timing).replace("{key(1)}", "{p256_key('A')}")
+  expect admin.post("/zones", body).status() == 201
+  (admin, new_signer(admin, name))
+}
+
+pub fn roll_to(operator: TestClient, letter: u8) -> Reply {
+  body = json.object().put("new_key", p256_key(letter)).finish()
+  operator.post("/zones/example.com/rollover", body)
+}
+
+pub fn offer_text(signer: TestClient, text: Str) -> Reply {
+  signer.post("/signer/next-key", json.object().put("key", text).finish())
+}
+
+pub fn offer(signer: TestClient, letter: u8) -> Reply { offer_text(signer, "{p256_key(letter)}") }
+
+pub fn shown(operator: TestClient) -> Reply { operator.get("/zones/example.com") }
+
+pub fn has_key_at(reply: Reply, path: Str, letter: u8?) -> Bool {
+  reply.json_at(path) == json.encode(letter.map(one => p256_key(one)))
+}
+
+pub fn time_at(reply: Reply, path: Str) -> Moment {
+  time.parse(reply.text_at(path)) else panic("it should be a time")
+}
+
+pub fn is_conflict(reply: Reply, code: Str) -> Bool {
+  reply.status() == 409 and reply.text_at("code") == code
+}
+
+// Takes the rollover or its abort through that many more steps, and confirms each.
+pub fn finish_steps(admin: TestClient, signer: TestClient, count: Int) {
+  for _ in 0..count {
+    zone = shown(admin)
+    if zone.text_at("rollover.waiting_for") == "time" {
+      move_clock(max(time_at(zone, "rollover.next_step_at") - database_now(), 0s))
+    }
+
+    expect becomes_true(5s, () => rollover_field(admin, "waiting_for") == "signer")
+    fetched = signer.get("/signer/keys")
+    expect confirm(signer, fetched.int_at("version")).status() == 204
+    if shown(admin).json_at("rollover.waiting_for") == `"parent"` {
+      body = json.object().put("ds", fetched.text_at("ds")).finish()
+      expect admin.post("/zones/example.com/delegation", body).status() == 200
+    }
+  }
+}
+
+pub fn roll_by_hand(admin: TestClient, signer: TestClient, letter: u8) {
+  expect roll_to(admin, letter).status() == 201
+  finish_steps(admin, signer, 4)
+  expect rollover_field(admin, "status") == "completed"
 }

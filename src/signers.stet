@@ -12,7 +12,7 @@ import server/members
 import server/members_sql
 import server/verbs { Verbs }
 import ./access { Operator, accounts }
-import ./dns
+import ./dns { Dnskey, NewKey }
 import ./rules
 import ./store { ZoneId }
 import ./views { KeySetView }
@@ -25,6 +25,8 @@ pub fn add_routes(edit router: http.Router<Text>) {
   router.with(http.Options { caller_kinds: ["device"] }, group => {
     group.read("GET /signer/keys", fetch)
     group.change("POST /signer/confirm", confirm, key: :ignored)
+    group.read("GET /signer/next-key", show_offer)
+    group.change("POST /signer/next-key", offer)
   })
 }
 
@@ -71,6 +73,7 @@ fn revoke_key(_: Operator, edit tx: Tx, name: dns.Name) {
   sign_out(edit tx, zone)
 }
 
+// The zone's offer goes too, by a foreign key. That works even if its plan is broken.
 pub fn sign_out(edit tx: Tx, zone: ZoneId) {
   api_keys_sql.revoke_device_keys(edit tx, device_id(zone))
 }
@@ -110,4 +113,40 @@ fn confirm(signer: SignedIn<Text>, edit tx: Tx, served: Served) {
 
   zone = zone_of(api_keys_sql.lock_device(edit tx, signer))
   _ = store.apply(edit tx, zone, :signer_serves(served.version))
+}
+
+data HeldOffer { key: Dnskey? }
+HeldOffer is Json { writes_null = true }
+
+fn show_offer(signer: SignedIn<Text>) -> HeldOffer {
+  // A signer is shown its own zone's offer.
+  claim if succeeds {
+    any api_keys_sql.device_of(caller) returned device {
+      caller.id == signer.id and any store.load(_, id) returned loaded {
+        id == zone_of(device) and result.key == loaded.offer?.next_key
+      }
+    }
+  }
+
+  zone = zone_of(api_keys_sql.device_of(signer))
+  HeldOffer { key: db.snapshot(tx => store.load(edit tx, zone)).offer?.next_key }
+}
+
+data NewOffer is Json { key: NewKey }
+
+fn offer(signer: SignedIn<Text>, edit tx: Tx, new: NewOffer) {
+  // A signer offers just the key that it named, only for its own zone, and while its key is locked.
+  claim before store.apply(_, id, event) {
+    last store.was_used(_, id, new.key) returned was_used
+      and event == :offer(new.key, was_used)
+      and last api_keys_sql.lock_device(_, caller) returned device
+      and caller.id == signer.id
+      and id == zone_of(device)
+  }
+
+  claim if succeeds { store.apply returned _ }
+
+  zone = zone_of(api_keys_sql.lock_device(edit tx, signer))
+  was_used = store.was_used(edit tx, zone, new.key)
+  _ = store.apply(edit tx, zone, :offer(new.key, was_used))
 }

@@ -10,8 +10,8 @@ import server/row
 import server/row_ids { Id }
 import server/tables
 import ./changes
-import ./dns { NewKey }
-import ./plan { Event, Plan, Refusal, Rollover, Step, Timing, Zone }
+import ./dns { Dnskey, NewKey }
+import ./plan { Event, Offer, Plan, Refusal, Rollover, Step, Timing, Zone }
 import ./rules
 
 pub type Zones {}
@@ -30,6 +30,14 @@ Steps is tables.Shared { name = "step" }
 
 type SignerKeys {}
 SignerKeys is tables.Shared { name = "signer_key" }
+
+type Offers {}
+Offers is tables.Shared { name = "offer" }
+
+// Each key that a zone has been offered, or has begun to roll to. These pile up for as long as the
+// zone lasts, so they aren't loaded with its plan.
+type UsedKeys {}
+UsedKeys is tables.Shared { name = "used_key" }
 
 pub type ZoneId = Id<Zones>
 
@@ -86,19 +94,42 @@ pub fn signer_key(edit tx: Tx, id: ZoneId) -> SignerKey? {
   tx.one<SignerKey>("select issued_by, issued_at from {SignerKeys.rows()} where zone_id = {id}")
 }
 
+pub fn was_used(edit tx: Tx, id: ZoneId, key: Dnskey) -> Bool {
+  tx.one<ZoneId>("select zone_id from {UsedKeys.rows()} where zone_id = {id} and key = {key}")
+    is not none
+}
+
+fn record_use(edit tx: Tx, id: ZoneId, key: Dnskey) {
+  tx.execute("""
+    insert into {UsedKeys.rows()} (zone_id, key) values ({id}, {key})
+    on conflict (zone_id, key) do nothing
+    """)
+}
+
+data JoinedZone is Row { zone: Zone, next_key: Dnskey? }
 data NamedStep is Row { action: Text, step: Step }
 
 pub fn load(edit tx: Tx, id: ZoneId) -> Plan {
-  zone = error.found(tx.one<Zone>("select * from {Zones.rows()} where id = {id}"))
+  joined = error.found(tx.one<JoinedZone>("""
+    select * from {Zones.rows()}
+    left join {Offers.rows()} on offer.zone_id = zone.id
+    where zone.id = {id}
+    """))
   rollover = tx.one<Rollover>("select * from {Rollovers.rows()} where zone_id = {id}")
   steps = tx.all<NamedStep>("select * from {Steps.rows()} where zone_id = {id}")
-  Plan { zone, rollover, steps: Map.of(steps, named => (copy named.action, named.step)) }
+  Plan {
+    zone: joined.zone,
+    rollover,
+    steps: Map.of(steps, named => (copy named.action, named.step)),
+    offer: joined.next_key.map(next_key => Offer { next_key }),
+  }
 }
 
 fn plan_tables(edit whole: Plan, edit tables: db_group.Tables) {
   tables.required_row("zone (id)", edit whole.zone)
   tables.row("rollover (zone_id)", edit whole.rollover)
   tables.rows_by_text("step (zone_id, action)", edit whole.steps)
+  tables.row("offer (zone_id)", edit whole.offer)
 }
 
 // The only way to change a plan. Returns the plan as it's now stored.
@@ -108,6 +139,11 @@ pub fn apply(edit tx: Tx, id: ZoneId, event: Event) -> Plan {
   claim if succeeds { db_group.update returned _ }
   claim db_group.update.calls.size <= 1
   claim before db_group.key(values) { values == ["{id}"] }
+
+  // A key that's offered or rolled to is recorded in the same transaction.
+  claim if succeeds and event is :offer(used, _) | :start(used) {
+    record_use(_, id, used) returned _
+  }
 
   // db_group checks this before each commit.
   claim if succeeds { rules.is_valid(result) }
@@ -125,6 +161,7 @@ pub fn apply(edit tx: Tx, id: ZoneId, event: Event) -> Plan {
     whole.apply(event, now) catch refusal { fail to_error(refusal) }
   })
 
+  if event is :offer(used, _) | :start(used) { record_use(edit tx, id, used) }
   saved
 }
 
@@ -172,5 +209,7 @@ pub fn to_error(refusal: Refusal) -> error.Error {
     :no_rollover => error.conflict("No rollover is under way.", code: "no_rollover")
     :time_has_passed => error.bad_request("That time has passed.", code: "time_has_passed")
     :too_late => error.conflict("The rollover's last step has run.", code: "too_late")
+    :key_used => error.conflict("The zone has already used that key.", code: "key_used")
+    :offer_held => error.conflict("Another key is on offer.", code: "offer_held")
   }
 }

@@ -8,7 +8,7 @@ import server/scenarios { TestClient, becomes_true, move_clock }
 import ./database
 import ./main
 import ./samples { cut_rsa_text, whole_rsa_text }
-import ./scene { abort, confirm, log_in, new_signer, rollover_field }
+import ./scene { abort, confirm, is_conflict, log_in, new_signer, offer, rollover_field }
 
 with scenarios
 with Keys, keys.KeyChecks = scene.fake_keys()
@@ -119,5 +119,35 @@ test "a signer's key from an earlier version shows as much as is known of its is
 
     _ = new_signer(admin, "gone.example")
     expect admin.get("/zones/gone.example").text_at("signer_key.issued_by") == "admin"
+  })
+}
+
+// The zone was registered with key A and rolled to B, and has begun to publish C.
+const rolling_from_b_to_c: Sql = """
+  insert into zone
+    (name, first_key, key_ttl, max_record_ttl, delegation_ttl, margin, version, signer_version)
+  values ('example.com', '257 3 13 ' || repeat('QUFB', 21) || 'QQ==', 3600, 3600, 86400, 600, 6, 5);
+  insert into rollover (zone_id, old_key, new_key, requested_at)
+  select id, '257 3 13 ' || repeat('QkJC', 21) || 'Qg==',
+    '257 3 13 ' || repeat('Q0ND', 21) || 'Qw==', now() from zone;
+  insert into step (zone_id, action, wait, ran_at)
+  select id, action, wait, ran_at from zone, (values ('publish_new', 0, now()),
+    ('sign_with_new', 4200, null), ('delegate_to_new', 0, null), ('retire_old', 87000, null))
+    as planned (action, wait, ran_at)
+  """
+
+test "a zone from before offers goes on rolling, and the keys that it had on record are used" {
+  main.with_database(database.Migrations.steps[..12], [rolling_from_b_to_c], () => {
+    admin = log_in()
+    signer = new_signer(admin)
+    zone = scene.shown(admin)
+    expect zone.json_at("next_key") == "null"
+    scene.finish_steps(admin, signer, 4)
+    expect rollover_field(admin, "status") == "completed"
+
+    for next in "DE".bytes {
+      scene.roll_by_hand(admin, signer, next)
+      for used in "ABC".bytes { expect is_conflict(offer(signer, used), "key_used") }
+    }
   })
 }

@@ -56,6 +56,7 @@ pub data ZoneView {
   key_set: KeySetView,
   signer_version: Int,
   signer_key: SignerKey?,
+  next_key: Dnskey?,
   rollover: RolloverView?,
 }
 
@@ -65,6 +66,7 @@ pub ZoneView is Json { writes_null = true }
 pub ZoneView is row_ids.Searchable {
   skip key_set
   skip signer_key
+  skip next_key
   skip rollover
 }
 
@@ -128,6 +130,7 @@ pub fn zone(id: ZoneId, whole: Plan, signer_key: SignerKey?) -> ZoneView {
     key_set: key_set(whole),
     signer_version: whole.zone.signer_version,
     signer_key,
+    next_key: whole.offer?.next_key,
     rollover: whole.rollover.map(latest => rollover_view(whole, latest)),
   }
 }
