@@ -53,7 +53,7 @@ pub spec fn keeps_zone(before: Plan, after: Plan, event: Event) -> Bool {
 pub spec fn keeps_offer(before: Plan, after: Plan, event: Event) -> Bool {
   after.offer?.next_key == match event {
     :offer(key, _) => some(key)
-    :start(key) if before.offer?.next_key == key => none
+    :start(_) if before.offer?.next_key == wanted_key(before, event) => none
     else => before.offer?.next_key
   }
 }
@@ -70,10 +70,15 @@ pub spec fn completes(before: Plan, after: Plan, event: Event, now: Moment) -> B
   }
 }
 
+// A start is to the key that it names, and otherwise to the one on offer.
+spec fn wanted_key(plan: Plan, event: Event) -> Dnskey? {
+  if event is :start(some(key)) { key } else { plan.offer?.next_key }
+}
+
 // A new rollover is from the key that the last one ended on to the one that was asked for.
-pub spec fn begins(before: Plan, after: Plan, new_key: Dnskey) -> Bool {
+pub spec fn begins(before: Plan, after: Plan, event: Event) -> Bool {
   after.rollover?.old_key == rules.final_key(before)
-    and after.rollover?.new_key == new_key
+    and after.rollover?.new_key == wanted_key(before, event)
     and after.zone.version == before.zone.version
 }
 
@@ -84,8 +89,9 @@ pub spec fn refusal(plan: Plan, event: Event, now: Moment) -> Refusal? {
   is_under_way = rules.has_unfinished_step(plan)
   match event {
     :start(_) if is_under_way => :rollover_under_way
-    :start(key) if key == rules.final_key(plan) => :same_key
-    :start(key) if key.algorithm != rules.final_key(plan).algorithm => :other_algorithm
+    :start(none) if plan.offer is none => :no_key_offered
+    :start(some(key)) if key == rules.final_key(plan) => :same_key
+    :start(some(key)) if key.algorithm != rules.final_key(plan).algorithm => :other_algorithm
     :signer_serves(version) if version != plan.zone.version => :wrong_version
     :parent_names(key) if key != rules.latest_key(plan, :delegate_to_new, :delegate_to_old) =>
       :wrong_delegation

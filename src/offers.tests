@@ -3,13 +3,13 @@
 import keys
 import tasks
 import server/db
-import server/scenarios { Reply, TestClient }
+import server/scenarios { Reply, TestClient, consistently }
 import server/test_db
 import ./main { with_server }
 import ./samples { p256_key }
 import ./scene {
   abort, finish_steps, has_key_at, is_conflict, new_signer, offer, offer_text, roll_by_hand,
-  roll_to, shown, zone_with_key_a,
+  roll_to, roll_to_offer, shown, zone_with_key_a,
 }
 
 with scenarios
@@ -101,6 +101,27 @@ test "a start that names the offered key uses it up, and another can be offered 
   })
 }
 
+test "a start that names no key takes the offer" {
+  with_server(() => {
+    (admin, signer) = zone_with_key_a()
+    expect is_conflict(roll_to_offer(admin), "no_key_offered")
+    expect offer(signer, 'B').status() == 204
+    expect consistently(2s, () => shown(admin).json_at("rollover") == "null")
+    expect admin.post("/zones/example.com/rollover", `{"new_key":null}`).status() == 400
+
+    started = roll_to_offer(admin)
+    expect started.status() == 201 and has_key_at(started, "rollover.new_key", 'B')
+    expect_offer(admin, signer, none)
+    expect is_conflict(roll_to_offer(admin), "rollover_under_way")
+
+    finish_steps(admin, signer, 4)
+    expect is_conflict(roll_to_offer(admin), "no_key_offered")
+    roll_by_hand(admin, signer, 'C')
+    roll_by_hand(admin, signer, 'D')
+    expect is_conflict(offer(signer, 'B'), "key_used")
+  })
+}
+
 test "an offer ends with the signer's key, and can't be made again" {
   is_revoked = each(false, true)
   with_server(() => {
@@ -111,6 +132,7 @@ test "an offer ends with the signer's key, and can't be made again" {
 
     if is_revoked { expect revoke(admin).status() == 204 } else { _ = new_signer(admin) }
     expect has_key_at(shown(admin), "next_key", none)
+    expect is_conflict(roll_to_offer(admin), "no_key_offered")
     expect offer(first, 'C').status() == 401 and first.get("/signer/next-key").status() == 401
     expect is_conflict(offer(new_signer(admin), 'B'), "key_used")
   })

@@ -194,7 +194,7 @@ pub fn Plan.key_set(self) -> KeySet {
 // ## Changing a plan
 
 pub type Event =
-  | start(new_key: Dnskey)
+  | start(new_key: Dnskey?)  // With no key, it takes the offer.
   | run_if_due
   | signer_serves(version: Int)
   | parent_names(Dnskey)
@@ -204,6 +204,7 @@ pub type Event =
 
 pub type Refusal =
   | rollover_under_way
+  | no_key_offered
   | same_key
   | other_algorithm
   | wrong_version
@@ -243,8 +244,8 @@ pub fn Plan.apply(edit self, event: Event, now: Moment) {
 
   // An accepted confirmation or request takes effect.
   claim if succeeds and rules.is_valid(old self) { changes.completes(old self, self, event, now) }
-  claim if succeeds and rules.is_valid(old self) and event is :start(new_key) {
-    changes.begins(old self, self, new_key)
+  claim if succeeds and rules.is_valid(old self) and event is :start(_) {
+    changes.begins(old self, self, event)
   }
 
   // Only a new rollover changes which keys the steps are about.
@@ -300,7 +301,7 @@ pub fn Plan.apply(edit self, event: Event, now: Moment) {
   @zone.due_at = @next_due()
 }
 
-fn Plan.start(edit self, new_key: Dnskey, now: Moment) {
+fn Plan.start(edit self, named: Dnskey?, now: Moment) {
   claim if succeeds and rules.is_valid(old self) { rules.is_valid(self) }
 
   // A rollover begins just where the last one ended.
@@ -309,6 +310,7 @@ fn Plan.start(edit self, new_key: Dnskey, now: Moment) {
   }
 
   if @current() is not none { fail Refusal.rollover_under_way }
+  new_key = named else @offer?.next_key else fail Refusal.no_key_offered
   old_key = @key_set().sign_with
   if new_key == old_key { fail Refusal.same_key }
 

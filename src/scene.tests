@@ -122,6 +122,10 @@ pub fn roll_to(operator: TestClient, letter: u8) -> Reply {
   operator.post("/zones/example.com/rollover", body)
 }
 
+pub fn roll_to_offer(operator: TestClient) -> Reply {
+  operator.post("/zones/example.com/rollover", `{}`)
+}
+
 pub fn offer_text(signer: TestClient, text: Str) -> Reply {
   signer.post("/signer/next-key", json.object().put("key", text).finish())
 }

@@ -140,8 +140,8 @@ pub fn apply(edit tx: Tx, id: ZoneId, event: Event) -> Plan {
   claim db_group.update.calls.size <= 1
   claim before db_group.key(values) { values == ["{id}"] }
 
-  // A key that's offered or rolled to is recorded in the same transaction.
-  claim if succeeds and event is :offer(used, _) | :start(used) {
+  // A key that's offered, or named by a start, is recorded in the same transaction.
+  claim if succeeds and event is :offer(used, _) | :start(some(used)) {
     record_use(_, id, used) returned _
   }
 
@@ -161,7 +161,7 @@ pub fn apply(edit tx: Tx, id: ZoneId, event: Event) -> Plan {
     whole.apply(event, now) catch refusal { fail to_error(refusal) }
   })
 
-  if event is :offer(used, _) | :start(used) { record_use(edit tx, id, used) }
+  if event is :offer(used, _) | :start(some(used)) { record_use(edit tx, id, used) }
   saved
 }
 
@@ -192,6 +192,7 @@ fn run_step(_: Text, edit tx: Tx, key: Str) {
 pub fn to_error(refusal: Refusal) -> error.Error {
   match refusal {
     :rollover_under_way => error.conflict("A rollover is under way.", code: "rollover_under_way")
+    :no_key_offered => error.conflict("The signer hasn't offered a key.", code: "no_key_offered")
     :same_key => error.conflict("The zone already has that key.", code: "same_key")
     :other_algorithm =>
       error.conflict("The new key has to have the old one's algorithm.", code: "other_algorithm")

@@ -67,7 +67,9 @@ fn apply(edit tx: Tx, name: dns.Name, event: Event) -> ZoneView {
   view(edit tx, id, store.apply(edit tx, id, event))
 }
 
-data NewRollover is Json { new_key: NewKey }
+// A null is refused, so that a script which has lost its key doesn't take the offer instead.
+data NewRollover { new_key: NewKey? }
+NewRollover is Json { null_is_none = false }
 
 fn start(_: Operator, edit tx: Tx, name: dns.Name, new: NewRollover) -> Created<ZoneView> {
   claim if succeeds { was_applied(name, :start(new.new_key), result.value) }
