@@ -58,6 +58,31 @@ pub spec fn keeps_offer(before: Plan, after: Plan, event: Event) -> Bool {
   }
 }
 
+// Only an operator sets, resumes or removes a schedule. A rollover's first abort pauses it, and its
+// completion moves `next_at`, which nothing else does.
+pub spec fn keeps_schedule(before: Plan, after: Plan, event: Event, now: Moment) -> Bool {
+  if event is :remove_schedule { return after.schedule is none }
+  if event is :set_schedule(period, given) {
+    return after.schedule is some(set)
+      and set.period == period
+      and set.next_at == (given else before.schedule?.next_at else (now + period * 1s))
+      and not set.is_paused
+  }
+
+  was = before.schedule else return after.schedule is none
+  completed = if completed_at(before, :retire_old) is none {
+    completed_at(after, :retire_old)
+  } else {
+    none
+  }
+
+  after.schedule is some(kept)
+    and kept.period == was.period
+    and kept.next_at == (if completed is some(at) { at + was.period * 1s } else { was.next_at })
+    and kept.is_paused
+      == (was.is_paused or (event is :abort and before.rollover?.aborted_at is none))
+}
+
 // A step that's waiting for a confirmation is completed by it, at that moment. If the clock has
 // been set back to before the step ran, the later time counts.
 pub spec fn completes(before: Plan, after: Plan, event: Event, now: Moment) -> Bool {

@@ -109,5 +109,17 @@ pub Migrations is db.Schema {
         select zone_id, old_key from rollover union select zone_id, new_key from rollover
         """,
     ).block_rollback(),
+
+    // Nor would it pause a schedule at an abort.
+    db.step(
+      "create_schedule",
+      """
+        create table schedule (
+          zone_id bigint primary key references zone on delete cascade,
+          period bigint not null,
+          next_at timestamptz not null,
+          is_paused boolean not null)
+        """,
+    ).block_rollback(),
   ]
 }

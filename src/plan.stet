@@ -67,12 +67,19 @@ pub Step is Row
 pub data Offer { next_key: Dnskey }
 pub Offer is Row
 
+// In seconds.
+pub type Period = Int where 1 <= it <= 2_147_483_647
+
+pub data Schedule { period: Period, next_at: Moment, is_paused: Bool = false }
+pub Schedule is Row
+
 // It has the zone's latest rollover, whose steps are kept under their actions' names.
 pub data Plan {
   zone: Zone,
   rollover: Rollover? = none,
   steps: Map<Text, Step> = Map(),
   offer: Offer? = none,
+  schedule: Schedule? = none,
 }
 
 // ## Reading a plan
@@ -138,7 +145,8 @@ fn Plan.parent_may_still_act(self, now: Moment) -> Bool {
   now < settled_at
 }
 
-pub type Awaited = time | signer | parent
+// A rollover waits for one of the first three, and a schedule for the first or the last three.
+pub type Awaited = time | signer | parent | operator | rollover | key
 
 // Returns what the rollover needs in order to go on, or none if there's none under way.
 pub fn Plan.awaited(self) -> Awaited? {
@@ -147,6 +155,14 @@ pub fn Plan.awaited(self) -> Awaited? {
 
   // Until the signer has this version, its CDS record may be asking the parent for the other key.
   if @zone.signer_version != @zone.version { :signer } else { :parent }
+}
+
+// Returns what the schedule needs in order to start a rollover, or none if there's no schedule.
+pub fn Plan.awaited_by_schedule(self) -> Awaited? {
+  schedule = try @schedule
+  if schedule.is_paused { return :operator }
+  if @current() is not none { return :rollover }
+  if @offer is none { :key } else { :time }
 }
 
 // What a signer should serve. It signs the DNSKEY and CDS records with every key in `publish`, so
@@ -201,6 +217,8 @@ pub type Event =
   | postpone(until: Moment)
   | abort
   | offer(key: Dnskey, was_used: Bool)  // The store knows the keys that the plan no longer has.
+  | set_schedule(period: Period, next_at: Moment?)
+  | remove_schedule
 
 pub type Refusal =
   | rollover_under_way
@@ -238,6 +256,10 @@ pub fn Plan.apply(edit self, event: Event, now: Moment) {
   claim if succeeds { changes.keeps_dates(old self, self, event, now) }
   claim if succeeds { changes.keeps_zone(old self, self, event) }
   claim if succeeds { changes.keeps_offer(old self, self, event) }
+  claim if succeeds and rules.is_valid(old self) {
+    changes.keeps_schedule(old self, self, event, now)
+  }
+
   claim if succeeds and rules.is_valid(old self) {
     changes.keeps_parent_settled_at(old self, self, event, now)
   }
@@ -296,6 +318,8 @@ pub fn Plan.apply(edit self, event: Event, now: Moment) {
     :postpone(until) => @postpone(until, now)
     :abort => @abort(now)
     :offer(key, was_used) => @hold_offer(key, was_used)
+    :set_schedule(period, next_at) => @set_schedule(period, next_at, now)
+    :remove_schedule => @schedule = none
   }
 
   @zone.due_at = @next_due()
@@ -373,10 +397,14 @@ fn Plan.confirm_parent(edit self, key: Dnskey, now: Moment) {
 }
 
 fn Plan.complete_if_run(edit self, action: Action, now: Moment) {
-  edit step = @steps[action.name]
+  ran_at = @steps[action.name].ran_at else return
 
   // The database's clock may have been set back, which mustn't shorten the next wait.
-  if step.ran_at is some(ran_at) { step.completed_at = max(now, ran_at) }
+  completed_at = max(now, ran_at)
+  @steps[action.name].completed_at = completed_at
+  if action is :retire_old and edit @schedule is some(schedule) {
+    schedule.next_at = completed_at + schedule.period * 1s
+  }
 }
 
 // This replaces an earlier postponement, so one that was too long can be shortened.
@@ -400,6 +428,7 @@ fn Plan.abort(edit self, now: Moment) {
   edit rollover = @rollover else fail Refusal.no_rollover
   rollover.aborted_at = now
   rollover.postponed_until = none
+  if edit @schedule is some(schedule) { schedule.is_paused = true }
 
   timing = @zone.timing
   if @has_run(:delegate_to_new) {
@@ -428,4 +457,9 @@ fn Plan.hold_offer(edit self, key: Dnskey, was_used: Bool) {
 fn Plan.has_key_where(self, test: fn(Dnskey) -> Bool) -> Bool {
   test(@zone.first_key)
     or (@rollover is some(latest) and (test(latest.old_key) or test(latest.new_key)))
+}
+
+// This also resumes a schedule that an abort has paused.
+fn Plan.set_schedule(edit self, period: Period, next_at: Moment?, now: Moment) {
+  @schedule = Schedule { period, next_at: next_at else @schedule?.next_at else (now + period * 1s) }
 }

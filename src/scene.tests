@@ -169,3 +169,21 @@ pub fn roll_by_hand(admin: TestClient, signer: TestClient, letter: u8) {
   finish_steps(admin, signer, 4)
   expect rollover_field(admin, "status") == "completed"
 }
+
+pub const period = 7_776_000s
+
+pub fn schedule(
+  operator: TestClient,
+  first_at: Moment? = none,
+  name: Str = "example.com",
+) -> Reply {
+  var body = json.object().put("every", period.seconds())
+  if first_at is some(at) { body = body.put("next_at", at) }
+  operator.post("/zones/{name}/schedule", body.finish())
+}
+
+pub fn schedule_waits_for(operator: TestClient) -> Text {
+  shown(operator).text_at("schedule.waiting_for")
+}
+
+pub fn next_at(operator: TestClient) -> Moment { time_at(shown(operator), "schedule.next_at") }

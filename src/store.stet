@@ -11,7 +11,7 @@ import server/row_ids { Id }
 import server/tables
 import ./changes
 import ./dns { Dnskey, NewKey }
-import ./plan { Event, Offer, Plan, Refusal, Rollover, Step, Timing, Zone }
+import ./plan { Event, Offer, Period, Plan, Refusal, Rollover, Schedule, Step, Timing, Zone }
 import ./rules
 
 pub type Zones {}
@@ -33,6 +33,9 @@ SignerKeys is tables.Shared { name = "signer_key" }
 
 type Offers {}
 Offers is tables.Shared { name = "offer" }
+
+type Schedules {}
+Schedules is tables.Shared { name = "schedule" }
 
 // Each key that a zone has been offered, or has begun to roll to. These pile up for as long as the
 // zone lasts, so they aren't loaded with its plan.
@@ -106,13 +109,26 @@ fn record_use(edit tx: Tx, id: ZoneId, key: Dnskey) {
     """)
 }
 
-data JoinedZone is Row { zone: Zone, next_key: Dnskey? }
+// A zone's row with its offer's and its schedule's, which saves two queries.
+data JoinedZone is Row {
+  zone: Zone,
+  next_key: Dnskey?,
+  period: Period?,
+  next_at: Moment?,
+  is_paused: Bool?,
+}
+
+fn JoinedZone.schedule(self) -> Schedule? {
+  Schedule { period: try @period, next_at: try @next_at, is_paused: try @is_paused }
+}
+
 data NamedStep is Row { action: Text, step: Step }
 
 pub fn load(edit tx: Tx, id: ZoneId) -> Plan {
   joined = error.found(tx.one<JoinedZone>("""
     select * from {Zones.rows()}
     left join {Offers.rows()} on offer.zone_id = zone.id
+    left join {Schedules.rows()} on schedule.zone_id = zone.id
     where zone.id = {id}
     """))
   rollover = tx.one<Rollover>("select * from {Rollovers.rows()} where zone_id = {id}")
@@ -122,6 +138,7 @@ pub fn load(edit tx: Tx, id: ZoneId) -> Plan {
     rollover,
     steps: Map.of(steps, named => (copy named.action, named.step)),
     offer: joined.next_key.map(next_key => Offer { next_key }),
+    schedule: joined.schedule(),
   }
 }
 
@@ -130,6 +147,7 @@ fn plan_tables(edit whole: Plan, edit tables: db_group.Tables) {
   tables.row("rollover (zone_id)", edit whole.rollover)
   tables.rows_by_text("step (zone_id, action)", edit whole.steps)
   tables.row("offer (zone_id)", edit whole.offer)
+  tables.row("schedule (zone_id)", edit whole.schedule)
 }
 
 // The only way to change a plan. Returns the plan as it's now stored.

@@ -141,7 +141,7 @@ test "a zone from before offers goes on rolling, and the keys that it had on rec
     admin = log_in()
     signer = new_signer(admin)
     zone = scene.shown(admin)
-    expect zone.json_at("next_key") == "null"
+    expect zone.json_at("next_key") == "null" and zone.json_at("schedule") == "null"
     scene.finish_steps(admin, signer, 4)
     expect rollover_field(admin, "status") == "completed"
 

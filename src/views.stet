@@ -3,7 +3,7 @@
 import json { Json }
 import server/row_ids
 import ./dns { Dnskey }
-import ./plan { Action, Awaited, Plan, Rollover, Step, Timing }
+import ./plan { Action, Awaited, Period, Plan, Rollover, Schedule, Step, Timing }
 import ./rules
 import ./store { SignerKey, ZoneId }
 
@@ -57,6 +57,7 @@ pub data ZoneView {
   signer_version: Int,
   signer_key: SignerKey?,
   next_key: Dnskey?,
+  schedule: ScheduleView?,
   rollover: RolloverView?,
 }
 
@@ -69,6 +70,9 @@ pub ZoneView is row_ids.Searchable {
   skip next_key
   skip rollover
 }
+
+pub data ScheduleView { period: Period, next_at: Moment, waiting_for: Awaited }
+pub ScheduleView is Json { period as "every" }
 
 pub type Status = rolling | completed | aborting | aborted
 
@@ -131,8 +135,14 @@ pub fn zone(id: ZoneId, whole: Plan, signer_key: SignerKey?) -> ZoneView {
     signer_version: whole.zone.signer_version,
     signer_key,
     next_key: whole.offer?.next_key,
+    schedule: schedule_view(whole),
     rollover: whole.rollover.map(latest => rollover_view(whole, latest)),
   }
+}
+
+fn schedule_view(whole: Plan) -> ScheduleView? {
+  Schedule { period, next_at, .. } = try whole.schedule
+  ScheduleView { period, next_at, waiting_for: try whole.awaited_by_schedule() }
 }
 
 table status(is_aborted: Bool, is_under_way: Bool) -> Status {

@@ -7,7 +7,7 @@ import server/owned
 import server/verbs { Verbs }
 import ./access { Operator }
 import ./dns { NewKey }
-import ./plan { Event, Plan, Timing }
+import ./plan { Event, Period, Plan, Timing }
 import ./signers
 import ./store { ZoneId }
 import ./views { ZoneView }
@@ -21,6 +21,8 @@ pub fn add_routes(edit router: http.Router<Text>) {
   router.change("POST /zones/:name/rollover/postpone", postpone)
   router.change("POST /zones/:name/rollover/abort", abort)
   router.change("POST /zones/:name/delegation", confirm_delegation)
+  router.change("POST /zones/:name/schedule", set_schedule)
+  router.change("DELETE /zones/:name/schedule", remove_schedule)
 }
 
 fn view(edit tx: Tx, id: ZoneId, whole: Plan) -> ZoneView {
@@ -108,4 +110,30 @@ fn confirm_delegation(_: Operator, edit tx: Tx, name: dns.Name, seen: Delegation
   key = published.first_where(one => dns.is_same_ds(one.ds(name), seen.ds))
     else fail store.to_error(:wrong_delegation)
   view(edit tx, id, store.apply(edit tx, id, :parent_names(key)))
+}
+
+data NewSchedule { period: Period, next_at: Moment? }
+
+NewSchedule is Json {
+  period as "every"
+  null_is_none = false
+}
+
+fn set_schedule(_: Operator, edit tx: Tx, name: dns.Name, new: NewSchedule) -> ZoneView {
+  claim if succeeds {
+    was_applied(name, :set_schedule(new.period, new.next_at), result)
+  }
+
+  apply(edit tx, name, :set_schedule(new.period, new.next_at))
+}
+
+fn remove_schedule(_: Operator, edit tx: Tx, name: dns.Name) {
+  claim if succeeds {
+    store.apply.calls.size == 1 and any store.apply(_, id, event) returned _ {
+      store.zone_named(_, name) returned id and event is :remove_schedule
+    }
+  }
+
+  id = store.zone_named(edit tx, name)
+  _ = store.apply(edit tx, id, :remove_schedule)
 }
