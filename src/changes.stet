@@ -3,13 +3,13 @@
 
 import ./dns { Dnskey }
 import ./plan { Action, Event, Plan, Refusal }
-import ./rules { completed_at, has_run, ran_at }
+import ./rules { completed_at, has_run, ran_at, starts }
 
 // A hold is set by a postponement, and ends only with a first abort or a new rollover.
-pub spec fn keeps_postponement(before: Plan, after: Plan, event: Event) -> Bool {
+pub spec fn keeps_postponement(before: Plan, after: Plan, event: Event, now: Moment) -> Bool {
   after.rollover?.postponed_until == match event {
     :postpone(until) => some(until)
-    :start(_) => none
+    _ if starts(before, event, now) => none
     :abort if before.rollover?.aborted_at is none => none
     else => before.rollover?.postponed_until
   }
@@ -18,10 +18,10 @@ pub spec fn keeps_postponement(before: Plan, after: Plan, event: Event) -> Bool 
 // The first steps' waits count from the request and the abort, so each is dated once, to the
 // present.
 pub spec fn keeps_dates(before: Plan, after: Plan, event: Event, now: Moment) -> Bool {
-  requested_at = if event is :start(_) { some(now) } else { before.rollover?.requested_at }
+  requested_at = if starts(before, event, now) { some(now) } else { before.rollover?.requested_at }
   after.rollover?.requested_at == requested_at
     and after.rollover?.aborted_at == match event {
-      :start(_) => none
+      _ if starts(before, event, now) => none
       :abort => some(before.rollover?.aborted_at else now)
       else => before.rollover?.aborted_at
     }
@@ -32,7 +32,7 @@ pub spec fn keeps_dates(before: Plan, after: Plan, event: Event, now: Moment) ->
 pub spec fn keeps_parent_settled_at(before: Plan, after: Plan, event: Event, now: Moment) -> Bool {
   settled_at = before.rollover?.parent_settled_at
   after.rollover?.parent_settled_at == match event {
-    :start(_) => none
+    _ if starts(before, event, now) => none
     :signer_serves(_) if settled_at is none and rules.is_held_for_parent(before) => some(
       max(now, ran_at(before, :delegate_to_old) else now) + before.zone.timing.parent_delay * 1s
     )
@@ -50,10 +50,10 @@ pub spec fn keeps_zone(before: Plan, after: Plan, event: Event) -> Bool {
 }
 
 // Only the signer makes an offer, and only a rollover to that key uses it up.
-pub spec fn keeps_offer(before: Plan, after: Plan, event: Event) -> Bool {
+pub spec fn keeps_offer(before: Plan, after: Plan, event: Event, now: Moment) -> Bool {
   after.offer?.next_key == match event {
     :offer(key, _) => some(key)
-    :start(_) if before.offer?.next_key == wanted_key(before, event) => none
+    _ if starts(before, event, now) and before.offer?.next_key == wanted_key(before, event) => none
     else => before.offer?.next_key
   }
 }
@@ -90,7 +90,7 @@ pub spec fn completes(before: Plan, after: Plan, event: Event, now: Moment) -> B
     if rules.is_unconfirmed(before, action) and rules.confirms(before, event, action) {
       completed_at(after, action) == max(now, ran_at(before, action) else now)
     } else {
-      event is :start(_) or completed_at(after, action) == completed_at(before, action)
+      starts(before, event, now) or completed_at(after, action) == completed_at(before, action)
     }
   }
 }
@@ -104,6 +104,7 @@ spec fn wanted_key(plan: Plan, event: Event) -> Dnskey? {
 pub spec fn begins(before: Plan, after: Plan, event: Event) -> Bool {
   after.rollover?.old_key == rules.final_key(before)
     and after.rollover?.new_key == wanted_key(before, event)
+    and after.rollover?.is_scheduled == (event is :start_if_due)
     and after.zone.version == before.zone.version
 }
 

@@ -121,5 +121,16 @@ pub Migrations is db.Schema {
           is_paused boolean not null)
         """,
     ).block_rollback(),
+    db.step(
+      "add_zone_start_at",
+      """
+        alter table zone add column start_at timestamptz;
+        create index zone_by_start_at on zone (start_at, id) where start_at is not null
+        """,
+    ),
+    db.step(
+      "add_rollover_is_scheduled",
+      "alter table rollover add column is_scheduled boolean not null default false",
+    ),
   ]
 }

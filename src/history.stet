@@ -121,7 +121,8 @@ pub proof fn stays_history(earlier: [Plan], latest: Plan, now: Moment, later: Mo
 // And it's still one after any event, so the lemmas above cover all that can happen to a zone.
 pub fn apply_extends_history(earlier: [Plan], edit plan: Plan, event: Event, now: Moment) {
   claim if succeeds and is_history(earlier, old plan, now) {
-    is_history(if event is :start(_) { earlier + [old plan] } else { earlier }, plan, now)
+    is_new = rules.starts(old plan, event, now)
+    is_history(if is_new { earlier + [old plan] } else { earlier }, plan, now)
   }
 
   plan.apply(event, now)

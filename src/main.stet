@@ -28,7 +28,7 @@ claim never uses Db.write except [
 claim never uses db_group.update except [store.apply]
 
 // Nobody but a zone's signer says which keys it serves, or offers one.
-claim before store.apply(_, id, event) inside http.run_route, store.run_step {
+claim before store.apply(_, id, event) inside http.run_route, store.run_step, store.start_rollover {
   if event is :signer_serves(_) | :offer(_, _) {
     any api_keys_sql.lock_device(_, _) returned device { id == signers.zone_of(device) }
   }
@@ -39,6 +39,7 @@ fn add_routes(edit router: http.Router<Text>) {
   zones.add_routes(edit router)
   signers.add_routes(edit router)
   router.background(store.run_due_steps)
+  router.background(store.start_due_rollovers)
   router.health("/healthz", () => true)
 }
 

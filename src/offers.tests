@@ -111,6 +111,7 @@ test "a start that names no key takes the offer" {
 
     started = roll_to_offer(admin)
     expect started.status() == 201 and has_key_at(started, "rollover.new_key", 'B')
+    expect started.json_at("rollover.scheduled") == "false"
     expect_offer(admin, signer, none)
     expect is_conflict(roll_to_offer(admin), "rollover_under_way")
 

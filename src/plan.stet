@@ -25,9 +25,10 @@ pub data Zone {
   name: dns.Name,
   first_key: Dnskey,  // The key that it was registered with.
   timing: Timing,
-  version: Int = 1,         // Of its key set. Each step that runs adds one.
-  signer_version: Int = 0,  // The latest that its signer has confirmed.
-  due_at: Moment? = none,   // When its next step runs, if that's only a matter of time.
+  version: Int = 1,          // Of its key set. Each step that runs adds one.
+  signer_version: Int = 0,   // The latest that its signer has confirmed.
+  due_at: Moment? = none,    // When its next step runs, if that's only a matter of time.
+  start_at: Moment? = none,  // Likewise, when its schedule starts a rollover.
 }
 
 pub Zone is Row
@@ -40,6 +41,7 @@ pub data Rollover {
   aborted_at: Moment? = none,
   // When an abort's hold for the parent ends, once that's known.
   parent_settled_at: Moment? = none,
+  is_scheduled: Bool = false,
 }
 
 pub Rollover is Row
@@ -165,6 +167,10 @@ pub fn Plan.awaited_by_schedule(self) -> Awaited? {
   if @offer is none { :key } else { :time }
 }
 
+fn Plan.next_start(self) -> Moment? {
+  if @awaited_by_schedule() is some(:time) { @schedule?.next_at } else { none }
+}
+
 // What a signer should serve. It signs the DNSKEY and CDS records with every key in `publish`, so
 // that resolvers and the parent trust them whichever key their delegation names.
 pub data KeySet { publish: List<Dnskey>, sign_with: Dnskey, delegate_to: Dnskey }
@@ -211,6 +217,7 @@ pub fn Plan.key_set(self) -> KeySet {
 
 pub type Event =
   | start(new_key: Dnskey?)  // With no key, it takes the offer.
+  | start_if_due
   | run_if_due
   | signer_serves(version: Int)
   | parent_names(Dnskey)
@@ -252,10 +259,10 @@ pub fn Plan.apply(edit self, event: Event, now: Moment) {
   claim if succeeds and rules.is_valid(old self) { rules.records_truly(old self, self, event, now) }
 
   // Each of the other facts that the rules go by is changed only by the event that it records.
-  claim if succeeds { changes.keeps_postponement(old self, self, event) }
+  claim if succeeds { changes.keeps_postponement(old self, self, event, now) }
   claim if succeeds { changes.keeps_dates(old self, self, event, now) }
   claim if succeeds { changes.keeps_zone(old self, self, event) }
-  claim if succeeds { changes.keeps_offer(old self, self, event) }
+  claim if succeeds { changes.keeps_offer(old self, self, event, now) }
   claim if succeeds and rules.is_valid(old self) {
     changes.keeps_schedule(old self, self, event, now)
   }
@@ -266,12 +273,21 @@ pub fn Plan.apply(edit self, event: Event, now: Moment) {
 
   // An accepted confirmation or request takes effect.
   claim if succeeds and rules.is_valid(old self) { changes.completes(old self, self, event, now) }
-  claim if succeeds and rules.is_valid(old self) and event is :start(_) {
+  claim if succeeds and rules.is_valid(old self) and rules.starts(old self, event, now) {
     changes.begins(old self, self, event)
   }
 
   // Only a new rollover changes which keys the steps are about.
-  claim if succeeds and event is not :start(_) { rules.has_same_keys(old self, self) }
+  claim if succeeds and not rules.starts(old self, event, now) {
+    rules.has_same_keys(old self, self)
+  }
+
+  // The job is woken at the first moment that the schedule may start a rollover.
+  claim every later: Moment {
+    if succeeds and rules.is_valid(old self) {
+      (@zone.start_at is some(start_at) and start_at <= later) == rules.may_start(self, later)
+    }
+  }
 
   // A step runs just when it may, and the job is woken at the first such moment.
   claim if event is :run_if_due and rules.is_valid(old self) {
@@ -297,11 +313,11 @@ pub fn Plan.apply(edit self, event: Event, now: Moment) {
     @zone.version == old @zone.version + 1 and @zone.due_at is none
   }
 
-  claim if succeeds and rules.is_valid(old self) and event is not :start(_) {
+  claim if succeeds and rules.is_valid(old self) and not rules.starts(old self, event, now) {
     rules.run_count(self) - rules.run_count(old self) == @zone.version - old @zone.version
   }
 
-  claim if succeeds and rules.is_valid(old self) and event is :start(_) {
+  claim if succeeds and rules.is_valid(old self) and rules.starts(old self, event, now) {
     (old self).key_set().publish.size == 1 and not rules.has_unfinished_step(old self)
   }
 
@@ -311,7 +327,8 @@ pub fn Plan.apply(edit self, event: Event, now: Moment) {
   }
 
   match event {
-    :start(new_key) => @start(new_key, now)
+    :start(new_key) => @start(new_key, now, is_scheduled: false)
+    :start_if_due => @start_if_due(now)
     :run_if_due => @run_if_due(now)
     :signer_serves(version) => @confirm_signer(version, now)
     :parent_names(key) => @confirm_parent(key, now)
@@ -323,9 +340,10 @@ pub fn Plan.apply(edit self, event: Event, now: Moment) {
   }
 
   @zone.due_at = @next_due()
+  @zone.start_at = @next_start()
 }
 
-fn Plan.start(edit self, named: Dnskey?, now: Moment) {
+fn Plan.start(edit self, named: Dnskey?, now: Moment, is_scheduled: Bool) {
   claim if succeeds and rules.is_valid(old self) { rules.is_valid(self) }
 
   // A rollover begins just where the last one ended.
@@ -343,12 +361,19 @@ fn Plan.start(edit self, named: Dnskey?, now: Moment) {
 
   if @offer?.next_key == new_key { @offer = none }
   timing = @zone.timing
-  @rollover = Rollover { old_key, new_key, requested_at: now }
+  @rollover = Rollover { old_key, new_key, requested_at: now, is_scheduled }
   @steps = Map()
   @add_step(:publish_new, 0)
   @add_step(:sign_with_new, timing.key_ttl + timing.margin)
   @add_step(:delegate_to_new, 0)
   @add_step(:retire_old, timing.wait_before_removal())
+}
+
+fn Plan.start_if_due(edit self, now: Moment) {
+  claim if succeeds and rules.is_valid(old self) { rules.is_valid(self) }
+
+  start_at = @next_start() else return
+  if start_at <= now { @start(none, now, is_scheduled: true) }
 }
 
 // A key has to stay while a resolver may have its signatures, or a delegation that names it.

@@ -135,6 +135,21 @@ pub spec fn may_run_any(plan: Plan, now: Moment) -> Bool {
   Action.all.any(action => may_run(plan, action, now))
 }
 
+// Whether the schedule is due and not paused, a key is on offer, and no rollover is under way.
+pub spec fn may_start(plan: Plan, now: Moment) -> Bool {
+  plan.schedule is some(schedule)
+    and schedule.next_at <= now
+    and not schedule.is_paused
+    and plan.offer is not none
+    and not has_unfinished_step(plan)
+}
+
+// Whether this event begins a new rollover, if it's accepted. The claims about a start all go by
+// this, so they hold for a scheduled one as they do for one by hand.
+pub spec fn starts(plan: Plan, event: Event, now: Moment) -> Bool {
+  event is :start(_) or (event is :start_if_due and may_start(plan, now))
+}
+
 // An abort cancels the steps that lead to the new key, so those then don't count.
 pub spec fn has_unfinished_step(plan: Plan) -> Bool {
   is_aborted = plan.rollover?.aborted_at is not none
@@ -179,7 +194,7 @@ pub spec fn run_count(plan: Plan) -> Int { Action.all.count(action => has_run(pl
 // A new rollover begins with none.
 pub spec fn records_truly(before: Plan, after: Plan, event: Event, now: Moment) -> Bool {
   after.zone.timing == before.zone.timing and every action: Action {
-    if event is :start(_) {
+    if starts(before, event, now) {
       not has_run(after, action)
     } else {
       (ran_at(after, action) == ran_at(before, action)
@@ -199,6 +214,7 @@ pub spec fn has_same_keys(before: Plan, after: Plan) -> Bool {
   after.zone.first_key == before.zone.first_key
     and after.rollover?.old_key == before.rollover?.old_key
     and after.rollover?.new_key == before.rollover?.new_key
+    and after.rollover?.is_scheduled == before.rollover?.is_scheduled
 }
 
 pub spec fn confirms(plan: Plan, event: Event, action: Action) -> Bool {

@@ -1,12 +1,14 @@
 // Rolls a zone on a schedule, on the real server.
 
 import keys
-import server/scenarios { TestClient, day, move_clock }
+import server/scenarios {
+  TestClient, becomes_true, checkpoint, consistently, day, kill, move_clock, start,
+}
 import ./main { with_server }
 import ./scene {
-  abort, confirm, database_now, finish_steps, has_key_at, is_conflict, next_at, offer, period,
-  roll_to, roll_to_offer, rollover_time, schedule, schedule_waits_for, shown, time_at,
-  zone_with_key_a,
+  abort, confirm, database_now, finish_steps, has_key_at, is_conflict, new_signer, next_at, offer,
+  period, roll_to, roll_to_offer, rollover_field, rollover_time, schedule, schedule_waits_for,
+  shown, time_at, zone_with_key_a,
 }
 
 with scenarios
@@ -123,5 +125,159 @@ test "an abort of a rollover by hand pauses the schedule, until that's set again
     expect next_at(admin) == rollover_time(admin, "steps.3.completed_at") + period
     expect schedule_waits_for(admin) == "operator"
     expect schedule(admin).text_at("schedule.waiting_for") == "key"
+  })
+}
+
+// Checks for longer than the job takes to notice.
+fn expect_no_change(admin: TestClient) {
+  before = shown(admin).body
+  expect consistently(1200ms, () => shown(admin).body == before)
+}
+
+fn expect_start(admin: TestClient, letter: u8) {
+  expect becomes_true(2s, () => {
+    zone = shown(admin)
+    zone.json_at("rollover") != "null" and has_key_at(zone, "rollover.new_key", letter)
+  })
+
+  zone = shown(admin)
+  expect zone.json_at("rollover.scheduled") == "true" and has_key_at(zone, "next_key", none)
+  expect zone.text_at("schedule.waiting_for") == "rollover"
+}
+
+// An operator's session doesn't last as long as a key.
+fn come_back_after(edit admin: TestClient, away: Duration) {
+  move_clock(away)
+  admin = scene.log_in()
+}
+
+// Goes to just before that time, and checks that the rollover starts then and no sooner.
+fn expect_start_at(edit admin: TestClient, letter: u8, due_at: Moment) {
+  come_back_after(edit admin, due_at - 2500ms - database_now())
+  expect_no_change(admin)
+  expect schedule_waits_for(admin) == "time"
+  scenarios.wait(1s)
+  expect_start(admin, letter)
+  expect due_at <= rollover_time(admin, "requested_at") < due_at + 1s
+}
+
+test "a scheduled round starts at next_at, and the next is due a period after it completes" {
+  with_server(() => {
+    var (admin, signer) = zone_with_key_a()
+    expect schedule(admin).text_at("schedule.waiting_for") == "key"
+    expect offer(signer, 'B').status() == 204
+    zone = shown(admin)
+    expect zone.text_at("schedule.waiting_for") == "time" and has_key_at(zone, "next_key", 'B')
+    expect zone.int_at("key_set.version") == 1 and zone.int_at("key_set.publish.size") == 1
+
+    expect_start_at(edit admin, 'B', next_at(admin))
+    for index, seconds in [0, 4_200, 0, 87_000] {
+      expect shown(admin).int_at("rollover.steps.{index}.wait") == seconds
+    }
+
+    expect is_conflict(admin.delete("/zones/example.com"), "rollover_under_way")
+    finish_steps(admin, signer, 4)
+    completed_at = rollover_time(admin, "steps.3.completed_at")
+    move_clock(100s)
+    expect confirm(signer, 5).status() == 204
+    expect next_at(admin) == completed_at + period and schedule_waits_for(admin) == "key"
+  })
+}
+
+test "an overdue schedule waits for an offer, and doesn't make up the rounds that it missed" {
+  with_server(() => {
+    var (admin, signer) = zone_with_key_a()
+    expect schedule(admin, database_now() - day * 300).status() == 200
+    expect_no_change(admin)
+
+    expect offer(signer, 'B').status() == 204
+    kill()
+    start([])
+    expect_start(admin, 'B')
+    expect offer(signer, 'C').status() == 204
+    finish_steps(admin, signer, 4)
+    expect_start_at(edit admin, 'C', rollover_time(admin, "steps.3.completed_at") + period)
+  })
+}
+
+// Returns an operator and the signer, who has offered C. A scheduled rollover to B has just been
+// aborted, after `sign_with_new`.
+fn aborted_round() -> (TestClient, TestClient) {
+  (admin, signer) = zone_with_key_a()
+  first_at = time_at(schedule(admin, database_now()), "schedule.next_at")
+  expect offer(signer, 'B').status() == 204
+  expect_start(admin, 'B')
+  finish_steps(admin, signer, 2)
+  expect offer(signer, 'C').status() == 204
+
+  expect abort(admin).text_at("schedule.waiting_for") == "operator" and next_at(admin) == first_at
+  (admin, signer)
+}
+
+test "after an abort, nothing starts until the schedule is set again" {
+  with_server(() => {
+    var (admin, signer) = aborted_round()
+    finish_steps(admin, signer, 2)
+    come_back_after(edit admin, 10_000_000s)
+    expect_no_change(admin)
+    expect rollover_field(admin, "status") == "aborted" and schedule_waits_for(admin) == "operator"
+
+    expect schedule(admin).status() == 200
+    expect_start(admin, 'C')
+  })
+}
+
+test "a schedule that's set during an abort starts when that ends, despite a second abort" {
+  with_server(() => {
+    (admin, signer) = aborted_round()
+    expect schedule(admin).text_at("schedule.waiting_for") == "rollover"
+    expect abort(admin).text_at("schedule.waiting_for") == "rollover"
+    finish_steps(admin, signer, 2)
+    expect_start(admin, 'C')
+    expect has_key_at(shown(admin), "rollover.old_key", 'A')
+  })
+}
+
+test "a schedule takes no offer from a signer's key that has ended, and its rollover goes on" {
+  with_server(() => {
+    var (admin, first) = zone_with_key_a()
+    expect schedule(admin).status() == 200 and offer(first, 'B').status() == 204
+    second = new_signer(admin)
+    expect has_key_at(shown(admin), "next_key", none) and schedule_waits_for(admin) == "key"
+    come_back_after(edit admin, period)
+    expect_no_change(admin)
+    expect shown(admin).json_at("rollover") == "null"
+
+    expect offer(first, 'C').status() == 401 and is_conflict(offer(second, 'B'), "key_used")
+    expect offer(second, 'C').status() == 204
+    expect_start(admin, 'C')
+
+    expect offer(second, 'D').status() == 204
+    expect admin.delete("/zones/example.com/signer-key").status() == 204
+    expect has_key_at(shown(admin), "next_key", none)
+    finish_steps(admin, new_signer(admin), 4)
+    expect has_key_at(shown(admin), "key_set.sign_records_with", 'C')
+  })
+}
+
+test "a schedule that's removed or put off starts nothing" {
+  is_removed = each(false, true)
+  with_server(() => {
+    var (admin, signer) = zone_with_key_a()
+    expect schedule(admin).status() == 200 and offer(signer, 'B').status() == 204
+    if is_removed { unschedule(admin) } else { _ = schedule(admin, next_at(admin) + day) }
+    come_back_after(edit admin, period)
+    expect_no_change(admin)
+    expect shown(admin).json_at("rollover") == "null" and has_key_at(shown(admin), "next_key", 'B')
+  })
+}
+
+test "a schedule from any time in the past starts at once" {
+  with_server(() => {
+    (admin, signer) = zone_with_key_a()
+    body = `{"every":1,"next_at":"0000-01-01T00:00:00+23:59"}`
+    expect admin.post("/zones/example.com/schedule", body).status() == 200
+    expect offer(signer, 'B').status() == 204
+    expect_start(admin, 'B')
   })
 }

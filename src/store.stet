@@ -200,12 +200,32 @@ fn run_step(_: Text, edit tx: Tx, key: Str) {
     }
   }
 
-  id = ZoneId(key.to_int() else panic("a zone's id is an integer"))
-  saved = apply(edit tx, id, :run_if_due)
+  saved = apply(edit tx, zone_keyed(key), :run_if_due)
   if saved.zone.due_at is none and saved.current() is some(action) {
     tx.log_after_commit("zone {saved.zone.name}: ran {action}, for version {saved.zone.version}")
   }
 }
+
+// Likewise starts each scheduled rollover. If its offer has gone with the signer's key, this only
+// clears the time.
+pub fn start_due_rollovers() {
+  jobs_sql.times(Zones.whole(), "start_at", key: "id").when_due(start_rollover)
+}
+
+fn start_rollover(_: Text, edit tx: Tx, key: Str) {
+  claim if succeeds {
+    apply.calls.size == 1 and any apply(_, zone, event) returned _ {
+      zone.value == key.to_int() and event is :start_if_due
+    }
+  }
+
+  saved = apply(edit tx, zone_keyed(key), :start_if_due)
+  if saved.current() is not none {
+    tx.log_after_commit("zone {saved.zone.name}: started a scheduled rollover")
+  }
+}
+
+fn zone_keyed(key: Str) -> ZoneId { ZoneId(key.to_int() else panic("a zone's id is an integer")) }
 
 pub fn to_error(refusal: Refusal) -> error.Error {
   match refusal {

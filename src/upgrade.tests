@@ -142,6 +142,7 @@ test "a zone from before offers goes on rolling, and the keys that it had on rec
     signer = new_signer(admin)
     zone = scene.shown(admin)
     expect zone.json_at("next_key") == "null" and zone.json_at("schedule") == "null"
+    expect zone.json_at("rollover.scheduled") == "false"
     scene.finish_steps(admin, signer, 4)
     expect rollover_field(admin, "status") == "completed"
 

@@ -78,6 +78,7 @@ pub type Status = rolling | completed | aborting | aborted
 
 pub data RolloverView {
   status: Status,
+  scheduled: Bool,
   waiting_for: Awaited?,
   next_step_at: Moment?,
   old_key: Dnskey,
@@ -155,6 +156,7 @@ table status(is_aborted: Bool, is_under_way: Bool) -> Status {
 fn rollover_view(whole: Plan, rollover: Rollover) -> RolloverView {
   RolloverView {
     status: status(whole.is_aborted(), whole.current() is not none),
+    scheduled: rollover.is_scheduled,
     waiting_for: whole.awaited(),
     next_step_at: whole.zone.due_at,
     old_key: rollover.old_key,
