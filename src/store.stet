@@ -11,7 +11,9 @@ import server/row_ids { Id }
 import server/tables
 import ./changes
 import ./dns { Dnskey, NewKey }
-import ./plan { Event, Offer, Period, Plan, Refusal, Rollover, Schedule, Step, Timing, Zone }
+import ./plan {
+  Action, Awaited, Event, Offer, Period, Plan, Refusal, Rollover, Schedule, Step, Timing, Zone,
+}
 import ./rules
 
 pub type Zones {}
@@ -64,9 +66,45 @@ pub fn zone_named(edit tx: Tx, name: dns.Name) -> ZoneId {
 data Listed is Row { id: ZoneId, name: Text }
 
 // In order of name.
-pub fn zone_ids(edit tx: Tx, wanted: db.PageRequest) -> db.Page<ZoneId> {
-  page = tx.page<Listed>(Zones.rows(), "name", wanted)
+pub fn zone_ids(edit tx: Tx, waiting_for: Awaited?, wanted: db.PageRequest) -> db.Page<ZoneId> {
+  page = match waiting_for {
+    none => tx.page<Listed>(Zones.rows(), "name", wanted)
+    some(awaited) => tx.page<Listed>(zones_waiting_for(awaited), "name", wanted)
+  }
+
   db.Page { items: page.items.map(zone => zone.id), next: page.next }
+}
+
+// The two cases are `Plan.awaited` and `Plan.awaited_by_schedule`, in SQL so that a page is full
+// without loading every plan. filter.tests checks that they agree.
+fn zones_waiting_for(awaited: Awaited) -> sql.Rows<Listed> {
+  undoing = Action.all.filter(action => action.is_undo).map(action => copy action.name)
+  """
+    select zone.id, zone.name from {Zones.rows()}
+    left join {Offers.rows()} on offer.zone_id = zone.id
+    left join {Schedules.rows()} on schedule.zone_id = zone.id
+    left join (
+      select step.zone_id, bool_or(step.ran_at is not null) as has_run
+      from {Steps.rows()} join {Rollovers.rows()} on rollover.zone_id = step.zone_id
+      where step.completed_at is null
+        and (step.action = any({undoing}::text[])) = (rollover.aborted_at is not null)
+      group by step.zone_id
+    ) under_way on under_way.zone_id = zone.id
+    where {awaited.name} in (
+      case
+        when under_way.zone_id is null then null
+        when not under_way.has_run then 'time'
+        when zone.signer_version <> zone.version then 'signer'
+        else 'parent'
+      end,
+      case
+        when schedule.zone_id is null then null
+        when schedule.is_paused then 'operator'
+        when under_way.zone_id is not null then 'rollover'
+        when offer.zone_id is null then 'key'
+        else 'time'
+      end)
+    """
 }
 
 // A zone has to stay until its rollover has ended, since its plan says what resolvers may hold.

@@ -7,7 +7,7 @@ import server/owned
 import server/verbs { Verbs }
 import ./access { Operator }
 import ./dns { NewKey }
-import ./plan { Event, Period, Plan, Timing }
+import ./plan { Awaited, Event, Period, Plan, Timing }
 import ./signers
 import ./store { ZoneId }
 import ./views { ZoneView }
@@ -36,8 +36,11 @@ fn register(_: Operator, edit tx: Tx, new: NewZone) -> Created<ZoneView> {
   Created(view(edit tx, id, store.load(edit tx, id)))
 }
 
-fn list(_: Operator, edit tx: Tx, paging: owned.Wanted<100>) -> Page<ZoneView> {
-  ids = store.zone_ids(edit tx, paging.page())
+data Filter { waiting_for: Awaited? }
+Filter is http.Query { null_is_none = false }
+
+fn list(_: Operator, edit tx: Tx, filter: Filter, paging: owned.Wanted<100>) -> Page<ZoneView> {
+  ids = store.zone_ids(edit tx, filter.waiting_for, paging.page())
   Page { items: ids.items.map(id => view(edit tx, id, store.load(edit tx, id))), next: ids.next }
 }
 
