@@ -1,6 +1,7 @@
 // Plays a signer, a parent and every possible resolver against a plan, over many rollovers. It
 // knows nothing of steps or waits, and only sees the keys that the plan hands out.
 
+import codec
 import ./plan { Event, KeySet, Timing }
 import ./samples { at, key }
 
@@ -193,6 +194,77 @@ test "an abort withdraws no key that a slow parent names or will name" (
   for _ in 0..3 { world.play(:all_but_parent_hurry) }
   for move in before + [Move.abort] + after { world.play(move) }
   for _ in 0..4 { world.play(:all_but_parent_hurry) }
+
+  for _ in 0..4 { world.play(:everyone_hurries) }
+  expect world.plan.current() is none and world.served.publish == [world.delegation]
+}
+
+type Turn =
+  | plays(Move)
+  | signer_offers
+  | signer_key_ends
+  | operator_schedules(period: Seconds, first_in: Seconds?)
+  | operator_unschedules
+  | operator_takes_offer
+  | job_starts
+
+test "every resolver validates through scheduled rounds, and no offer is taken twice or late" (
+  ttl: Seconds,
+  parent_delay: Delay,
+  turns: List<Turn>,
+) {
+  var world = World(Timing {
+    key_ttl: ttl,
+    max_record_ttl: ttl,
+    delegation_ttl: ttl,
+    margin: 0,
+    parent_delay,
+  })
+
+  // What the signer and the operator would expect, without looking at the plan's offer or schedule.
+  var offered: Dnskey? = none, offers = 0, is_running = false
+  for turn in [Turn.operator_schedules(0, some(0)), Turn.signer_offers] + turns {
+    before = copy world.plan
+    match turn {
+      :plays(move) => world.play(move)
+      :signer_offers => if offered is none {
+        offers += 1
+        fresh =
+          Dnskey.read("257 3 15 {codec.base64("{offers}".pad_start(32))}") else panic("it's valid")
+        world.plan.apply(:offer(fresh, false), world.now)
+        offered = fresh
+      }
+      :signer_key_ends => {
+        world.plan.offer = none
+        offered = none
+      }
+      :operator_schedules(period, first_in) => {
+        world.send(:set_schedule(period + 1, first_in.map(seconds => world.now + seconds * 1s)))
+        is_running = true
+      }
+      :operator_unschedules => {
+        world.send(:remove_schedule)
+        is_running = false
+      }
+      :operator_takes_offer => world.send(:start(none))
+      :job_starts => world.send(:start_if_due)
+    }
+
+    has_started = before.current() is none and world.plan.current() is not none
+    if turn is :job_starts {
+      is_due = before.schedule is some(schedule) and schedule.next_at <= world.now
+      expect has_started
+        == (is_running and is_due and offered is not none and before.current() is none)
+    }
+
+    if has_started and turn is not :plays(_) {
+      expect world.plan.rollover?.new_key == offered
+      offered = none
+    }
+
+    if world.plan.is_aborted() and not before.is_aborted() { is_running = false }
+    expect world.plan.offer?.next_key == offered
+  }
 
   for _ in 0..4 { world.play(:everyone_hurries) }
   expect world.plan.current() is none and world.served.publish == [world.delegation]

@@ -1,9 +1,13 @@
 // Rolls a zone on a schedule, on the real server.
 
 import keys
+import sim
+import sql
+import tasks
 import server/scenarios {
-  TestClient, becomes_true, checkpoint, consistently, day, kill, move_clock, start,
+  TestClient, becomes_true, checkpoint, consistently, day, kill, move_clock, start, wait,
 }
+import server/test_db
 import ./main { with_server }
 import ./scene {
   abort, confirm, database_now, finish_steps, has_key_at, is_conflict, new_signer, next_at, offer,
@@ -156,7 +160,7 @@ fn expect_start_at(edit admin: TestClient, letter: u8, due_at: Moment) {
   come_back_after(edit admin, due_at - 2500ms - database_now())
   expect_no_change(admin)
   expect schedule_waits_for(admin) == "time"
-  scenarios.wait(1s)
+  wait(1s)
   expect_start(admin, letter)
   expect due_at <= rollover_time(admin, "requested_at") < due_at + 1s
 }
@@ -279,5 +283,66 @@ test "a schedule from any time in the past starts at once" {
     expect admin.post("/zones/example.com/schedule", body).status() == 200
     expect offer(signer, 'B').status() == 204
     expect_start(admin, 'B')
+  })
+}
+
+fn check_start_despite(kinds: [sim.FaultKind]) {
+  with_server(() => {
+    (admin, signer) = zone_with_key_a()
+    expect schedule(admin, database_now()).status() == 200
+    retrying = signer.with_header("idempotency-key", "offer B")
+    simulate(only: kinds, () => {
+      _ = offer(retrying, 'B')
+      wait(600ms)
+    })
+
+    seen = test_db.rows("select requested_at from rollover")
+    expect becomes_true(1m, () => offer(retrying, 'B').end is :status(204))
+    expect becomes_true(1m, () => scene.version(signer) == 2)
+    expect_start(admin, 'B')
+    expect seen.is_empty() or seen == test_db.rows("select requested_at from rollover")
+    expect test_db.rows("select count(*) from used_key") == [[some("1")]]
+  })
+}
+
+test "a crash doesn't repeat an offer, or the start that takes it" {
+  set_time_limit(10m)
+  check_start_despite([:crash, :lost_reply])
+}
+
+test "whatever fails, an offer starts one rollover" {
+  set_time_limit(10m)
+  check_start_despite(sim.FaultKind.all)
+}
+
+type Rival = revokes_key | removes_schedule | removes_zone | starts_by_hand
+
+test "an operator who races with a scheduled start either prevents it or finds it under way" {
+  set_time_limit(10m)
+  rival = each(Rival.all)
+  with_server(() => {
+    (admin, signer) = zone_with_key_a()
+    expect schedule(admin, database_now()).status() == 200 and offer(signer, 'B').status() == 204
+    query: Sql = "select requested_at, is_scheduled::text from rollover"
+    var replies = List<scenarios.Reply>(), seen = List<List<Text?>>()
+    simulate(only: [:lost_reply], () => {
+      wait(Sim.below(6) * 100ms)
+      replies = tasks.map_index(2, _ => match rival {
+        :revokes_key => admin.delete("/zones/example.com/signer-key")
+        :removes_schedule => admin.delete("/zones/example.com/schedule")
+        :removes_zone => admin.delete("/zones/example.com")
+        :starts_by_hand => roll_to_offer(admin)
+      })
+
+      seen = test_db.rows(query)
+    })
+
+    wait(2s)
+    started = test_db.rows(query)
+    expect seen.is_empty() or seen == started
+    if replies.any(reply => reply.end is :status(204)) { expect seen == started }
+    if replies.any(reply => reply.end is :status(201)) { expect started[0][1] == some("false") }
+    expect replies.count(reply => reply.end is :status(201)) <= 1
+    if not started.is_empty() { expect test_db.rows("select 1 from offer").is_empty() }
   })
 }
