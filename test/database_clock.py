@@ -81,6 +81,21 @@ def check_rollover(name, days):
         call("POST", f"{path}/rollover/postpone", admin, {"until": until}, status)
 
 
+def check_schedule(name, days):
+    shift_database_clock(days)
+    path = f"/zones/{name}"
+    timing = {"key_ttl": 0, "max_record_ttl": 0, "delegation_ttl": 0, "margin": 0}
+    call("POST", "/zones", admin, {"name": name, "key": key(1), "timing": timing}, 201)
+    signer = call("POST", f"{path}/signer-key", admin, {"password": PASSWORD}, 201)["key"]
+    call("POST", "/signer/next-key", signer, {"key": key(2)}, 204)
+
+    # The start is neither early nor days late.
+    set_at = time.monotonic()
+    call("POST", f"{path}/schedule", admin, {"every": WAIT})
+    wait_for_version(signer, 2)
+    assert time.monotonic() - set_at >= WAIT
+
+
 # Functions in a schema that's searched before pg_catalog take the place of Postgres's own.
 sql("""create schema shifted; do $$ begin execute format(
     'alter role current_user in database %I set search_path = public, shifted, pg_catalog',
@@ -93,7 +108,9 @@ with open("server.log", "w") as log:
 try:
     admin = call("POST", "/login", body={"name": "admin", "password": PASSWORD})["token"]
     check_rollover("behind.example", -3)
+    check_schedule("behind-schedule.example", -3)
     check_rollover("ahead.example", 3)
+    check_schedule("ahead-schedule.example", 3)
 finally:
     server.kill()
     server.wait()

@@ -1,5 +1,6 @@
 #!/usr/bin/env python3
-"""Rolls 300 zones at once on two copies of the built server, killing each along the way."""
+"""Rolls 300 zones at once, by hand and then on a schedule, on two copies of the built server,
+killing each along the way."""
 
 import base64
 import datetime
@@ -13,6 +14,7 @@ from concurrent.futures import ThreadPoolExecutor
 from http.client import HTTPException
 
 ZONES = 300
+EVERY = 7_776_000
 PASSWORD = "a long test password"
 PORTS = [int(os.environ["PORT"]), int(os.environ["PORT"]) + 1]
 TIMING = {"key_ttl": 1, "max_record_ttl": 2, "delegation_ttl": 3, "margin": 1}
@@ -35,11 +37,13 @@ def start(port):
         )
 
 
-def call(method, path, token=None, body=None, status=200, first=0):
+def call(method, path, token=None, body=None, status=200, first=0, retry_key=None):
     """Sends a request, and tries the other copy for as long as one is down or busy."""
     headers = {"content-type": "application/json"}
     if token:
         headers["authorization"] = f"Bearer {token}"
+    if retry_key:
+        headers["idempotency-key"] = retry_key
     data = None if body is None else json.dumps(body).encode()
     while time.monotonic() < DEADLINE:
         url = f"http://127.0.0.1:{PORTS[first % 2]}{path}"
@@ -77,6 +81,7 @@ class Zone:
         self.old, self.new = new_key(), new_key()
         self.abort_after = number % 4
         self.is_done = False
+        self.first_version, self.is_scheduled = 1, False
         body = {"name": f"zone{number}.example", "key": self.old, "timing": TIMING}
         call("POST", "/zones", admin, body, 201, number)
         self.token = call("POST", f"{self.path}/signer-key", admin, {"password": PASSWORD}, 201, number)["key"]
@@ -84,17 +89,28 @@ class Zone:
     def roll(self):
         call("POST", f"{self.path}/rollover", admin, {"new_key": self.new}, 201, self.number)
 
+    def schedule(self):
+        """Begins a second round, which is long overdue but has no key yet."""
+        body = {"every": EVERY, "next_at": "2000-01-01T00:00:00Z"}
+        keys = call("POST", f"{self.path}/schedule", admin, body, first=self.number)["key_set"]
+        self.old, self.new = keys["sign_records_with"], new_key()
+        self.first_version, self.is_scheduled = keys["version"], True
+        self.is_done = self.has_offered = False
+
     def take_turn(self):
+        if self.is_scheduled and not self.has_offered:
+            call("POST", "/signer/next-key", self.token, {"key": self.new}, 204, self.number, "offer")
+            self.has_offered = True
         keys = call("GET", "/signer/keys", self.token, first=self.number)
         assert keys["sign_records_with"] in keys["publish"], keys
-        if self.abort_after and keys["version"] == 1 + self.abort_after:
+        if self.abort_after and keys["version"] == self.first_version + self.abort_after:
             call("POST", f"{self.path}/rollover/abort", admin, first=self.number)
             return
         call("POST", "/signer/confirm", self.token, {"version": keys["version"]}, 204, self.number + 1)
         rollover = call("GET", self.path, admin, first=self.number)["rollover"]
         if rollover["waiting_for"] == "parent":
             call("POST", f"{self.path}/delegation", admin, {"ds": keys["ds"]}, first=self.number)
-        self.is_done = rollover["waiting_for"] is None
+        self.is_done = rollover["waiting_for"] is None and rollover["new_key"] == self.new
 
     def check(self):
         shown = call("GET", self.path, admin)
@@ -102,7 +118,12 @@ class Zone:
         expected = FORWARD[: self.abort_after] + BACK[self.abort_after] if self.abort_after else FORWARD
         ran = [step for step in rollover["steps"] if step["ran_at"]]
         assert [(step["action"], step["wait"]) for step in ran] == expected, shown
-        assert shown["key_set"]["version"] == 1 + len(ran), shown
+        assert shown["key_set"]["version"] == self.first_version + len(ran), shown
+        assert rollover["scheduled"] == self.is_scheduled and shown["next_key"] is None, shown
+        if self.is_scheduled:
+            due = "2000-01-01T00:00:00Z" if self.abort_after else ran[-1]["completed_at"]
+            moved_by = seconds(shown["schedule"]["next_at"]) - seconds(due)
+            assert round(moved_by, 3) == (0 if self.abort_after else EVERY), shown
         assert shown["key_set"]["publish"] == [self.old if self.abort_after else self.new], shown
 
         previous = rollover["requested_at"]
@@ -122,14 +143,36 @@ def check_largest_zone():
     started = call("POST", f"/zones/{name}/rollover", admin, {"new_key": largest_key()}, 201)
     assert started["rollover"]["steps"][3]["wait"] == 2**32 - 2
 
+    token = call("POST", f"/zones/{name}/signer-key", admin, {"password": PASSWORD}, 201)["key"]
+    offer = {"key": largest_key()}
+    call("POST", "/signer/next-key", token, offer, 204)
+    assert call("GET", "/signer/next-key", token) == offer
+    scheduled = call("POST", f"/zones/{name}/schedule", admin, {"every": 2**31 - 1})
+    assert scheduled["next_key"] == offer["key"] and scheduled["schedule"]["every"] == 2**31 - 1
 
-def count_listed():
-    page = call("GET", "/zones", admin)
+
+def count_listed(query=""):
+    page = call("GET", f"/zones?{query}", admin)
     count = len(page["items"])
     while page.get("next"):
-        page = call("GET", f"/zones?after={page['next']}", admin)
+        page = call("GET", f"/zones?{query}&after={page['next']}", admin)
         count += len(page["items"])
     return count
+
+
+def finish_rollovers(pool, zones):
+    rounds = 0
+    while waiting := [zone for zone in zones if not zone.is_done]:
+        turns = pool.map(Zone.take_turn, waiting)
+        time.sleep(0.3)
+        if rounds < 4:
+            port = PORTS[rounds % 2]
+            servers[port].kill()
+            servers[port].wait()
+            start(port)
+        list(turns)
+        rounds += 1
+    list(pool.map(Zone.check, zones))
 
 
 try:
@@ -141,18 +184,12 @@ try:
     with ThreadPoolExecutor(8) as pool:
         zones = list(pool.map(Zone, range(ZONES)))
         list(pool.map(Zone.roll, zones))
-        rounds = 0
-        while waiting := [zone for zone in zones if not zone.is_done]:
-            turns = pool.map(Zone.take_turn, waiting)
-            time.sleep(0.3)
-            if rounds < 4:
-                port = PORTS[rounds % 2]
-                servers[port].kill()
-                servers[port].wait()
-                start(port)
-            list(turns)
-            rounds += 1
-        list(pool.map(Zone.check, zones))
+        finish_rollovers(pool, zones)
+
+        list(pool.map(Zone.schedule, zones))
+        assert count_listed("waiting_for=key") == ZONES
+        finish_rollovers(pool, zones)
+        assert count_listed("waiting_for=operator") == ZONES * 3 // 4
 
     assert count_listed() == ZONES + 1
 finally:
