@@ -4,6 +4,7 @@
 // A history is the plan that a zone was registered with, and then its plan for each rollover. Each
 // is as it was when the next began, and the last is as it is now.
 
+import ./changes
 import ./dns { Dnskey }
 import ./plan { Action, Event, Plan }
 import ./resolvers { is_cached, is_surely_published, may_use, surely_shows }
@@ -126,4 +127,15 @@ pub fn apply_extends_history(earlier: [Plan], edit plan: Plan, event: Event, now
   }
 
   plan.apply(event, now)
+}
+
+// It's also still one when the database deletes the offer, as the signer's key ends. Until there's
+// another, only an operator who names a key can start a rollover.
+pub fn dropping_offer_keeps_history(earlier: [Plan], edit plan: Plan, event: Event, now: Moment) {
+  claim if is_history(earlier, old plan, now) { is_history(earlier, plan, now) }
+  claim if rules.starts(plan, event, now) and changes.refusal(plan, event, now) is none {
+    event is :start(some(_))
+  }
+
+  plan.offer = none
 }

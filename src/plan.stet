@@ -259,10 +259,12 @@ pub fn Plan.apply(edit self, event: Event, now: Moment) {
   claim if succeeds and rules.is_valid(old self) { rules.records_truly(old self, self, event, now) }
 
   // Each of the other facts that the rules go by is changed only by the event that it records.
-  claim if succeeds { changes.keeps_postponement(old self, self, event, now) }
-  claim if succeeds { changes.keeps_dates(old self, self, event, now) }
+  // Only a valid plan says whether its schedule may start a rollover.
+  spec is_start_known = event is not :start_if_due or rules.is_valid(old self)
+  claim if succeeds and is_start_known { changes.keeps_postponement(old self, self, event, now) }
+  claim if succeeds and is_start_known { changes.keeps_dates(old self, self, event, now) }
   claim if succeeds { changes.keeps_zone(old self, self, event) }
-  claim if succeeds { changes.keeps_offer(old self, self, event, now) }
+  claim if succeeds and is_start_known { changes.keeps_offer(old self, self, event, now) }
   claim if succeeds and rules.is_valid(old self) {
     changes.keeps_schedule(old self, self, event, now)
   }
@@ -278,8 +280,19 @@ pub fn Plan.apply(edit self, event: Event, now: Moment) {
   }
 
   // Only a new rollover changes which keys the steps are about.
-  claim if succeeds and not rules.starts(old self, event, now) {
+  claim if succeeds and is_start_known and not rules.starts(old self, event, now) {
     rules.has_same_keys(old self, self)
+  }
+
+  // A schedule never acts early, against an abort or without an offer, and leaves nothing to retry.
+  claim if succeeds and event is :start_if_due and @rollover != old @rollover {
+    old @schedule is some(schedule)
+      and schedule.next_at <= now
+      and not schedule.is_paused
+      and old @offer is some(taken)
+      and @rollover?.new_key == taken.next_key
+      and @offer is none
+      and @zone.start_at is none
   }
 
   // The job is woken at the first moment that the schedule may start a rollover.

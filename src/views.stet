@@ -111,6 +111,13 @@ pub fn zone(id: ZoneId, whole: Plan, signer_key: SignerKey?) -> ZoneView {
   // And is told the moment that the plan goes by, when it's holding an abort for the parent.
   claim result.rollover?.parent_settled_at == whole.rollover?.parent_settled_at
 
+  // And sees the key on offer. A schedule that's waiting for `time` needs nothing else to start.
+  claim result.next_key == whole.offer?.next_key
+  claim result.schedule?.next_at == whole.schedule?.next_at
+  claim if rules.is_valid(whole) and result.schedule is some(shown) {
+    (shown.waiting_for is :time) == rules.may_start(whole, shown.next_at)
+  }
+
   // And may destroy the other key's private half, once told that a rollover has ended. The signer
   // needs that until it has confirmed the last step.
   claim result.rollover?.old_key == whole.rollover?.old_key
