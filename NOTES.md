@@ -72,5 +72,6 @@ None.
 - For a key from before `signer_key` was shown, `issued_by` is null if its operator had already been
   removed at the upgrade.
 - If another program has left a zone's plan breaking the rules, its signer gets a 500 and no keys.
-  Operators can still see the plan, with no warning, and it's repaired in SQL. A value that can't be
-  read, such as a negative TTL, gives them a 500 too, even for its page of the list.
+  Operators can still see the plan, with no warning, and revoke the signer's key. It's repaired in
+  SQL. A value that can't be read, such as a negative TTL, gives them a 500 too, even for its page
+  of the list.

@@ -29,9 +29,9 @@ With Postgres 14 or later installed, this serves http://127.0.0.1:8080 on a deve
     ADMIN_NAME=admin ADMIN_PASSWORD='choose a long password' stet run
 
 `stet release` builds the program for production. It also reads DATABASE_URL, HOST, PORT and HOSTS,
-and any number of copies can share a database. Stop any copy from before `parent_delay` when you
-upgrade, since it doesn't keep the hold or record who issues a signer's key. It won't start again on
-the upgraded database.
+and any number of copies can share a database. Stop any copy from before schedules when you upgrade,
+since it doesn't record used keys, or pause and move a schedule. It won't start again on the
+upgraded database.
 
 An operator logs in, registers a zone, gets a key for its signer, and asks for a rollover. Times are
 in seconds, and the margin has to cover a change reaching every name server, the parent's too:
@@ -66,18 +66,59 @@ A signer publishes the DNSKEY records in `publish`, and may publish `ds` as its 
 both with every key in `sign_keys_with`, since a parent ignores a CDS record unless the key that it
 still names has signed it. It signs all other records with `sign_records_with`.
 
+### A scheduled round
+The operator sets a key's lifetime once, here 90 days. The first round is due that long from now,
+unless `next_at` says when. The signer offers its next key whenever `GET /signer/next-key` gives
+null, even during a rollover:
+
+    curl $api/zones/example.com/schedule -H "$operator" --json '{"every": 7776000}'
+    curl $api/signer/next-key -H "$signer"
+    curl $api/signer/next-key -H "$signer" \
+      --json '{"key": "257 3 15 11qYAYKxCrfVS/7TyWQHOg7hcvPapiMlrwIaaPcHURo="}'
+
+Once `next_at` has come, the service starts an ordinary rollover to that key, which shows
+`scheduled` as true. The signer confirms each version as above. That leaves the operator to find the
+zones that need the parent, and to confirm each one's `key_set.ds` once the parent serves it:
+
+    curl "$api/zones?waiting_for=parent" -H "$operator"
+    curl $api/zones/example.com/delegation -H "$operator" --json '{"ds": "…"}'
+
+When any rollover completes, `next_at` becomes that moment plus `every`, so missed rounds aren't
+made up. A rollover's first abort pauses the schedule until it's set again, and leaves `next_at`
+alone. `schedule.waiting_for` is the first of these that applies:
+
+| Value | Means |
+|-|-|
+| `operator` | It's paused |
+| `rollover` | One is under way, or aborting |
+| `key` | There's no offer |
+| `time` | It starts at `next_at` |
+
+**A signer must store a key's private half before offering it, and must never serve a key whose
+private half it lacks.** Whoever has the signer's key can make an offer, and a schedule takes that
+with nobody looking. Issuing or revoking the signer's key drops the offer, but a rollover that has
+started goes on, so abort that too.
+
+A zone holds one offer, and offering it again gets 204. Otherwise an offer gets 409 for
+`other_algorithm`, then `key_used` if the zone has ever had that key, begun to roll to it or held it
+as an offer, and then `offer_held`. A retry without an `Idempotency-Key` gets `key_used` if a
+rollover has taken the first try, so that's no reason to destroy the private half.
+
+### Routes
 | Route | Body | What it does |
 |-|-|-|
-| `GET /zones`, `GET /zones/:name` | | Shows plans. `rollover.waiting_for` is `time`, `signer` or `parent`. The list takes `limit` and `after` |
+| `GET /zones`, `GET /zones/:name` | | Shows plans. `rollover.waiting_for` is `time`, `signer` or `parent`. The list takes `limit`, `after` and `waiting_for`, which keeps the zones whose rollover or schedule shows that value |
 | `POST /zones` | `name`, `key`, `timing` | Registers a zone |
 | `DELETE /zones/:name` | | Removes it |
-| `POST /zones/:name/rollover` | `new_key` | Starts a rollover |
+| `POST /zones/:name/rollover` | `new_key`, optional | Starts a rollover. With `{}` it takes the offer, which is the zone's `next_key` |
 | `POST /zones/:name/rollover/postpone` | `until`, in RFC 3339 | Runs no step before then |
 | `POST /zones/:name/rollover/abort` | | Goes back to the old key |
 | `POST /zones/:name/delegation` | `ds` | Confirms that the parent serves this DS record |
+| `POST /zones/:name/schedule` | `every`, and optionally `next_at` in RFC 3339 | Sets or resumes the schedule, and keeps its `next_at` if that's left out. `DELETE` removes it |
 | `POST /zones/:name/signer-key` | `password` | Issues the signer's key. `DELETE` revokes it |
 | `GET /signer/keys` | | For a signer: its zone's key set |
 | `POST /signer/confirm` | `version` | For a signer: it serves that version |
+| `POST /signer/next-key` | `key` | For a signer: offers its next key. `GET` gives the offer, or null |
 | `POST /login`, `POST /logout` | `name` and `password`, to log in | Begins or ends a session |
 | `POST /password` | `old_password`, `new_password` | Changes your password |
 | `POST /operators` | `name`, `password` | For an admin: adds an operator. `GET` lists them, and `DELETE /operators/:id` removes one |
@@ -89,8 +130,8 @@ Wherever an operator is shown a zone, `signer_key` is null if it has none, and o
 A change to a zone or its plan takes an `Idempotency-Key` header, so that it's safe to retry.
 
 ## What's proved
-**The plan** (src/plan.stet), for every order of events, aborts included. These hold from a newly
-registered zone on, as long as no other program writes its rows.
+**The plan** (src/plan.stet), for every order of events, aborts and scheduled starts included. These
+hold from a newly registered zone on, as long as no other program writes its rows.
 - No step runs before the previous step's completion plus the wait from the zone's TTLs and margin,
   or during a postponement. An abort's first step has no previous one.
 - A step is due as soon as that wait and any postponement are over, and runs if it's tried then.
@@ -102,8 +143,15 @@ registered zone on, as long as no other program writes its rows.
 - In an abort with a hold, the parent isn't confirmed until `parent_delay` after the signer first
   confirmed `delegate_to_old`. Nothing moves that moment, and no other plan has a hold. The new key
   stays published for at least the delegation's TTL and the margin after it.
-- Every start, confirmation, postponement and abort is accepted and takes effect, unless one of the
-  reasons in `refusal` (src/changes.stet) applies. It's then refused for that, and changes nothing.
+- A schedule starts a rollover just when it's tried at or after `next_at`, isn't paused, has an
+  offer and finds no rollover under way. That rollover is to the offered key, and uses the offer up.
+- Only a rollover's completion or setting the schedule moves `next_at`. A rollover's first abort
+  pauses the schedule, and only setting it resumes it.
+- An offer is refused if its key was found to have been used. Finding that is only tested. No event
+  ends an offer but a rollover to its key, and with none held only a start that names a key works.
+- Every start, confirmation, postponement, abort, offer and change of schedule is accepted and takes
+  effect, unless one of the reasons in `refusal` (src/changes.stet) applies. It's then refused for
+  that, and changes nothing.
 - An unfinished plan is always waiting for a time or a confirmation. A finished rollover is on the
   new key alone, and a finished abort is on the old key alone.
 
@@ -114,15 +162,17 @@ keeps time, and that the zone had only its first key in any cache when it was re
 Registering it again begins a new history. A true confirmation of the parent also means that it has
 no request for another key left to act on. That the hold ensures this is only tested.
 
-**Routes and the job.**
-- A route that starts, postpones, aborts or confirms applies just the event that was asked for, to
-  the zone that was looked up, at the time that was read from the database. The job only tries the
-  next step. What's handed over to be saved is just what that event makes of the loaded plan.
+**Routes and the jobs.**
+- A route that starts, postpones, aborts, confirms, offers or schedules applies just the event that
+  was asked for, to the zone that was looked up, at the time that was read from the database. One
+  job only tries the next step, and the other only a scheduled start. What's handed over to be saved
+  is just what that event makes of the loaded plan.
 - Apart from what the library saves, such as accounts and signers' keys, the only other writes are
-  to register and remove a zone, and to record who issued its signer's key. Removal is refused if
-  the plan that was loaded is under way.
+  to register and remove a zone, and to record its used keys and who issued its signer's key.
+  Removal is refused if the plan that was loaded is under way.
 - A signer's key is made only after a password check, for the zone that was looked up. It's given
-  only that zone's keys, and a version can't be confirmed without it. Any operator can issue one.
+  only that zone's keys and offer, and neither a version can be confirmed nor a key offered without
+  it. Any operator can issue one.
 - In a signer's reply, the key that signs the records is published. Any key that the parent may be
   naming is published and in `sign_keys_with`, and `ds` is worked out from the key that the parent
   was last asked for.
@@ -134,15 +184,19 @@ path leads to which handler, or how a request and its reply are spelled.
 
 ## What's checked as it runs
 Before each commit of a plan, and before a signer is given its keys, the plan is checked to have the
-right steps and waits, with none run early and the parent not confirmed during a hold. If it fails
-that check, the request gets a 500.
+right steps and waits, with none run early and the parent not confirmed during a hold. Any offer has
+to be for another key of the zone's algorithm. If it fails that check, the request gets a 500.
 
 ## What's only tested
-- Finding, locking, loading and saving plans, and that the job wakes. Each kind of step is simulated
-  with crashes and lost replies, and four of the seven with a sample of every other fault. Callers
-  also race, and 300 zones roll on two real servers that are killed as they work
-  (test/many_zones.py).
-- That plans go by the database's clock when it's days behind or ahead of the server's
+- Finding, locking, loading and saving plans, and that the jobs wake. Each kind of step is simulated
+  with crashes and lost replies, and four of the seven with a sample of every other fault. So is an
+  offer with the scheduled start that takes it. Callers also race, and 300 zones roll by hand and on
+  a schedule, on two real servers that are killed as they work (test/many_zones.py).
+- That an offer ends with the signer's key that made it, even in a race. A foreign key sees to that
+  (src/offers.tests and src/schedule.tests).
+- That a zone remembers its used keys, so that no offer is made twice.
+- That `?waiting_for=` lists just the zones that show that value, in full pages (src/filter.tests).
+- That plans and schedules go by the database's clock when it's days behind or ahead of the server's
   (test/database_clock.py).
 - That a zone is registered with the key and TTLs that were sent, and that a fair request succeeds.
 - That no abort withdraws a key that the parent names or will name, if it acts on its requests in

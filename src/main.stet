@@ -18,6 +18,7 @@ import ./store
 import ./zones
 
 // Apart from the library's own, these are the only writes, and only the first changes a plan.
+// An offer is also deleted when the library revokes its signer's key.
 claim never uses Db.write except [
   store.apply,
   store.add_zone,
