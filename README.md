@@ -147,8 +147,9 @@ hold from a newly registered zone on, as long as no other program writes its row
   offer and finds no rollover under way. That rollover is to the offered key, and uses the offer up.
 - Only a rollover's completion or setting the schedule moves `next_at`. A rollover's first abort
   pauses the schedule, and only setting it resumes it.
-- An offer is refused if its key was found to have been used. Finding that is only tested. No event
-  ends an offer but a rollover to its key, and with none held only a start that names a key works.
+- A new offer is refused if its key was found to have been used. Finding that is only tested. No
+  event ends an offer but a rollover to its key, and with none held only a start that names a key
+  works.
 - Every start, confirmation, postponement, abort, offer and change of schedule is accepted and takes
   effect, unless one of the reasons in `refusal` (src/changes.stet) applies. It's then refused for
   that, and changes nothing.
