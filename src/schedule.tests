@@ -31,8 +31,7 @@ test "a new schedule is due a period from now, and next_at then stays unless it'
     first_at = time_at(set, "schedule.next_at")
     expect set.status() == 200 and set.body == shown(admin).body
     expect before + period <= first_at <= database_now() + period
-    expect set.json_at("schedule")
-      == "\{\"every\":7776000,\"next_at\":{set.json_at("schedule.next_at")},\"waiting_for\":\"key\"}"
+    expect set.int_at("schedule.every") == 7_776_000 and schedule_waits_for(admin) == "key"
     expect admin.get("/zones").json_at("items.0.schedule") == set.json_at("schedule")
 
     move_clock(day)
