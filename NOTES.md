@@ -1,7 +1,14 @@
 # Notes
 
 ## Open questions about the spec
-None.
+- **Is it right that an edit of a zone's timing can delay a step?** The ticket has the next rollover
+  go by the new timing, and one that's under way go on as planned. Each step's `wait` does. But
+  resolvers keep a record for the TTL that it was served with, so a rollover soon after a TTL is
+  lowered, or one during which a value is raised, could break rule 5 or 7. Those rules win, and the
+  step is held as "Other rules" says.
+- **Should an operator be able to take back a value that was never served?** A TTL that's entered
+  too high and then corrected can't be told from one that was lowered, so it holds steps until it
+  would have run out. Today that can only be undone in SQL.
 
 ## Rules that must always hold
 1. No step runs before the previous step's completion time plus the wait that the plan computed from
@@ -22,6 +29,10 @@ None.
 10. Once a signer's key has been replaced or revoked, no rollover takes an offer that was made with
     it.
 11. Every rule for a rollover started by hand holds for a scheduled one.
+12. An edit changes no field of `timing` that it doesn't name, even when two operators edit at once.
+    A refused edit changes none.
+13. A zone keeps its key set, its signer's key, its offer, its schedule and its used keys through an
+    edit.
 
 ## Other rules
 - A step is complete at its confirmation, so a signer that fetches and never confirms holds its plan
@@ -36,9 +47,9 @@ None.
 - An abort begins at once, even if the last step is unconfirmed, and lifts any postponement.
   It's refused once the old key has been retired. Aborting again changes nothing.
 - During an abort's hold for the parent, `wrong_delegation` and `signer_behind` come before
-  `parent_may_still_act`. Nothing moves `parent_settled_at`, and reaching it confirms nothing. It's
-  shown until the next rollover. If the clock was set back to before `delegate_to_old` ran, the
-  hold counts from when it ran.
+  `parent_may_still_act`. Only a raised `parent_delay` moves `parent_settled_at`, and reaching it
+  confirms nothing. It's shown until the next rollover. If the clock was set back to before
+  `delegate_to_old` ran, the hold counts from when it ran.
 - A postponement holds back an abort's steps too. It has to be to a future time, and replaces the
   last one, so it can be shortened. No confirmation ends it. It's refused once the last step has
   run.
@@ -62,9 +73,18 @@ None.
   again.
 - Zone names are in ASCII, and ignore case and a final dot. One with a slash, as in RFC 2317, is
   refused. TTLs, margins and `parent_delay` are 0 to 2^31 - 1.
-- A zone's timing can't be edited. Remove the zone between rollovers, and register it again. If a
-  TTL has been lowered, first let the old one run out. A zone from before `parent_delay` has 0.
-  Its schedule, its offer and its used keys are removed with it.
+- A rollover's waits, and those of its abort, come from the timing that the zone had when it began.
+- A step is also held until the answers that it would break have left every cache. A lowered TTL's
+  old value counts for its own length after the edit, plus the longer of the old and new margins. A
+  raised TTL or margin counts for each step that isn't complete, or has been for less than the new
+  margin. A lowered margin holds nothing.
+- An abort's hold for the parent goes by the longest `parent_delay` that the zone has had since the
+  rollover began. Until `withdraw_new` runs, a raise moves `parent_settled_at` by as much. If the
+  delay was 0 and the signer has already confirmed `delegate_to_old`, the hold counts from the edit.
+  A confirmation of the parent that now falls within the hold has to be given again.
+- A zone from before `parent_delay` has 0 until it's edited.
+- A zone's schedule, its offer, its used keys and what's known of its earlier TTLs are removed with
+  it.
 - A zone has one signer's key, so issuing another ends the last. It also ends when the zone is
   removed, but not when the operator who issued it is, or changes their password. A leaver who
   kept a copy can still confirm versions and make offers, so issue new keys for the zones that show
