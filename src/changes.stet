@@ -3,7 +3,7 @@
 
 import ./dns { Dnskey }
 import ./plan { Action, Event, Plan, Refusal }
-import ./rules { completed_at, has_run, ran_at, starts }
+import ./rules { completed_at, has_run, planned, ran_at, starts }
 
 // A hold is set by a postponement, and ends only with a first abort or a new rollover.
 pub spec fn keeps_postponement(before: Plan, after: Plan, event: Event, now: Moment) -> Bool {
@@ -33,9 +33,8 @@ pub spec fn keeps_parent_settled_at(before: Plan, after: Plan, event: Event, now
   settled_at = before.rollover?.parent_settled_at
   after.rollover?.parent_settled_at == match event {
     _ if starts(before, event, now) => none
-    :signer_serves(_) if settled_at is none and rules.is_held_for_parent(before) => some(
-      max(now, ran_at(before, :delegate_to_old) else now) + before.zone.timing.parent_delay * 1s
-    )
+    :signer_serves(_) if settled_at is none and rules.is_held_for_parent(before) =>
+      some(max(now, ran_at(before, :delegate_to_old) else now) + planned(before).parent_delay * 1s)
     else => settled_at
   }
 }
@@ -100,10 +99,12 @@ spec fn wanted_key(plan: Plan, event: Event) -> Dnskey? {
   if event is :start(some(key)) { key } else { plan.offer?.next_key }
 }
 
-// A new rollover is from the key that the last one ended on to the one that was asked for.
+// A new rollover is from the key that the last one ended on to the one that was asked for, and goes
+// by the zone's timing.
 pub spec fn begins(before: Plan, after: Plan, event: Event) -> Bool {
   after.rollover?.old_key == rules.final_key(before)
     and after.rollover?.new_key == wanted_key(before, event)
+    and after.rollover?.timing == before.zone.timing
     and after.rollover?.is_scheduled == (event is :start_if_due)
     and after.zone.version == before.zone.version
 }

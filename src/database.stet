@@ -132,5 +132,23 @@ pub Migrations is db.Schema {
       "add_rollover_is_scheduled",
       "alter table rollover add column is_scheduled boolean not null default false",
     ),
+
+    // An older build would check a rollover's waits against the zone's timing, even once that's
+    // been edited.
+    db.step(
+      "add_rollover_timing",
+      """
+        alter table rollover add column key_ttl bigint, add column max_record_ttl bigint,
+          add column delegation_ttl bigint, add column margin bigint,
+          add column parent_delay bigint;
+        update rollover set key_ttl = zone.key_ttl, max_record_ttl = zone.max_record_ttl,
+          delegation_ttl = zone.delegation_ttl, margin = zone.margin,
+          parent_delay = zone.parent_delay
+        from zone where zone.id = rollover.zone_id;
+        alter table rollover alter key_ttl set not null, alter max_record_ttl set not null,
+          alter delegation_ttl set not null, alter margin set not null,
+          alter parent_delay set not null
+        """,
+    ).block_rollback(),
   ]
 }

@@ -88,8 +88,9 @@ const many_zones: Sql = """
   select 'z' || lpad(n::text, 3, '0') || '.example', '257 3 13 ' || repeat('QUFB', 21) || 'QQ==',
     0, 0, 0, 0, 4 - n % 2 * 3, 4 - n % 2 * 3
   from generate_series(250, 1, -1) as n;
-  insert into rollover (zone_id, old_key, new_key, requested_at)
-  select id, first_key, '257 3 13 ' || repeat('QkJC', 21) || 'Qg==', now()
+  insert into rollover (zone_id, old_key, new_key, requested_at,
+    key_ttl, max_record_ttl, delegation_ttl, margin, parent_delay)
+  select id, first_key, '257 3 13 ' || repeat('QkJC', 21) || 'Qg==', now(), 0, 0, 0, 0, 0
   from zone where version = 4;
   insert into step (zone_id, action, wait, ran_at, completed_at)
   select zone_id, action, 0, ran_at, completed_at from rollover, (values

@@ -36,6 +36,7 @@ pub Zone is Row
 pub data Rollover {
   old_key: Dnskey,
   new_key: Dnskey,
+  timing: Timing,  // The zone's when it began, which its waits come from.
   requested_at: Moment,
   postponed_until: Moment? = none,
   aborted_at: Moment? = none,
@@ -137,7 +138,8 @@ fn Plan.next_due(self) -> Moment? {
 // Returns whether an abort has to outwait a request for the new key that may be in the parent's
 // queue. Until the parent gets to that, it serves the old record just as if nothing were pending.
 fn Plan.has_parent_hold(self) -> Bool {
-  @zone.timing.parent_delay > 0
+  @rollover is some(rollover)
+    and rollover.timing.parent_delay > 0
     and @has_run(:delegate_to_old)
     and @completed_at(:delegate_to_new) is none
 }
@@ -374,7 +376,7 @@ fn Plan.start(edit self, named: Dnskey?, now: Moment, is_scheduled: Bool) {
 
   if @offer?.next_key == new_key { @offer = none }
   timing = @zone.timing
-  @rollover = Rollover { old_key, new_key, requested_at: now, is_scheduled }
+  @rollover = Rollover { old_key, new_key, timing, requested_at: now, is_scheduled }
   @steps = Map()
   @add_step(:publish_new, 0)
   @add_step(:sign_with_new, timing.key_ttl + timing.margin)
@@ -418,8 +420,8 @@ fn Plan.confirm_signer(edit self, version: Int, now: Moment) {
 // and a clock that has been set back doesn't shorten the hold.
 fn Plan.date_parent_hold(edit self, now: Moment) {
   ran_at = @step(:delegate_to_old)?.ran_at else panic("a hold begins with that step")
-  settled_at = max(now, ran_at) + @zone.timing.parent_delay * 1s
   edit rollover = @rollover else panic("a step has run")
+  settled_at = max(now, ran_at) + rollover.timing.parent_delay * 1s
   if rollover.parent_settled_at is none { rollover.parent_settled_at = settled_at }
 }
 
@@ -466,9 +468,9 @@ fn Plan.abort(edit self, now: Moment) {
   edit rollover = @rollover else fail Refusal.no_rollover
   rollover.aborted_at = now
   rollover.postponed_until = none
+  timing = rollover.timing
   if edit @schedule is some(schedule) { schedule.is_paused = true }
 
-  timing = @zone.timing
   if @has_run(:delegate_to_new) {
     @add_step(:sign_with_old, 0)
     @add_step(:delegate_to_old, 0)

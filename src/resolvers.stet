@@ -7,14 +7,14 @@
 
 import ./dns { Dnskey }
 import ./plan { Action, Plan }
-import ./rules { completed_at, ran_at }
+import ./rules { completed_at, planned, ran_at }
 
 spec fn may_show(plan: Plan, action: Action, at: Moment) -> Bool {
   ran_at(plan, action) is some(ran) and ran <= at
 }
 
 pub spec fn surely_shows(plan: Plan, action: Action, at: Moment) -> Bool {
-  completed_at(plan, action) is some(completed) and completed + plan.zone.timing.margin * 1s <= at
+  completed_at(plan, action) is some(completed) and completed + planned(plan).margin * 1s <= at
 }
 
 // Whether an answer given at that time may depend on this key, where one step moves such answers to
@@ -48,14 +48,14 @@ pub proof fn every_resolver_validates(
   now: Moment,
 ) {
   require rules.is_valid(plan)
-  require is_cached(keys_fetched_at, plan.zone.timing.key_ttl, now)
+  require is_cached(keys_fetched_at, planned(plan).key_ttl, now)
 
-  claim if is_cached(fetched_at, plan.zone.timing.max_record_ttl, now)
+  claim if is_cached(fetched_at, planned(plan).max_record_ttl, now)
       and may_use(plan, key, :sign_with_new, :sign_with_old, fetched_at) {
     is_surely_published(plan, key, keys_fetched_at)
   }
 
-  claim if is_cached(fetched_at, plan.zone.timing.delegation_ttl, now)
+  claim if is_cached(fetched_at, planned(plan).delegation_ttl, now)
       and may_use(plan, key, :delegate_to_new, :delegate_to_old, fetched_at) {
     is_surely_published(plan, key, keys_fetched_at)
   }
@@ -75,11 +75,11 @@ pub proof fn key_set_is_allowed_for(plan: Plan, key: Dnskey, now: Moment) {
 // if the signer doesn't confirm. No abort withdraws that key before such a delegation has had time
 // to reach every name server and expire.
 pub proof fn new_key_outlasts_slow_parent(plan: Plan, acts_at: Moment, withdrawn_at: Moment) {
-  require rules.is_valid(plan), plan.zone.timing.parent_delay > 0
+  require rules.is_valid(plan), planned(plan).parent_delay > 0
   require rules.has_run(plan, :delegate_to_new), completed_at(plan, :delegate_to_new) is none
   require acts_at <= (plan.rollover?.parent_settled_at else acts_at)
 
   claim if may_show(plan, :withdraw_new, withdrawn_at) {
-    acts_at + (plan.zone.timing.margin + plan.zone.timing.delegation_ttl) * 1s <= withdrawn_at
+    acts_at + (planned(plan).margin + planned(plan).delegation_ttl) * 1s <= withdrawn_at
   }
 }

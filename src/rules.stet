@@ -12,6 +12,9 @@ pub fn completed_at(plan: Plan, action: Action) -> Moment? {
 
 pub fn has_run(plan: Plan, action: Action) -> Bool { ran_at(plan, action) is not none }
 
+// Returns the timing that the latest rollover goes by.
+pub fn planned(plan: Plan) -> Timing { plan.rollover?.timing else plan.zone.timing }
+
 // Returns whether the plan has just the steps that it should, with the right waits, and none of
 // them has run early, and it could roll to any key on offer. The store also checks this before each
 // commit.
@@ -36,7 +39,7 @@ fn has_right_steps(plan: Plan) -> Bool {
 }
 
 fn has_steps_forward(plan: Plan, rollover: Rollover) -> Bool {
-  Timing { key_ttl, max_record_ttl, delegation_ttl, margin, .. } = plan.zone.timing
+  Timing { key_ttl, max_record_ttl, delegation_ttl, margin, .. } = rollover.timing
   longer_ttl = max(max_record_ttl, delegation_ttl)
 
   follows(plan, :publish_new, rollover.requested_at, 0)
@@ -46,7 +49,7 @@ fn has_steps_forward(plan: Plan, rollover: Rollover) -> Bool {
 }
 
 fn has_steps_back(plan: Plan, rollover: Rollover) -> Bool {
-  Timing { max_record_ttl, delegation_ttl, margin, .. } = plan.zone.timing
+  Timing { max_record_ttl, delegation_ttl, margin, .. } = rollover.timing
   longer_ttl = max(max_record_ttl, delegation_ttl)
   aborted_at = rollover.aborted_at
 
@@ -74,7 +77,7 @@ pub fn is_held_for_parent(plan: Plan) -> Bool {
   has_run(plan, :delegate_to_new)
     and completed_at(plan, :delegate_to_new) is none
     and has_run(plan, :delegate_to_old)
-    and plan.zone.timing.parent_delay != 0
+    and planned(plan).parent_delay != 0
 }
 
 // Returns whether any hold for the parent is long enough, and it wasn't confirmed during that.
@@ -83,7 +86,7 @@ fn outwaits_parent(plan: Plan, rollover: Rollover) -> Bool {
   settled = rollover.parent_settled_at else return confirmed is none or not is_held_for_parent(plan)
   is_held_for_parent(plan)
     and ran_at(plan, :delegate_to_old) is some(ran)
-    and ran + plan.zone.timing.parent_delay * 1s <= settled
+    and ran + rollover.timing.parent_delay * 1s <= settled
     and settled <= (confirmed else settled)
 }
 

@@ -5,6 +5,7 @@ import keys
 import sql
 import server/db { Schema }
 import server/scenarios { TestClient, becomes_true, move_clock }
+import server/test_db
 import ./database
 import ./main
 import ./samples { cut_rsa_text, whole_rsa_text }
@@ -150,5 +151,25 @@ test "a zone from before offers goes on rolling, and the keys that it had on rec
       scene.roll_by_hand(admin, signer, next)
       for used in "ABC".bytes { expect is_conflict(offer(signer, used), "key_used") }
     }
+  })
+}
+
+const slow_parent: Sql = "update zone set max_record_ttl = 1800, parent_delay = 259200"
+
+const another_zone: Sql = """
+  insert into zone
+    (name, first_key, key_ttl, max_record_ttl, delegation_ttl, margin, version, signer_version)
+  select 'a.example', first_key, 20, 30, 40, 5, 1, 1 from zone
+  """
+
+test "a rollover from before edits is given its own zone's timing" {
+  rows = [rolling_from_b_to_c, slow_parent, another_zone]
+  main.with_database(database.Migrations.steps[..17], rows, () => {
+    expect log_in().get("/zones").status() == 200
+    timings = test_db.rows("""
+      select concat_ws(' ', key_ttl, max_record_ttl, delegation_ttl, margin, parent_delay)
+      from rollover
+      """)
+    expect timings == [[some("3600 1800 86400 600 259200")]]
   })
 }
