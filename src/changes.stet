@@ -48,6 +48,17 @@ pub spec fn keeps_zone(before: Plan, after: Plan, event: Event) -> Bool {
     }
 }
 
+// Only an edit changes a zone's timing, and it sets just the fields that it names.
+pub spec fn keeps_timing(before: Plan, after: Plan, event: Event) -> Bool {
+  (was, timing) = (before.zone.timing, after.zone.timing)
+  :edit_timing(wanted) = event else return timing == was
+  timing.key_ttl == (wanted.key_ttl else was.key_ttl)
+    and timing.max_record_ttl == (wanted.max_record_ttl else was.max_record_ttl)
+    and timing.delegation_ttl == (wanted.delegation_ttl else was.delegation_ttl)
+    and timing.margin == (wanted.margin else was.margin)
+    and timing.parent_delay == (wanted.parent_delay else was.parent_delay)
+}
+
 // Only the signer makes an offer, and only a rollover to that key uses it up.
 pub spec fn keeps_offer(before: Plan, after: Plan, event: Event, now: Moment) -> Bool {
   after.offer?.next_key == match event {

@@ -182,6 +182,7 @@ test "a signer or a stranger can't tell what's done with another zone" {
       for sent in [1, 2] { _ = confirm(outsider, sent) }
       for offered in [u8(2), 3] { _ = scene.offer_text(outsider, "{key(offered)}") }
       _ = roll(outsider, 3, "b.example")
+      _ = outsider.post("/zones/b.example/timing", `{"margin":900}`)
       _ = outsider.post("/zones/b.example/rollover/postpone", `{"until":"2100-01-01T00:00:00Z"}`)
       _ = outsider.post("/zones/b.example/rollover/abort", "")
     }

@@ -21,6 +21,17 @@ pub data Timing {
 
 pub Timing is Json, Row
 
+// A field that's left out keeps its value.
+pub data TimingEdit {
+  key_ttl: Ttl? = none,
+  max_record_ttl: Ttl? = none,
+  delegation_ttl: Ttl? = none,
+  margin: Ttl? = none,
+  parent_delay: Ttl? = none,
+}
+
+pub TimingEdit is Json { null_is_none = false }
+
 pub data Zone {
   name: dns.Name,
   first_key: Dnskey,  // The key that it was registered with.
@@ -228,6 +239,7 @@ pub type Event =
   | offer(key: Dnskey, was_used: Bool)  // The store knows the keys that the plan no longer has.
   | set_schedule(period: Period, next_at: Moment?)
   | remove_schedule
+  | edit_timing(TimingEdit)
 
 pub type Refusal =
   | rollover_under_way
@@ -266,6 +278,7 @@ pub fn Plan.apply(edit self, event: Event, now: Moment) {
   claim if succeeds and is_start_known { changes.keeps_postponement(old self, self, event, now) }
   claim if succeeds and is_start_known { changes.keeps_dates(old self, self, event, now) }
   claim if succeeds { changes.keeps_zone(old self, self, event) }
+  claim if succeeds { changes.keeps_timing(old self, self, event) }
   claim if succeeds and is_start_known { changes.keeps_offer(old self, self, event, now) }
   claim if succeeds and rules.is_valid(old self) {
     changes.keeps_schedule(old self, self, event, now)
@@ -352,6 +365,7 @@ pub fn Plan.apply(edit self, event: Event, now: Moment) {
     :offer(key, was_used) => @hold_offer(key, was_used)
     :set_schedule(period, next_at) => @set_schedule(period, next_at, now)
     :remove_schedule => @schedule = none
+    :edit_timing(wanted) => @edit_timing(wanted)
   }
 
   @zone.due_at = @next_due()
@@ -502,4 +516,17 @@ fn Plan.has_key_where(self, test: fn(Dnskey) -> Bool) -> Bool {
 // This also resumes a schedule that an abort has paused.
 fn Plan.set_schedule(edit self, period: Period, next_at: Moment?, now: Moment) {
   @schedule = Schedule { period, next_at: next_at else @schedule?.next_at else (now + period * 1s) }
+}
+
+fn Plan.edit_timing(edit self, wanted: TimingEdit) {
+  claim if rules.is_valid(old self) { rules.is_valid(self) }
+
+  was = @zone.timing
+  @zone.timing = Timing {
+    key_ttl: wanted.key_ttl else was.key_ttl,
+    max_record_ttl: wanted.max_record_ttl else was.max_record_ttl,
+    delegation_ttl: wanted.delegation_ttl else was.delegation_ttl,
+    margin: wanted.margin else was.margin,
+    parent_delay: wanted.parent_delay else was.parent_delay,
+  }
 }

@@ -196,7 +196,7 @@ pub spec fn run_count(plan: Plan) -> Int { Action.all.count(action => has_run(pl
 // Whether a step's times are only ever set once, to the present, and by the event that they record.
 // A new rollover begins with none.
 pub spec fn records_truly(before: Plan, after: Plan, event: Event, now: Moment) -> Bool {
-  after.zone.timing == before.zone.timing and every action: Action {
+  every action: Action {
     if starts(before, event, now) {
       not has_run(after, action)
     } else {

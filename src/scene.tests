@@ -100,19 +100,27 @@ pub fn abort(operator: TestClient) -> Reply {
   operator.post("/zones/example.com/rollover/abort", "")
 }
 
+pub fn edit_timing(operator: TestClient, body: Str) -> Reply {
+  operator.post("/zones/example.com/timing", body)
+}
+
+pub fn waits(zone: Reply) -> List<Int> {
+  List.filled_by(zone.int_at("rollover.steps.size"), i => zone.int_at("rollover.steps.{i}.wait"))
+}
+
 // ## A zone of algorithm 13, whose keys are named by letters
+
+pub const first_timing = plan.Timing {
+  key_ttl: 3_600,
+  max_record_ttl: 3_600,
+  delegation_ttl: 86_400,
+  margin: 600,
+}
 
 // Returns an operator and the signer of a new zone with key A. Its waits are 4,200 s and 87,000 s.
 pub fn zone_with_key_a(name: Str = "example.com") -> (TestClient, TestClient) {
-  timing = plan.Timing {
-    key_ttl: 3_600,
-    max_record_ttl: 3_600,
-    delegation_ttl: 86_400,
-    margin: 600,
-  }
-
   admin = log_in()
-  body = zone_body(name, timing).replace("{key(1)}", "{p256_key('A')}")
+  body = zone_body(name, first_timing).replace("{key(1)}", "{p256_key('A')}")
   expect admin.post("/zones", body).status() == 201
   (admin, new_signer(admin, name))
 }

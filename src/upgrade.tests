@@ -173,3 +173,17 @@ test "a rollover from before edits is given its own zone's timing" {
     expect timings == [[some("3600 1800 86400 600 259200")]]
   })
 }
+
+test "a rollover from before edits completes as planned, and the next goes by an edit" {
+  main.with_database(database.Migrations.steps[..17], [rolling_from_b_to_c], () => {
+    admin = log_in()
+    zone = scene.shown(admin)
+    expect zone.json_at("timing") == json.encode(scene.first_timing)
+    expect scene.waits(zone) == [0, 4_200, 0, 87_000]
+    scene.finish_steps(admin, new_signer(admin), 4)
+    expect rollover_field(admin, "status") == "completed"
+
+    expect scene.edit_timing(admin, `{"max_record_ttl":172800}`).status() == 200
+    expect scene.waits(scene.roll_to(admin, 'D')) == [0, 4_200, 0, 173_400]
+  })
+}

@@ -7,7 +7,7 @@ import server/owned
 import server/verbs { Verbs }
 import ./access { Operator }
 import ./dns { NewKey }
-import ./plan { Awaited, Event, Period, Plan, Timing }
+import ./plan { Awaited, Event, Period, Plan, Timing, TimingEdit }
 import ./signers
 import ./store { ZoneId }
 import ./views { ZoneView }
@@ -17,6 +17,7 @@ pub fn add_routes(edit router: http.Router<Text>) {
   router.query("GET /zones", list)
   router.query("GET /zones/:name", show)
   router.change("DELETE /zones/:name", remove)
+  router.change("POST /zones/:name/timing", edit_timing)
   router.change("POST /zones/:name/rollover", start)
   router.change("POST /zones/:name/rollover/postpone", postpone)
   router.change("POST /zones/:name/rollover/abort", abort)
@@ -70,6 +71,12 @@ spec fn was_applied(name: dns.Name, event: Event, reply: ZoneView) -> Bool {
 fn apply(edit tx: Tx, name: dns.Name, event: Event) -> ZoneView {
   id = store.zone_named(edit tx, name)
   view(edit tx, id, store.apply(edit tx, id, event))
+}
+
+fn edit_timing(_: Operator, edit tx: Tx, name: dns.Name, wanted: TimingEdit) -> ZoneView {
+  claim if succeeds { was_applied(name, :edit_timing(wanted), result) }
+
+  apply(edit tx, name, :edit_timing(wanted))
 }
 
 // A null is refused, so that a script which has lost its key doesn't take the offer instead.
