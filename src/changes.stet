@@ -1,9 +1,9 @@
 // What each event may do to a plan. Like those of rules.stet, these rules read only a plan's data.
 // None of this is built into the server.
 
-import ./dns { Dnskey }
+import ./dns { Dnskey, Ttl }
 import ./plan { Action, Event, Plan, Refusal }
-import ./rules { completed_at, has_run, planned, ran_at, starts }
+import ./rules { completed_at, has_run, not_before, planned, ran_at, starts }
 
 // A hold is set by a postponement, and ends only with a first abort or a new rollover.
 pub spec fn keeps_postponement(before: Plan, after: Plan, event: Event, now: Moment) -> Bool {
@@ -57,6 +57,65 @@ pub spec fn keeps_timing(before: Plan, after: Plan, event: Event) -> Bool {
     and timing.delegation_ttl == (wanted.delegation_ttl else was.delegation_ttl)
     and timing.margin == (wanted.margin else was.margin)
     and timing.parent_delay == (wanted.parent_delay else was.parent_delay)
+}
+
+// A TTL that's lowered is remembered until the last answer that had it expires.
+pub spec fn keeps_cached_until(before: Plan, after: Plan, now: Moment) -> Bool {
+  (was, zone) = (before.zone, after.zone)
+  since = now + max(was.timing.margin, zone.timing.margin) * 1s
+  keys = if_lowered(was.timing.key_ttl, zone.timing.key_ttl, since)
+  records = if_lowered(was.timing.max_record_ttl, zone.timing.max_record_ttl, since)
+  delegation = if_lowered(was.timing.delegation_ttl, zone.timing.delegation_ttl, since)
+
+  zone.keys_cached_until == last_of(was.keys_cached_until, keys)
+    and zone.records_cached_until == last_of(was.records_cached_until, records)
+    and zone.delegation_cached_until == last_of(was.delegation_cached_until, delegation)
+}
+
+spec fn if_lowered(old_ttl: Ttl, new_ttl: Ttl, since: Moment) -> Moment? {
+  if new_ttl < old_ttl { since + old_ttl * 1s } else { none }
+}
+
+spec fn last_of(one: Moment?, other: Moment?) -> Moment? {
+  if one is some(a) and other is some(b) { max(a, b) } else { one else other }
+}
+
+// A step that has yet to run is held for just the answers that it would break, and never let go
+// sooner.
+pub spec fn keeps_not_before(before: Plan, after: Plan, event: Event, now: Moment) -> Bool {
+  every action: Action {
+    needed = match action {
+      _ if has_run(before, action) => none
+      :sign_with_new => new_expiry(before, after, event, now, :publish_new)
+      :retire_old => last_of(
+        new_expiry(before, after, event, now, :sign_with_new),
+        new_expiry(before, after, event, now, :delegate_to_new),
+      )
+      :withdraw_new => last_of(
+        new_expiry(before, after, event, now, :sign_with_old),
+        new_expiry(before, after, event, now, :delegate_to_old),
+      )
+      else => none
+    }
+
+    not_before(after, action)
+      == if starts(before, event, now) { none } else { last_of(not_before(before, action), needed) }
+  }
+}
+
+// When the answers that a step replaces expire, if this event bears on that. It does if it
+// completes the step, or is an edit within the margin after.
+spec fn new_expiry(before: Plan, after: Plan, event: Event, now: Moment, step: Action) -> Moment? {
+  zone = after.zone
+  (ttl, cached_until) = match step {
+    :publish_new => (zone.timing.key_ttl, zone.keys_cached_until)
+    :sign_with_new | :sign_with_old => (zone.timing.max_record_ttl, zone.records_cached_until)
+    else => (zone.timing.delegation_ttl, zone.delegation_cached_until)
+  }
+
+  shown_at = (try completed_at(after, step)) + zone.timing.margin * 1s
+  if completed_at(before, step) is none { return last_of(cached_until, shown_at + ttl * 1s) }
+  if event is :edit_timing(_) and now < shown_at { shown_at + ttl * 1s } else { none }
 }
 
 // Only the signer makes an offer, and only a rollover to that key uses it up.

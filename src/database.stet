@@ -150,5 +150,17 @@ pub Migrations is db.Schema {
           alter parent_delay set not null
         """,
     ).block_rollback(),
+    db.step(
+      "add_zone_cached_until",
+      """
+        alter table zone add column keys_cached_until timestamptz,
+          add column records_cached_until timestamptz,
+          add column delegation_cached_until timestamptz
+        """,
+    ),
+
+    // Nor would it hold a step for what resolvers have cached.
+    db.step("add_step_not_before", "alter table step add column not_before timestamptz")
+      .block_rollback(),
   ]
 }

@@ -3,6 +3,9 @@
 //
 // A step *runs* when its time has come, which changes the keys that the signer is given. It's
 // *complete* once the change has been confirmed, and the next step's wait counts from then.
+//
+// The waits are fixed when a rollover begins. They're enough unless the zone's timing is edited, so
+// a step is also kept from running until the answers that it would break have left every cache.
 
 import json { Json }
 import sql { Row }
@@ -40,6 +43,11 @@ pub data Zone {
   signer_version: Int = 0,   // The latest that its signer has confirmed.
   due_at: Moment? = none,    // When its next step runs, if that's only a matter of time.
   start_at: Moment? = none,  // Likewise, when its schedule starts a rollover.
+
+  // Until when a resolver may hold an answer with a TTL that has since been lowered.
+  keys_cached_until: Moment? = none,
+  records_cached_until: Moment? = none,
+  delegation_cached_until: Moment? = none,
 }
 
 pub Zone is Row
@@ -73,7 +81,13 @@ pub table Action  | is_undo: Bool | needs_parent: Bool {
 // In seconds: a TTL and the margin.
 pub type Wait = Int where 0 <= it <= 4_294_967_294
 
-pub data Step { wait: Wait, ran_at: Moment? = none, completed_at: Moment? = none }
+pub data Step {
+  wait: Wait,
+  not_before: Moment? = none,  // When the answers that it would break have all expired.
+  ran_at: Moment? = none,
+  completed_at: Moment? = none,
+}
+
 pub Step is Row
 
 // The key that the signer would roll to next. The database deletes this along with the signer's
@@ -142,9 +156,11 @@ fn Plan.next_due(self) -> Moment? {
   action = try @current()
   step = try @step(action)
   if step.ran_at is not none { return none }
-  safe_at = (try @wait_start(action)) + step.wait * 1s
-  if @rollover?.postponed_until is some(until) { max(safe_at, until) } else { safe_at }
+  waited_at = (try @wait_start(action)) + step.wait * 1s
+  later_of(@rollover?.postponed_until, later_of(step.not_before, waited_at))
 }
+
+fn later_of(known: Moment?, other: Moment) -> Moment { max(known else other, other) }
 
 // Returns whether an abort has to outwait a request for the new key that may be in the parent's
 // queue. Until the parent gets to that, it serves the old record just as if nothing were pending.
@@ -288,6 +304,11 @@ pub fn Plan.apply(edit self, event: Event, now: Moment) {
     changes.keeps_parent_settled_at(old self, self, event, now)
   }
 
+  claim if succeeds { changes.keeps_cached_until(old self, self, now) }
+  claim if succeeds and rules.is_valid(old self) {
+    changes.keeps_not_before(old self, self, event, now)
+  }
+
   // An accepted confirmation or request takes effect.
   claim if succeeds and rules.is_valid(old self) { changes.completes(old self, self, event, now) }
   claim if succeeds and rules.is_valid(old self) and rules.starts(old self, event, now) {
@@ -365,7 +386,7 @@ pub fn Plan.apply(edit self, event: Event, now: Moment) {
     :offer(key, was_used) => @hold_offer(key, was_used)
     :set_schedule(period, next_at) => @set_schedule(period, next_at, now)
     :remove_schedule => @schedule = none
-    :edit_timing(wanted) => @edit_timing(wanted)
+    :edit_timing(wanted) => @edit_timing(wanted, now)
   }
 
   @zone.due_at = @next_due()
@@ -456,8 +477,35 @@ fn Plan.complete_if_run(edit self, action: Action, now: Moment) {
   // The database's clock may have been set back, which mustn't shorten the next wait.
   completed_at = max(now, ran_at)
   @steps[action.name].completed_at = completed_at
+  if @zone.replaced_by(action) is some(answers) {
+    expires_at = completed_at + (@zone.timing.margin + answers.ttl) * 1s
+    @hold_step(answers.broken_by, later_of(answers.cached_until, expires_at))
+  }
+
   if action is :retire_old and edit @schedule is some(schedule) {
     schedule.next_at = completed_at + schedule.period * 1s
+  }
+}
+
+// The answers that a step replaces, and the later step that would break any that are still cached.
+data Replaced { ttl: Ttl, cached_until: Moment?, broken_by: Action }
+
+fn Zone.replaced_by(self, action: Action) -> Replaced? {
+  removal: Action = if action.is_undo { :withdraw_new } else { :retire_old }
+  (ttl, cached_until, broken_by) = match action {
+    :publish_new => (@timing.key_ttl, @keys_cached_until, Action.sign_with_new)
+    :sign_with_new | :sign_with_old => (@timing.max_record_ttl, @records_cached_until, removal)
+    :delegate_to_new | :delegate_to_old =>
+      (@timing.delegation_ttl, @delegation_cached_until, removal)
+    :retire_old | :withdraw_new => return none
+  }
+
+  Replaced { ttl, cached_until, broken_by }
+}
+
+fn Plan.hold_step(edit self, action: Action, until: Moment) {
+  if edit @steps.get(action.name) is some(step) and step.ran_at is none {
+    step.not_before = later_of(step.not_before, until)
   }
 }
 
@@ -518,15 +566,50 @@ fn Plan.set_schedule(edit self, period: Period, next_at: Moment?, now: Moment) {
   @schedule = Schedule { period, next_at: next_at else @schedule?.next_at else (now + period * 1s) }
 }
 
-fn Plan.edit_timing(edit self, wanted: TimingEdit) {
+fn Plan.edit_timing(edit self, wanted: TimingEdit, now: Moment) {
   claim if rules.is_valid(old self) { rules.is_valid(self) }
 
-  was = @zone.timing
-  @zone.timing = Timing {
+  @zone.edit_timing(wanted, now)
+  for action in Action.all { @outwait_slow_servers(action, now) }
+}
+
+fn Zone.edit_timing(edit self, wanted: TimingEdit, now: Moment) {
+  was = @timing
+  @timing = Timing {
     key_ttl: wanted.key_ttl else was.key_ttl,
     max_record_ttl: wanted.max_record_ttl else was.max_record_ttl,
     delegation_ttl: wanted.delegation_ttl else was.delegation_ttl,
     margin: wanted.margin else was.margin,
     parent_delay: wanted.parent_delay else was.parent_delay,
   }
+
+  // A name server may go on giving an old TTL until the change reaches it.
+  reached_at = now + max(was.margin, @timing.margin) * 1s
+  note_if_lowered(edit @keys_cached_until, was.key_ttl, @timing.key_ttl, reached_at)
+  note_if_lowered(
+    edit @records_cached_until,
+    was.max_record_ttl,
+    @timing.max_record_ttl,
+    reached_at,
+  )
+  note_if_lowered(
+    edit @delegation_cached_until,
+    was.delegation_ttl,
+    @timing.delegation_ttl,
+    reached_at,
+  )
+}
+
+fn note_if_lowered(edit cached_until: Moment?, old_ttl: Ttl, new_ttl: Ttl, reached_at: Moment) {
+  if new_ttl < old_ttl {
+    cached_until = later_of(cached_until, reached_at + old_ttl * 1s)
+  }
+}
+
+// Until a complete step has reached every name server, the answers that it replaces are still being
+// given, so a raised TTL or margin counts for them.
+fn Plan.outwait_slow_servers(edit self, action: Action, now: Moment) {
+  answers = @zone.replaced_by(action) else return
+  reached_at = (@completed_at(action) else return) + @zone.timing.margin * 1s
+  if now < reached_at { @hold_step(answers.broken_by, reached_at + answers.ttl * 1s) }
 }

@@ -236,3 +236,80 @@ test "there's no abort or postponement before a rollover, or once the old key is
   _ = plan.run_next()
   expect plan.apply(event, at(100)) fails :too_late
 }
+
+fn Plan.edit_at(edit self, second: Int, wanted: TimingEdit) {
+  @apply(:edit_timing(wanted), at(second))
+}
+
+const long_ttls = Timing { key_ttl: 1_000, max_record_ttl: 2_000, delegation_ttl: 3_000, margin: 5 }
+
+test "a rollover soon after TTLs are lowered waits for the old ones to run out" {
+  (first_ttl, retired_at) = each((3_000, 3_005), (40, 2_005))
+  var plan = registered(Timing { ..long_ttls, delegation_ttl: first_ttl })
+  plan.edit_at(0, TimingEdit { key_ttl: 500, max_record_ttl: 30, delegation_ttl: 40 })
+  plan.edit_at(1, TimingEdit { key_ttl: 10 })
+  plan.apply(:start(key(2)), at(2))
+  plan.finish_steps(1)
+  expect plan.step(:sign_with_new)?.wait == 15 and plan.zone.due_at == at(1_005)
+  plan.apply(:run_if_due, at(1_005) - 1us)
+  expect not plan.has_run(:sign_with_new)
+
+  plan.finish_steps(2)
+  expect plan.zone.due_at == at(retired_at)
+}
+
+test "an abort also waits for a lowered TTL, if the new key's answers may have had it" {
+  (count, withdrawn_at) = each((1, 100), (2, 2_005), (3, 3_005))
+  var plan = registered(Timing { ..long_ttls, key_ttl: 20 })
+  plan.edit_at(0, TimingEdit { max_record_ttl: 30, delegation_ttl: 40 })
+  plan.apply(:start(key(2)), at(0))
+  plan.finish_steps(count)
+  plan.apply(:abort, at(100))
+  plan.finish_steps(count - 1)
+  expect plan.zone.due_at == at(withdrawn_at)
+}
+
+test "a lowered margin holds nothing back" {
+  var plan = registered()
+  plan.edit_at(0, TimingEdit { margin: 0 })
+  plan.apply(:start(key(2)), at(0))
+  plan.finish_steps(1)
+  expect plan.zone.due_at == at(1 + 20)
+}
+
+test "a rollover and its abort keep their waits when values are lowered" {
+  var plan = started()
+  plan.edit_at(0, TimingEdit { key_ttl: 0, max_record_ttl: 0, delegation_ttl: 0, margin: 0 })
+  plan.finish_steps(3)
+  expect plan.zone.due_at == at(28 + 45)
+  plan.apply(:abort, at(30))
+  plan.finish_steps(2)
+  expect plan.zone.due_at == at(32 + 45)
+}
+
+test "a raise counts for a step until it has been complete for the margin" {
+  (second, wanted, due) = each(
+    (5, TimingEdit { key_ttl: 100 }, 106),
+    (6, TimingEdit { key_ttl: 100 }, 26),
+    (5, TimingEdit { margin: 50 }, 71),
+    (5, TimingEdit { max_record_ttl: 900, delegation_ttl: 900, parent_delay: 900 }, 26),
+  )
+  var plan = started()
+  plan.finish_steps(1)
+  plan.edit_at(second, wanted)
+  expect plan.zone.due_at == at(due) and plan.step(:sign_with_new)?.wait == 25
+}
+
+test "a raised TTL keeps the old key for just as long as its answers may be cached" {
+  (wanted, due) = each(
+    (TimingEdit { max_record_ttl: 900 }, 27 + 905),
+    (TimingEdit { delegation_ttl: 900 }, 28 + 905),
+    (TimingEdit { max_record_ttl: 41 }, 28 + 45),
+    (TimingEdit { key_ttl: 900 }, 28 + 45),
+  )
+  var plan = started()
+  plan.finish_steps(1)
+  plan.edit_at(10, wanted)
+  plan.finish_steps(2)
+  expect plan.zone.due_at == at(due)
+}

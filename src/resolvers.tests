@@ -2,18 +2,21 @@
 // knows nothing of steps or waits, and only sees the keys that the plan hands out.
 
 import codec
-import ./plan { Event, KeySet, Timing }
+import ./plan { Event, KeySet, Timing, TimingEdit }
 import ./samples { at, key }
 
 type Seconds = Int where 0 <= it <= 6
 type Delay = Int where 0 <= it <= 30  // It may be longer than all of an abort's waits.
 type KeyNumber = u8 where 1 <= it <= 3
 
+type Field = key_ttl | max_record_ttl | delegation_ttl | margin
+
 type Move =
   | pass(Seconds)
   | start(KeyNumber)
   | abort
   | postpone(Seconds)
+  | edit_timing(Field, Delay)
   | job_runs
   | signer_fetches
   | signer_confirms
@@ -25,8 +28,8 @@ type Move =
   | everyone_hurries
   | all_but_parent_hurry
 
-// The last moment at which a resolver may hold an answer that's no longer served.
-data Cached<T> { answer: T, until: Moment }
+// An answer that was served with this TTL, and when the slowest name server stops giving it.
+data Cached<T> { answer: T, ttl: Int, given_until: Moment }
 
 // A delegation that the parent has yet to serve. It has no deadline while the signer still asks for
 // it.
@@ -52,7 +55,31 @@ fn World.new(timing: Timing) -> World {
 fn cds_signing_keys(served: KeySet) -> List<Dnskey> { served.publish }
 
 // The slowest name server gives the old answer for the whole margin.
-fn World.expiry(self, ttl: Int) -> Moment { @now + (@plan.zone.timing.margin + ttl) * 1s - 1us }
+fn World.reached_at(self) -> Moment { @now + @plan.zone.timing.margin * 1s }
+
+fn World.cache_served(edit self, timing: Timing) {
+  cache(edit @old_key_lists, @served.publish, timing.key_ttl, @reached_at())
+  cache(edit @old_uses, @served.sign_with, timing.max_record_ttl, @reached_at())
+}
+
+// The real value changes at the moment that it's entered. What's cached keeps the TTL that it had.
+fn World.edit_timing(edit self, field: Field, value: Delay) {
+  was = @plan.zone.timing
+  @send(:edit_timing(match field {
+    :key_ttl => TimingEdit { key_ttl: value }
+    :max_record_ttl => TimingEdit { max_record_ttl: value }
+    :delegation_ttl => TimingEdit { delegation_ttl: value }
+    :margin => TimingEdit { margin: value }
+  }))
+
+  reached_at = @reached_at()
+  @cache_served(was)
+  cache(edit @old_uses, @delegation, was.delegation_ttl, reached_at)
+
+  // A name server that has this change has the earlier ones too.
+  for edit cached in @old_key_lists { cached.given_until = min(cached.given_until, reached_at) }
+  for edit cached in @old_uses { cached.given_until = min(cached.given_until, reached_at) }
+}
 
 fn World.send(edit self, event: Event) {
   var changed = copy @plan
@@ -69,7 +96,7 @@ fn World.delegate_oldest(edit self) {
   if @parent_queue.is_empty() { return }
   Queued { key: asked, deadline } = @parent_queue.remove(0)
   overdue = @now - min(@now, deadline else @now)
-  cache(edit @old_uses, @delegation, @expiry(@plan.zone.timing.delegation_ttl) - overdue)
+  cache(edit @old_uses, @delegation, @plan.zone.timing.delegation_ttl, @reached_at() - overdue)
   @delegation = asked
 }
 
@@ -80,10 +107,10 @@ fn World.play(edit self, move: Move) {
     :start(number) => @send(:start(key(number)))
     :abort => @send(:abort)
     :postpone(seconds) => @send(:postpone(@now + seconds * 1s))
+    :edit_timing(field, value) => @edit_timing(field, value)
     :job_runs => @send(:run_if_due)
     :signer_fetches => {
-      cache(edit @old_key_lists, @served.publish, @expiry(timing.key_ttl))
-      cache(edit @old_uses, @served.sign_with, @expiry(timing.max_record_ttl))
+      @cache_served(timing)
       @served = @plan.key_set()
       @served_version = @plan.zone.version
       for edit queued in @parent_queue {
@@ -121,17 +148,24 @@ fn World.hurry(edit self, for_parent: [Move]) {
   @play(:operator_confirms)
 }
 
-// Only an answer's latest expiry matters, so a long run keeps just a few entries.
-fn cache<T: Copy + Equal + Owned>(edit answers: List<Cached<T>>, take answer: T, until: Moment) {
-  if answers.find_where(cached => cached.answer == answer) is some(index) {
-    answers[index].until = max(answers[index].until, until)
+// Only an answer's latest expiry for each TTL matters, so a long run keeps just a few entries.
+fn cache<T: Copy + Equal + Owned>(
+  edit answers: List<Cached<T>>,
+  take answer: T,
+  ttl: Int,
+  given_until: Moment,
+) {
+  if answers.find_where(cached => cached.answer == answer and cached.ttl == ttl) is some(index) {
+    answers[index].given_until = max(answers[index].given_until, given_until)
   } else {
-    answers.push(Cached { answer, until })
+    answers.push(Cached { answer, ttl, given_until })
   }
 }
 
 fn still_cached<T: Copy + Owned>(answers: [Cached<T>], now: Moment) -> List<T> {
-  answers.filter(cached => now <= cached.until).map(cached => copy cached.answer)
+  answers
+    .filter(cached => now < cached.given_until + cached.ttl * 1s)
+    .map(cached => copy cached.answer)
 }
 
 fn World.validates(self) -> Bool {
@@ -162,6 +196,31 @@ test "every resolver validates, whatever happens in whatever order" (
     for _ in 0..4 { world.play(:everyone_hurries) }
     expect world.plan.current() is none and world.served.publish == [world.delegation]
   }
+}
+
+// A step is often run at its earliest time here, with an edit or two before it.
+test "every resolver validates, whenever the timing is edited" (
+  ttls: [Delay; 3],
+  margin: Seconds,
+  edits: [(Field, Delay, Seconds)?; 12],
+  abort_after: Seconds,
+) {
+  var world =
+    World(Timing { key_ttl: ttls[0], max_record_ttl: ttls[1], delegation_ttl: ttls[2], margin })
+
+  for index, wanted in edits {
+    if wanted is some((field, value, pause)) {
+      world.play(:edit_timing(field, value))
+      world.play(:pass(pause))
+    }
+
+    if index == 1 { world.play(:start(2)) }
+    if index == 2 * abort_after + 2 { world.play(:abort) }
+    if index % 2 == 1 { world.play(:everyone_hurries) }
+  }
+
+  for _ in 0..4 { world.play(:everyone_hurries) }
+  expect world.plan.current() is none and world.served.publish == [world.delegation]
 }
 
 test "each request to the parent is signed by the key that the parent still names" {

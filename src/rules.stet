@@ -10,6 +10,8 @@ pub fn completed_at(plan: Plan, action: Action) -> Moment? {
   plan.steps.get(action.name)?.completed_at
 }
 
+pub fn not_before(plan: Plan, action: Action) -> Moment? { plan.steps.get(action.name)?.not_before }
+
 pub fn has_run(plan: Plan, action: Action) -> Bool { ran_at(plan, action) is not none }
 
 // Returns the timing that the latest rollover goes by.
@@ -93,12 +95,14 @@ fn outwaits_parent(plan: Plan, rollover: Rollover) -> Bool {
 fn lacks(plan: Plan, action: Action) -> Bool { not plan.steps.has(action.name) }
 
 // Returns whether the plan has this step with this wait, and it didn't run until that long after
-// `previous`.
+// `previous`, or before its `not_before`.
 fn follows(plan: Plan, action: Action, previous: Moment?, wait: Int) -> Bool {
   step = plan.steps.get(action.name) else return false
   if step.wait != wait { return false }
   ran = step.ran_at else return step.completed_at is none
-  previous is some(since) and since + step.wait * 1s <= ran and ran <= (step.completed_at else ran)
+  previous is some(since)
+    and since + step.wait * 1s <= ran
+    and (step.not_before else ran) <= ran <= (step.completed_at else ran)
 }
 
 // ## Terms for claims
@@ -112,7 +116,8 @@ pub spec fn parent_may_name(plan: Plan, key: Dnskey) -> Bool {
   (key == rollover.old_key and may_name_old) or (key == rollover.new_key and may_name_new)
 }
 
-// Whether it's this step's turn, its wait is over, and the operator isn't holding it back.
+// Whether it's this step's turn, its wait is over, and neither a cache nor the operator is holding
+// it back.
 pub spec fn may_run(plan: Plan, action: Action, now: Moment) -> Bool {
   rollover = plan.rollover else return false
   step = plan.steps.get(action.name) else return false
@@ -130,6 +135,7 @@ pub spec fn may_run(plan: Plan, action: Action, now: Moment) -> Bool {
   step.ran_at is none
     and (action.is_undo or rollover.aborted_at is none)
     and (rollover.postponed_until else now) <= now
+    and (step.not_before else now) <= now
     and previous is some(since)
     and since + step.wait * 1s <= now
 }

@@ -3,7 +3,7 @@
 import json
 import keys
 import tasks
-import server/scenarios { TestClient, becomes_true, day, move_clock }
+import server/scenarios { TestClient, becomes_true, consistently, day, kill, move_clock, start }
 import ./main { with_server }
 import ./plan { Timing }
 import ./scene {
@@ -146,5 +146,64 @@ test "an edit that's retried with its Idempotency-Key doesn't undo a later one" 
     expect first.status() == 200 and edit_timing(admin, `{"margin":1200}`).status() == 200
     expect edit_timing(retrying, `{"margin":900}`).body == first.body
     expect has_timing(admin, Timing { ..first_timing, margin: 1_200 })
+  })
+}
+
+test "a rollover just after TTLs are lowered waits for the old ones, even across a restart" {
+  with_server(() => {
+    (admin, signer) = zone_with_key_a()
+    edited_at = database_now()
+    expect edit_timing(admin, `{"key_ttl":300,"delegation_ttl":1800}`).status() == 200
+    kill()
+    start([])
+    if each(false, true) {
+      expect offer(signer, 'B').status() == 204 and schedule(admin, edited_at).status() == 200
+      expect becomes_true(2s, () => shown(admin).json_at("rollover") != "null")
+    } else {
+      expect roll_to(admin, 'B').status() == 201
+    }
+
+    expect waits(shown(admin)) == [0, 900, 0, 4_200]
+    finish_steps(admin, signer, 1)
+    move_clock(900s)
+    expect consistently(2s, () => scene.version(signer) == 2)
+
+    finish_steps(admin, signer, 3)
+    expect 4_200s <= rollover_time(admin, "steps.1.ran_at") - edited_at < 4_202s
+    expect 87_000s <= rollover_time(admin, "steps.3.ran_at") - edited_at < 87_002s
+  })
+}
+
+test "a TTL that's raised during a rollover keeps the old key until its signatures expire" {
+  with_server(() => {
+    (admin, signer) = zone_with_key_a()
+    expect roll_to(admin, 'B').status() == 201
+    finish_steps(admin, signer, 1)
+    timing = Timing { ..first_timing, max_record_ttl: 172_800 }
+    expect_only_timing_changes(admin, `{"max_record_ttl":172800}`, timing)
+
+    finish_steps(admin, signer, 2)
+    expect waits(shown(admin)) == [0, 4_200, 0, 87_000]
+    expect rollover_time(admin, "next_step_at")
+      == rollover_time(admin, "steps.1.completed_at") + 173_400s
+  })
+}
+
+test "a raise counts whether it's saved before or after a confirmation that it races with" {
+  set_time_limit(5m)
+  with_server(() => {
+    (admin, signer) = zone_with_key_a()
+    expect roll_to(admin, 'B').status() == 201
+    expect becomes_true(5s, () => scene.version(signer) == 2)
+    simulate(only: [], () => {
+      replies = tasks.map_index(2, i => {
+        if i == 0 { confirm(signer, 2) } else { edit_timing(admin, `{"key_ttl":7200}`) }
+      })
+
+      expect replies.map(reply => reply.status()) == [204, 200]
+    })
+
+    expect rollover_time(admin, "next_step_at")
+      == rollover_time(admin, "steps.0.completed_at") + 7_800s
   })
 }

@@ -177,7 +177,7 @@ fn rollover_view(whole: Plan, rollover: Rollover) -> RolloverView {
 }
 
 fn step_view(whole: Plan, action: Action) -> StepView? {
-  Step { wait, ran_at, completed_at } = try whole.step(action)
+  Step { wait, ran_at, completed_at, .. } = try whole.step(action)
   step_status: StepStatus = if completed_at is not none {
     :complete
   } else if whole.is_aborted() and not action.is_undo {
