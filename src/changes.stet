@@ -2,7 +2,7 @@
 // None of this is built into the server.
 
 import ./dns { Dnskey, Ttl }
-import ./plan { Action, Event, Plan, Refusal }
+import ./plan { Action, Event, Plan, Refusal, Timing }
 import ./rules { completed_at, has_run, not_before, planned, ran_at, starts }
 
 // A hold is set by a postponement, and ends only with a first abort or a new rollover.
@@ -28,14 +28,21 @@ pub spec fn keeps_dates(before: Plan, after: Plan, event: Event, now: Moment) ->
 }
 
 // A hold for the parent ends `parent_delay` after the signer's first confirmation that it no longer
-// asks for the new key. Nothing else sets or moves that moment, and a new rollover has none.
+// asks for the new key, or after the edit that brings a hold in once that's been given. A raised
+// delay moves that moment by as much. Nothing else sets or moves it, and a new rollover has none.
 pub spec fn keeps_parent_settled_at(before: Plan, after: Plan, event: Event, now: Moment) -> Bool {
   settled_at = before.rollover?.parent_settled_at
-  after.rollover?.parent_settled_at == match event {
+  delay = planned(after).parent_delay
+  is_raised = rules.raises_parent_delay(before, event)
+  has_signer_stopped =
+    event is :signer_serves(_) or (is_raised and before.zone.signer_version == before.zone.version)
+
+  after.rollover?.parent_settled_at == match settled_at {
     _ if starts(before, event, now) => none
-    :signer_serves(_) if settled_at is none and rules.is_held_for_parent(before) =>
-      some(max(now, ran_at(before, :delegate_to_old) else now) + planned(before).parent_delay * 1s)
-    else => settled_at
+    some(at) => some(at + (delay - planned(before).parent_delay) * 1s)
+    none if has_signer_stopped and rules.is_held_for_parent(after) =>
+      some(max(now, ran_at(before, :delegate_to_old) else now) + delay * 1s)
+    none => none
   }
 }
 
@@ -57,6 +64,14 @@ pub spec fn keeps_timing(before: Plan, after: Plan, event: Event) -> Bool {
     and timing.delegation_ttl == (wanted.delegation_ttl else was.delegation_ttl)
     and timing.margin == (wanted.margin else was.margin)
     and timing.parent_delay == (wanted.parent_delay else was.parent_delay)
+}
+
+// A rollover keeps the timing that it began with, except that it follows a raised `parent_delay`.
+pub spec fn keeps_planned_timing(before: Plan, after: Plan, event: Event) -> Bool {
+  was = before.rollover?.timing else return after.rollover is none
+  follows = rules.raises_parent_delay(before, event)
+  parent_delay = if follows { after.zone.timing.parent_delay } else { was.parent_delay }
+  after.rollover?.timing == Timing { ..was, parent_delay }
 }
 
 // A TTL that's lowered is remembered until the last answer that had it expires.
@@ -159,7 +174,9 @@ pub spec fn completes(before: Plan, after: Plan, event: Event, now: Moment) -> B
     if rules.is_unconfirmed(before, action) and rules.confirms(before, event, action) {
       completed_at(after, action) == max(now, ran_at(before, action) else now)
     } else {
-      starts(before, event, now) or completed_at(after, action) == completed_at(before, action)
+      starts(before, event, now)
+        or rules.reopens(before, after, event, action)
+        or completed_at(after, action) == completed_at(before, action)
     }
   }
 }

@@ -55,7 +55,8 @@ pub Zone is Row
 pub data Rollover {
   old_key: Dnskey,
   new_key: Dnskey,
-  timing: Timing,  // The zone's when it began, which its waits come from.
+  // The zone's when it began, which its waits come from. Only `parent_delay` follows a raise.
+  timing: Timing,
   requested_at: Moment,
   postponed_until: Moment? = none,
   aborted_at: Moment? = none,
@@ -295,6 +296,10 @@ pub fn Plan.apply(edit self, event: Event, now: Moment) {
   claim if succeeds and is_start_known { changes.keeps_dates(old self, self, event, now) }
   claim if succeeds { changes.keeps_zone(old self, self, event) }
   claim if succeeds { changes.keeps_timing(old self, self, event) }
+  claim if succeeds and is_start_known and not rules.starts(old self, event, now) {
+    changes.keeps_planned_timing(old self, self, event)
+  }
+
   claim if succeeds and is_start_known { changes.keeps_offer(old self, self, event, now) }
   claim if succeeds and rules.is_valid(old self) {
     changes.keeps_schedule(old self, self, event, now)
@@ -570,6 +575,7 @@ fn Plan.edit_timing(edit self, wanted: TimingEdit, now: Moment) {
   claim if rules.is_valid(old self) { rules.is_valid(self) }
 
   @zone.edit_timing(wanted, now)
+  @follow_raised_parent_delay(now)
   for action in Action.all { @outwait_slow_servers(action, now) }
 }
 
@@ -603,6 +609,26 @@ fn Zone.edit_timing(edit self, wanted: TimingEdit, now: Moment) {
 fn note_if_lowered(edit cached_until: Moment?, old_ttl: Ttl, new_ttl: Ttl, reached_at: Moment) {
   if new_ttl < old_ttl {
     cached_until = later_of(cached_until, reached_at + old_ttl * 1s)
+  }
+}
+
+// Until the new key is withdrawn, an abort outwaits the slowest parent that it's been told of.
+fn Plan.follow_raised_parent_delay(edit self, now: Moment) {
+  claim if rules.is_valid(old self) { rules.is_valid(self) }
+
+  if @has_run(:withdraw_new) { return }
+  edit rollover = @rollover else return
+  added = @zone.timing.parent_delay - rollover.timing.parent_delay
+  if added <= 0 { return }
+  rollover.timing.parent_delay = @zone.timing.parent_delay
+  rollover.parent_settled_at = rollover.parent_settled_at.map(at => at + added * 1s)
+
+  // With no delay, the signer's confirmation wasn't dated, and it won't send another.
+  if @has_parent_hold() and @zone.signer_version == @zone.version { @date_parent_hold(now) }
+
+  // Seeing the old record proved nothing, if the parent could still act on the new one.
+  if @completed_at(:delegate_to_old) is some(seen_at) and @parent_may_still_act(seen_at) {
+    @steps[Action.delegate_to_old.name].completed_at = none
   }
 }
 

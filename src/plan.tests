@@ -313,3 +313,30 @@ test "a raised TTL keeps the old key for just as long as its answers may be cach
   plan.finish_steps(2)
   expect plan.zone.due_at == at(due)
 }
+
+test "a raised parent_delay moves a hold by as much, and a lowered one doesn't" {
+  var plan = asking_slow_parent_to_go_back()
+  plan.edit_at(150, TimingEdit { parent_delay: 0 })
+  plan.apply(:signer_serves(6), at(200))
+  plan.edit_at(300, TimingEdit { parent_delay: 900 })
+  expect plan.rollover?.parent_settled_at == at(1_200)
+  plan.edit_at(400, TimingEdit { parent_delay: 1_500 })
+  expect plan.rollover?.parent_settled_at == at(1_700)
+}
+
+test "a raised parent_delay takes back only a confirmation that now falls within the hold" {
+  var plan = asking_slow_parent_to_go_back()
+  plan.apply(:signer_serves(6), at(200))
+  plan.apply(:parent_names(key(1)), at(1_300))
+  plan.edit_at(1_310, TimingEdit { parent_delay: 1_100 })
+  expect plan.zone.due_at == at(1_345)
+
+  plan.edit_at(1_320, TimingEdit { parent_delay: 1_101 })
+  expect plan.awaited() == :parent and plan.zone.due_at is none
+  plan.apply(:parent_names(key(1)), at(1_330))
+  expect plan.run_next() == at(1_375)
+
+  withdrawn = copy plan
+  plan.edit_at(1_375, TimingEdit { parent_delay: 9_000 })
+  expect plan.rollover == withdrawn.rollover and plan.steps == withdrawn.steps
+}

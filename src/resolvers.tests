@@ -9,7 +9,7 @@ type Seconds = Int where 0 <= it <= 6
 type Delay = Int where 0 <= it <= 30  // It may be longer than all of an abort's waits.
 type KeyNumber = u8 where 1 <= it <= 3
 
-type Field = key_ttl | max_record_ttl | delegation_ttl | margin
+type Field = key_ttl | max_record_ttl | delegation_ttl | margin | parent_delay
 
 type Move =
   | pass(Seconds)
@@ -42,6 +42,7 @@ data World {
   served_version: Int,
   delegation: Dnskey,
   parent_queue: List<Queued> = [],  // Oldest first. The operator can't see it.
+  unentered_delay: Int = 0,  // The parent takes this long, even if the zone's timing says less.
   old_key_lists: List<Cached<List<Dnskey>>> = [],
   old_uses: List<Cached<Dnskey>> = [],  // Signatures and delegations.
 }
@@ -70,6 +71,7 @@ fn World.edit_timing(edit self, field: Field, value: Delay) {
     :max_record_ttl => TimingEdit { max_record_ttl: value }
     :delegation_ttl => TimingEdit { delegation_ttl: value }
     :margin => TimingEdit { margin: value }
+    :parent_delay => TimingEdit { parent_delay: value }
   }))
 
   reached_at = @reached_at()
@@ -115,7 +117,7 @@ fn World.play(edit self, move: Move) {
       @served_version = @plan.zone.version
       for edit queued in @parent_queue {
         if queued.deadline is none and queued.key != @served.delegate_to {
-          queued.deadline = @now + timing.parent_delay * 1s
+          queued.deadline = @now + max(timing.parent_delay, @unentered_delay) * 1s
         }
       }
     }
@@ -252,6 +254,39 @@ test "an abort withdraws no key that a slow parent names or will name" (
   world.play(:start(2))
   for _ in 0..3 { world.play(:all_but_parent_hurry) }
   for move in before + [Move.abort] + after { world.play(move) }
+  for _ in 0..4 { world.play(:all_but_parent_hurry) }
+
+  for _ in 0..4 { world.play(:everyone_hurries) }
+  expect world.plan.current() is none and world.served.publish == [world.delegation]
+}
+
+type Rounds = Int where 0 <= it <= 2  // Fewer than it takes an abort to withdraw the new key.
+
+test "a parent's true delay may be entered at any time before an abort withdraws the new key" (
+  ttl: Seconds,
+  registered_delay: Seconds,
+  true_delay: Delay,
+  rounds: Rounds,
+  pause: Seconds,
+  after: List<Move>,
+) {
+  var world = World(Timing {
+    key_ttl: ttl,
+    max_record_ttl: ttl,
+    delegation_ttl: ttl,
+    margin: 0,
+    parent_delay: registered_delay,
+  })
+
+  world.unentered_delay = true_delay
+  world.play(:start(2))
+  for _ in 0..3 { world.play(:all_but_parent_hurry) }
+  world.play(:abort)
+  for _ in 0..rounds { world.play(:all_but_parent_hurry) }
+  for move in [Move.pass(pause), Move.operator_confirms] { world.play(move) }
+
+  world.play(:edit_timing(:parent_delay, true_delay))
+  for move in after { world.play(move) }
   for _ in 0..4 { world.play(:all_but_parent_hurry) }
 
   for _ in 0..4 { world.play(:everyone_hurries) }

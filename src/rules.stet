@@ -200,7 +200,7 @@ pub spec fn latest_key(plan: Plan, to_new: Action, to_old: Action) -> Dnskey {
 pub spec fn run_count(plan: Plan) -> Int { Action.all.count(action => has_run(plan, action)) }
 
 // Whether a step's times are only ever set once, to the present, and by the event that they record.
-// A new rollover begins with none.
+// A new rollover begins with none, and only `reopens` takes one back.
 pub spec fn records_truly(before: Plan, after: Plan, event: Event, now: Moment) -> Bool {
   every action: Action {
     if starts(before, event, now) {
@@ -211,12 +211,31 @@ pub spec fn records_truly(before: Plan, after: Plan, event: Event, now: Moment) 
             and event is :run_if_due
             and ran_at(after, action) == now))
         and (completed_at(after, action) == completed_at(before, action)
+          or reopens(before, after, event, action)
           or (completed_at(before, action) is none
             and confirms(before, event, action)
             and completed_at(after, action) is some(completed)
             and completed >= now))
     }
   }
+}
+
+// Whether this event raises the delay that the rollover goes by.
+pub spec fn raises_parent_delay(plan: Plan, event: Event) -> Bool {
+  event is :edit_timing(wanted)
+    and plan.rollover is some(rollover)
+    and (wanted.parent_delay else plan.zone.timing.parent_delay) > rollover.timing.parent_delay
+    and not has_run(plan, :withdraw_new)
+}
+
+// Whether a raised delay has taken back a confirmation of the parent that falls within its hold.
+pub spec fn reopens(before: Plan, after: Plan, event: Event, action: Action) -> Bool {
+  action is :delegate_to_old
+    and raises_parent_delay(before, event)
+    and is_held_for_parent(after)
+    and completed_at(before, action) is some(seen_at)
+    and (if after.rollover?.parent_settled_at is some(settled_at) { seen_at < settled_at })
+    and completed_at(after, action) is none
 }
 
 pub spec fn has_same_keys(before: Plan, after: Plan) -> Bool {

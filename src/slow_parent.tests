@@ -122,3 +122,37 @@ test "there's no hold with a delay of 0" {
     expect confirm_delegation(admin, 1).status() == 200 and has_no_settled_at(admin)
   })
 }
+
+test "a parent_delay that's entered during a rollover holds its abort" {
+  with_server(() => {
+    (admin, signer) = waiting_for_parent(0)
+    expect scene.edit_timing(admin, `{"parent_delay":259200}`).status() == 200
+    ask_for_old_delegation(admin, signer)
+    expect has_no_settled_at(admin)
+    serve(signer, 6, [1, 2], 1, 1)
+    expect confirm_delegation(admin, 1).text_at("code") == "parent_may_still_act"
+  })
+}
+
+test "a parent_delay that's entered late in an abort holds it from the edit" {
+  is_confirmed = each(false, true)
+  with_server(() => {
+    (admin, signer) = waiting_for_parent(0)
+    ask_for_old_delegation(admin, signer)
+    serve(signer, 6, [1, 2], 1, 1)
+    if is_confirmed { expect confirm_delegation(admin, 1).status() == 200 }
+
+    before = scene.database_now()
+    expect scene.edit_timing(admin, `{"parent_delay":259200}`).status() == 200
+    expect before <= rollover_time(admin, "parent_settled_at") - 259_200s <= scene.database_now()
+    move_clock(259_190s)
+    expect consistently(2s, () => rollover_field(admin, "waiting_for") == "parent")
+    expect confirm_delegation(admin, 1).text_at("code") == "parent_may_still_act"
+
+    move_clock(10s)
+    expect confirm_delegation(admin, 1).status() == 200
+    move_clock(86_999s)
+    serve(signer, 7, [1], 1, 1)
+    scene.expect_prompt(admin, 6, 87_000s)
+  })
+}
