@@ -120,7 +120,13 @@ pub spec fn keeps_not_before(before: Plan, after: Plan, event: Event, now: Momen
 
 // When the answers that a step replaces expire, if this event bears on that. It does if it
 // completes the step, or is an edit within the margin after.
-spec fn new_expiry(before: Plan, after: Plan, event: Event, now: Moment, step: Action) -> Moment? {
+pub spec fn new_expiry(
+  before: Plan,
+  after: Plan,
+  event: Event,
+  now: Moment,
+  step: Action,
+) -> Moment? {
   zone = after.zone
   (ttl, cached_until) = match step {
     :publish_new => (zone.timing.key_ttl, zone.keys_cached_until)
@@ -242,6 +248,71 @@ spec fn awaits_parent(plan: Plan) -> Bool {
 spec fn is_parent_settled(plan: Plan, now: Moment) -> Bool {
   not rules.is_held_for_parent(plan)
     or (plan.rollover?.parent_settled_at is some(settled_at) and settled_at <= now)
+}
+
+// ## What Plan.apply's longer helpers claim, so that its proof needn't look inside them
+
+// A confirmation or an edit starts nothing, runs no step, and leaves the keys and requests alone.
+pub spec fn keeps_course(before: Plan, after: Plan, event: Event, now: Moment) -> Bool {
+  keeps_zone(before, after, event)
+    and keeps_timing(before, after, event)
+    and keeps_planned_timing(before, after, event)
+    and keeps_cached_until(before, after, now)
+    and rules.has_same_keys(before, after)
+    and after.zone.version == before.zone.version
+    and after.offer == before.offer
+    and after.rollover?.requested_at == before.rollover?.requested_at
+    and after.rollover?.aborted_at == before.rollover?.aborted_at
+    and after.rollover?.postponed_until == before.rollover?.postponed_until
+    and every action: Action { ran_at(after, action) == ran_at(before, action) }
+}
+
+pub spec fn keeps_times(before: Plan, after: Plan, event: Event, now: Moment) -> Bool {
+  rules.records_truly(before, after, event, now)
+    and completes(before, after, event, now)
+    and keeps_schedule(before, after, event, now)
+    and keeps_parent_settled_at(before, after, event, now)
+    and keeps_not_before(before, after, event, now)
+}
+
+pub spec fn only_holds_steps(before: Plan, after: Plan) -> Bool {
+  identical(after, Plan { ..before, steps: after.steps })
+    and (rules.is_valid(after) or not rules.is_valid(before))
+    and every action: Action {
+      is_same_step(before, after, action)
+        and completed_at(after, action) == completed_at(before, action)
+    }
+}
+
+spec fn is_same_step(before: Plan, after: Plan, action: Action) -> Bool {
+  after.steps.get(action.name)?.wait == before.steps.get(action.name)?.wait
+    and ran_at(after, action) == ran_at(before, action)
+}
+
+pub spec fn holds_step(before: Plan, after: Plan, held: Action, until: Moment?) -> Bool {
+  only_holds_steps(before, after) and every action: Action {
+    is_held = action == held and before.steps.has(held.name) and not has_run(before, held)
+    not_before(after, action)
+      == last_of(not_before(before, action), if is_held { until } else { none })
+  }
+}
+
+// The schedule and the holds go by a completion in the same way whichever confirmation it's from.
+pub spec fn completes_step(before: Plan, after: Plan, step: Action, now: Moment) -> Bool {
+  event = Event.signer_serves(before.zone.version)
+  identical(after, Plan { ..before, steps: after.steps, schedule: after.schedule })
+    and (if rules.is_valid(before) {
+      keeps_schedule(before, after, event, now) and keeps_not_before(before, after, event, now)
+    })
+    and every action: Action {
+      completed = if action == step and ran_at(before, step) is some(ran) {
+        some(max(now, ran))
+      } else {
+        completed_at(before, action)
+      }
+
+      is_same_step(before, after, action) and completed_at(after, action) == completed
+    }
 }
 
 // ## Calls of Plan.apply, for proofs

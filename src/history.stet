@@ -1,22 +1,60 @@
-// Carries what resolvers.stet proves of one rollover through all of a zone's rollovers. None of
-// this is built into the server, which keeps only the latest.
+// Carries what resolvers.stet proves of one rollover through all of a zone's rollovers, and through
+// any edits of its timing. None of this is built into the server.
 //
-// A history is the plan that a zone was registered with, and then its plan for each rollover. Each
-// is as it was when the next began, and the last is as it is now.
+// It follows one answer from the moment that it's given. The plan then allows for that answer, and
+// no event or passing of time ends that. And of the answers that a plan allows for, none that's
+// still in use needs a key that another lacks.
 
 import ./changes
-import ./dns { Dnskey }
-import ./plan { Action, Event, Plan }
-import ./resolvers { is_cached, is_surely_published, may_use, surely_shows }
-import ./rules { final_key, has_unfinished_step, ran_at }
+import ./dns { Dnskey, Ttl }
+import ./plan { Action, Event, Plan, Timing }
+import ./rules { completed_at, has_run, not_before, planned, ran_at }
 
-pub spec fn is_history(earlier: [Plan], latest: Plan, now: Moment) -> Bool {
-  previous = earlier.last() else return latest.rollover is none and is_possible(latest, now)
-  is_possible(latest, now)
-    and latest.zone.timing == previous.zone.timing
-    and latest.rollover?.old_key == final_key(previous)
-    and not has_unfinished_step(previous)
-    and is_history(earlier[..earlier.size - 1], previous, now)
+pub type Kind = keys_without | signature_by | delegation_to
+
+// Slow name servers may go on giving an answer until `given_until`.
+pub data Answer { kind: Kind, key: Dnskey, ttl: Ttl, given_until: Moment }
+
+spec fn expires_at(answer: Answer) -> Moment { answer.given_until + answer.ttl * 1s }
+
+spec fn ttl_of(timing: Timing, kind: Kind) -> Int {
+  match kind {
+    :keys_without => timing.key_ttl
+    :signature_by => timing.max_record_ttl
+    :delegation_to => timing.delegation_ttl
+  }
+}
+
+// Whether the signer or the parent may be giving this answer, with whatever TTL. A step's change
+// may be served once it has run, and is sure to be once it's complete.
+pub spec fn may_be_given(plan: Plan, answer: Answer) -> Bool { is_unbroken(plan, answer, none) }
+
+// The same, but given its expiry this also accepts an answer that has been replaced, if the step
+// that would break it is held until then.
+spec fn is_unbroken(plan: Plan, answer: Answer, expiry: Moment?) -> Bool {
+  key = answer.key
+  rollover =
+    plan.rollover else return (key == plan.zone.first_key) == (answer.kind is not :keys_without)
+  (to_new, to_old) = match answer.kind {
+    :keys_without => return if key == rollover.old_key {
+      has_run(plan, :retire_old)
+    } else {
+      key != rollover.new_key
+        or lasts(plan, :publish_new, :sign_with_new, expiry)
+        or has_run(plan, :withdraw_new)
+    }
+    :signature_by => (Action.sign_with_new, Action.sign_with_old)
+    :delegation_to => (Action.delegate_to_new, Action.delegate_to_old)
+  }
+
+  uses_old = lasts(plan, to_new, :retire_old, expiry) or has_run(plan, to_old)
+  uses_new = has_run(plan, to_new) and lasts(plan, to_old, :withdraw_new, expiry)
+  (key == rollover.old_key and uses_old) or (key == rollover.new_key and uses_new)
+}
+
+spec fn lasts(plan: Plan, replacing: Action, breaking: Action, expiry: Moment?) -> Bool {
+  completed_at(plan, replacing) is none
+    or (expiry is some(at) and not_before(plan, breaking) is some(held) and at <= held)
 }
 
 // This rules out a clock that has been set back to before a step ran.
@@ -24,118 +62,122 @@ spec fn is_possible(plan: Plan, now: Moment) -> Bool {
   rules.is_valid(plan) and every action: Action { (ran_at(plan, action) else now) <= now }
 }
 
-// An earlier rollover's answers may still be given until the step that replaces them surely shows.
-spec fn may_ever_use(
-  earlier: [Plan],
-  latest: Plan,
-  key: Dnskey,
-  to_new: Action,
-  to_old: Action,
-  at: Moment,
-) -> Bool {
-  may_use(latest, key, to_new, to_old, at)
-    or (earlier.last() is some(previous)
-      and not surely_shows(latest, to_new, at)
-      and may_ever_use(earlier[..earlier.size - 1], previous, key, to_new, to_old, at))
+// Whether no name server is further behind than the zone's margin says.
+spec fn is_within_margin(plan: Plan, answer: Answer, now: Moment) -> Bool {
+  answer.given_until <= now + plan.zone.timing.margin * 1s
 }
 
-// Whether a resolver may now hold a signature or a delegation that it fetched then, and that needs
-// this key.
-spec fn may_need(
-  earlier: [Plan],
-  latest: Plan,
-  key: Dnskey,
-  fetched_at: Moment,
-  now: Moment,
-) -> Bool {
-  timing = latest.zone.timing
-  (is_cached(fetched_at, timing.max_record_ttl, now)
-      and may_ever_use(earlier, latest, key, :sign_with_new, :sign_with_old, fetched_at))
-    or (is_cached(fetched_at, timing.delegation_ttl, now)
-      and may_ever_use(earlier, latest, key, :delegate_to_new, :delegate_to_old, fetched_at))
-}
-
-// Whether every list of keys that may be served at that time has this one, whichever rollover it's
-// from.
-spec fn surely_has(earlier: [Plan], latest: Plan, key: Dnskey, at: Moment) -> Bool {
-  previous = earlier.last() else return is_surely_published(latest, key, at)
-  is_surely_published(latest, key, at)
-    and (surely_shows(latest, :publish_new, at)
-      or surely_has(earlier[..earlier.size - 1], previous, key, at))
-}
-
-// If a resolver holds a signature or a delegation that needs a key, its copy of the zone's keys has
-// that key, whichever rollover each of them is from.
-pub proof fn every_resolver_always_validates(
-  earlier: [Plan],
-  latest: Plan,
-  key: Dnskey,
-  keys_fetched_at: Moment,
-  fetched_at: Moment,
-  now: Moment,
-) {
-  require is_history(earlier, latest, now)
-  require is_cached(keys_fetched_at, latest.zone.timing.key_ttl, now)
-  require may_need(earlier, latest, key, fetched_at, now)
-  claim surely_has(earlier, latest, key, keys_fetched_at)
-  decreases earlier.size
-
-  resolvers.every_resolver_validates(latest, key, keys_fetched_at, fetched_at, now)
-  if earlier.last() is some(previous) {
-    rest = earlier[..earlier.size - 1]
-    needs_only_final_key(rest, previous, key, fetched_at, now)
-    final_key_is_in_use(previous, now)
-    every_resolver_always_validates(rest, previous, final_key(previous), keys_fetched_at, now, now)
+pub spec fn allows_for(plan: Plan, answer: Answer, now: Moment) -> Bool {
+  cached_until = match answer.kind {
+    :keys_without => plan.zone.keys_cached_until
+    :signature_by => plan.zone.records_cached_until
+    :delegation_to => plan.zone.delegation_cached_until
   }
+
+  is_ttl_known = answer.ttl <= ttl_of(plan.zone.timing, answer.kind)
+    or (cached_until is some(until) and expires_at(answer) <= until)
+
+  is_possible(plan, now)
+    and is_within_margin(plan, answer, now)
+    and is_ttl_known
+    and (expires_at(answer) <= now or is_unbroken(plan, answer, expires_at(answer)))
 }
 
-// A finished rollover or abort leaves nothing cached that needs any key but the one it ended on.
-pub proof fn needs_only_final_key(
-  earlier: [Plan],
-  latest: Plan,
-  key: Dnskey,
-  fetched_at: Moment,
-  now: Moment,
-) {
-  require is_history(earlier, latest, now), not has_unfinished_step(latest)
-  claim if may_need(earlier, latest, key, fetched_at, now) { key == final_key(latest) }
-  decreases earlier.size
-
-  // Any key that's needed is published now, and a finished plan publishes only one.
-  resolvers.every_resolver_validates(latest, key, now, fetched_at, now)
-  if earlier.last() is some(previous) {
-    needs_only_final_key(earlier[..earlier.size - 1], previous, key, fetched_at, now)
-  }
+// A plan allows for any answer that's given now, within the zone's TTLs and margin.
+pub proof fn allows_for_new_answer(plan: Plan, answer: Answer, now: Moment) {
+  require is_possible(plan, now), may_be_given(plan, answer)
+  require answer.ttl <= ttl_of(plan.zone.timing, answer.kind), is_within_margin(plan, answer, now)
+  claim allows_for(plan, answer, now)
 }
 
-proof fn final_key_is_in_use(plan: Plan, now: Moment) {
-  require is_possible(plan, now), not has_unfinished_step(plan)
-  claim may_use(plan, final_key(plan), :sign_with_new, :sign_with_old, now)
+// It still does as time passes.
+pub proof fn still_allows_for(plan: Plan, answer: Answer, now: Moment, later: Moment) {
+  require allows_for(plan, answer, now), now <= later
+  claim allows_for(plan, answer, later)
 }
 
-// A history is still one as time passes.
-pub proof fn stays_history(earlier: [Plan], latest: Plan, now: Moment, later: Moment) {
-  require is_history(earlier, latest, now), now <= later
-  claim is_history(earlier, latest, later)
-}
-
-// And it's still one after any event, so the lemmas above cover all that can happen to a zone.
-pub fn apply_extends_history(earlier: [Plan], edit plan: Plan, event: Event, now: Moment) {
-  claim if succeeds and is_history(earlier, old plan, now) {
-    is_new = rules.starts(old plan, event, now)
-    is_history(if is_new { earlier + [old plan] } else { earlier }, plan, now)
+// And after any event, so long as a margin that's lowered is true.
+pub fn apply_keeps_allowing(answer: Answer, edit plan: Plan, event: Event, now: Moment) {
+  claim if succeeds and allows_for(old plan, answer, now) {
+    allows_for(plan, answer, now)
+      or (event is :edit_timing(_) and not is_within_margin(plan, answer, now))
   }
 
   plan.apply(event, now)
 }
 
-// It's also still one when the database deletes the offer, as the signer's key ends. Until there's
+// It also still does when the database deletes the offer, as the signer's key ends. Until there's
 // another, only an operator who names a key can start a rollover.
-pub fn dropping_offer_keeps_history(earlier: [Plan], edit plan: Plan, event: Event, now: Moment) {
-  claim if is_history(earlier, old plan, now) { is_history(earlier, plan, now) }
+pub fn dropping_offer_keeps_history(answer: Answer, edit plan: Plan, event: Event, now: Moment) {
+  claim if allows_for(old plan, answer, now) { allows_for(plan, answer, now) }
   claim if rules.starts(plan, event, now) and changes.refusal(plan, event, now) is none {
     event is :start(some(_))
   }
 
   plan.offer = none
+}
+
+// With a TTL of 0, an answer is still used at the moment that it's given.
+spec fn may_be_held(plan: Plan, answer: Answer, now: Moment) -> Bool {
+  may_be_given(plan, answer) or (allows_for(plan, answer, now) and now < expires_at(answer))
+}
+
+// If a resolver holds a signature or a delegation that needs a key, its copy of the zone's keys has
+// that key, whichever rollover and timing each of them is from.
+pub proof fn every_resolver_always_validates(plan: Plan, keys: Answer, use: Answer, now: Moment) {
+  require is_possible(plan, now), keys.kind is :keys_without, use.kind is not :keys_without
+  require may_be_held(plan, keys, now), may_be_held(plan, use, now)
+  claim keys.key != use.key
+}
+
+// A finished rollover or abort leaves nothing cached that needs any key but the one it ended on.
+pub proof fn needs_only_final_key(plan: Plan, use: Answer, now: Moment) {
+  require is_possible(plan, now), not rules.has_unfinished_step(plan)
+  require use.kind is not :keys_without, may_be_held(plan, use, now)
+  claim use.key == rules.final_key(plan)
+}
+
+// The answers that come of a signer's key set, or of a parent that it has asked, are among those.
+pub proof fn key_set_may_be_given(plan: Plan, answer: Answer) {
+  require rules.is_valid(plan)
+  require match answer.kind {
+    :keys_without => not plan.key_set().publish.has(answer.key)
+    :signature_by => answer.key == plan.key_set().sign_with
+    :delegation_to =>
+      answer.key == plan.key_set().delegate_to or rules.parent_may_name(plan, answer.key)
+  }
+
+  claim may_be_given(plan, answer)
+}
+
+// ## A zone whose timing is never edited
+
+// Whether the zone's timing is as its rollover was planned, and no step is held beyond its wait.
+// That's so of a zone that has just been registered.
+spec fn is_unedited(plan: Plan) -> Bool {
+  plan.zone.keys_cached_until is none
+    and plan.zone.records_cached_until is none
+    and plan.zone.delegation_cached_until is none
+    and planned(plan) == plan.zone.timing
+    and every action: Action { is_held_within_wait(plan, action) }
+}
+
+spec fn is_held_within_wait(plan: Plan, action: Action) -> Bool {
+  step = plan.steps.get(action.name) else return true
+  held = step.not_before else return true
+  since = match action {
+    :sign_with_new => completed_at(plan, :publish_new)
+    :retire_old => completed_at(plan, :delegate_to_new) else completed_at(plan, :sign_with_new)
+    :withdraw_new => completed_at(plan, :delegate_to_old) else completed_at(plan, :sign_with_old)
+    else => none
+  }
+
+  since is some(completed) and held <= completed + step.wait * 1s
+}
+
+pub fn only_edits_delay_steps(edit plan: Plan, event: Event, now: Moment) {
+  require rules.is_valid(plan), event is not :edit_timing(_)
+  claim if succeeds and is_unedited(old plan) { is_unedited(plan) }
+
+  plan.apply(event, now)
 }

@@ -314,6 +314,16 @@ pub fn Plan.apply(edit self, event: Event, now: Moment) {
     changes.keeps_not_before(old self, self, event, now)
   }
 
+  // However it's edited, no abort withdraws a key under a shorter delay than the zone then has.
+  claim if succeeds and rules.is_valid(old self) and rules.covers_parent_delay(old self) {
+    rules.covers_parent_delay(self)
+  }
+
+  // An edit leaves the keys that the signer is given, and their version.
+  claim if succeeds and event is :edit_timing(_) {
+    @zone.version == old @zone.version and @key_set() == (old self).key_set()
+  }
+
   // An accepted confirmation or request takes effect.
   claim if succeeds and rules.is_valid(old self) { changes.completes(old self, self, event, now) }
   claim if succeeds and rules.is_valid(old self) and rules.starts(old self, event, now) {
@@ -449,6 +459,13 @@ fn Plan.run_if_due(edit self, now: Moment) {
 // A version names the one step that made it, so a repeat can't confirm a later step.
 fn Plan.confirm_signer(edit self, version: Int, now: Moment) {
   claim if succeeds and rules.is_valid(old self) { rules.is_valid(self) }
+  claim if succeeds {
+    changes.keeps_course(old self, self, :signer_serves(version), now)
+  }
+
+  claim if succeeds and rules.is_valid(old self) {
+    changes.keeps_times(old self, self, :signer_serves(version), now)
+  }
 
   if version != @zone.version { fail Refusal.wrong_version }
   @zone.signer_version = version
@@ -467,6 +484,13 @@ fn Plan.date_parent_hold(edit self, now: Moment) {
 
 fn Plan.confirm_parent(edit self, key: Dnskey, now: Moment) {
   claim if succeeds and rules.is_valid(old self) { rules.is_valid(self) }
+  claim if succeeds {
+    changes.keeps_course(old self, self, :parent_names(key), now)
+  }
+
+  claim if succeeds and rules.is_valid(old self) {
+    changes.keeps_times(old self, self, :parent_names(key), now)
+  }
 
   if key != @key_set().delegate_to { fail Refusal.wrong_delegation }
   if @current() is some(action) and action.needs_parent {
@@ -477,6 +501,9 @@ fn Plan.confirm_parent(edit self, key: Dnskey, now: Moment) {
 }
 
 fn Plan.complete_if_run(edit self, action: Action, now: Moment) {
+  proved require @current() == action
+  claim changes.completes_step(old self, self, action, now)
+
   ran_at = @steps[action.name].ran_at else return
 
   // The database's clock may have been set back, which mustn't shorten the next wait.
@@ -509,6 +536,8 @@ fn Zone.replaced_by(self, action: Action) -> Replaced? {
 }
 
 fn Plan.hold_step(edit self, action: Action, until: Moment) {
+  claim changes.holds_step(old self, self, action, until)
+
   if edit @steps.get(action.name) is some(step) and step.ran_at is none {
     step.not_before = later_of(step.not_before, until)
   }
@@ -573,10 +602,14 @@ fn Plan.set_schedule(edit self, period: Period, next_at: Moment?, now: Moment) {
 
 fn Plan.edit_timing(edit self, wanted: TimingEdit, now: Moment) {
   claim if rules.is_valid(old self) { rules.is_valid(self) }
+  claim changes.keeps_course(old self, self, :edit_timing(wanted), now)
+  claim if rules.is_valid(old self) {
+    changes.keeps_times(old self, self, :edit_timing(wanted), now)
+  }
 
   @zone.edit_timing(wanted, now)
   @follow_raised_parent_delay(now)
-  for action in Action.all { @outwait_slow_servers(action, now) }
+  @outwait_slow_servers(now)
 }
 
 fn Zone.edit_timing(edit self, wanted: TimingEdit, now: Moment) {
@@ -634,7 +667,26 @@ fn Plan.follow_raised_parent_delay(edit self, now: Moment) {
 
 // Until a complete step has reached every name server, the answers that it replaces are still being
 // given, so a raised TTL or margin counts for them.
-fn Plan.outwait_slow_servers(edit self, action: Action, now: Moment) {
+fn Plan.outwait_slow_servers(edit self, now: Moment) {
+  claim changes.only_holds_steps(old self, self)
+  claim if rules.is_valid(old self) {
+    changes.keeps_not_before(old self, self, :edit_timing(TimingEdit {}), now)
+  }
+
+  @outwait_step(:publish_new, now)
+  @outwait_step(:sign_with_new, now)
+  @outwait_step(:delegate_to_new, now)
+  @outwait_step(:sign_with_old, now)
+  @outwait_step(:delegate_to_old, now)
+}
+
+fn Plan.outwait_step(edit self, action: Action, now: Moment) {
+  claim changes.only_holds_steps(old self, self)
+  claim if @zone.replaced_by(action) is some(answers) {
+    until = changes.new_expiry(old self, old self, :edit_timing(TimingEdit {}), now, action)
+    changes.holds_step(old self, self, answers.broken_by, until)
+  }
+
   answers = @zone.replaced_by(action) else return
   reached_at = (@completed_at(action) else return) + @zone.timing.margin * 1s
   if now < reached_at { @hold_step(answers.broken_by, reached_at + answers.ttl * 1s) }

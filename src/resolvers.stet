@@ -1,5 +1,6 @@
 // The harm that a rollover mustn't do, from a resolver's side. None of this is built into the
-// server, and history.stet carries it from one rollover to the next.
+// server. It shows that a rollover's waits are enough for the timing that it was planned with, and
+// history.stet goes on to many rollovers and to edits.
 //
 // A resolver caches a zone's keys, its signatures and its delegation apart, each for its own TTL. A
 // step's change may be served from the moment that the step runs, and is sure to be served by every

@@ -228,6 +228,11 @@ pub spec fn raises_parent_delay(plan: Plan, event: Event) -> Bool {
     and not has_run(plan, :withdraw_new)
 }
 
+// Whether an abort would outwait the zone's own delay, or it's too late for that.
+pub spec fn covers_parent_delay(plan: Plan) -> Bool {
+  planned(plan).parent_delay >= plan.zone.timing.parent_delay or has_run(plan, :withdraw_new)
+}
+
 // Whether a raised delay has taken back a confirmation of the parent that falls within its hold.
 pub spec fn reopens(before: Plan, after: Plan, event: Event, action: Action) -> Bool {
   action is :delegate_to_old
