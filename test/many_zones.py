@@ -150,6 +150,29 @@ def check_largest_zone():
     scheduled = call("POST", f"/zones/{name}/schedule", admin, {"every": 2**31 - 1})
     assert scheduled["next_key"] == offer["key"] and scheduled["schedule"]["every"] == 2**31 - 1
 
+    # The longest TTLs are remembered once they're lowered, and the rollover keeps its waits.
+    while call("GET", "/signer/keys", token)["version"] != 2:
+        time.sleep(0.05)
+    for wanted in [dict.fromkeys(timing, 0), timing]:
+        assert call("POST", f"/zones/{name}/timing", admin, wanted)["timing"] == wanted
+    call("POST", "/signer/confirm", token, {"version": 2}, 204)
+    rollover = call("POST", f"/zones/{name}/timing", admin, timing)["rollover"]
+    waited = seconds(rollover["next_step_at"]) - seconds(rollover["steps"][0]["completed_at"])
+    assert round(waited, 3) == rollover["steps"][1]["wait"] == 2**32 - 2, rollover
+
+
+def check_edits_at_once(pool, zone):
+    """Five callers each keep raising a field of their own, on both copies."""
+
+    def raise_field(field):
+        for value in range(10, 30):
+            edited = call("POST", f"{zone.path}/timing", admin, {field: value}, first=value)
+            assert edited["timing"][field] == value, edited
+
+    fields = [*TIMING, "parent_delay"]
+    list(pool.map(raise_field, fields))
+    assert call("GET", zone.path, admin)["timing"] == dict.fromkeys(fields, 29)
+
 
 def count_listed(query=""):
     page = call("GET", f"/zones?{query}", admin)
@@ -190,6 +213,7 @@ try:
         assert count_listed("waiting_for=key") == ZONES
         finish_rollovers(pool, zones)
         assert count_listed("waiting_for=operator") == ZONES * 3 // 4
+        check_edits_at_once(pool, zones[0])
 
     assert count_listed() == ZONES + 1
 finally:
