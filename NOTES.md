@@ -75,9 +75,9 @@
   refused. TTLs, margins and `parent_delay` are 0 to 2^31 - 1.
 - A rollover's waits, and those of its abort, come from the timing that the zone had when it began.
 - A step is also held until the answers that it would break have left every cache. A lowered TTL's
-  old value counts for its own length after the edit, plus the longer of the old and new margins. A
-  raised TTL or margin counts for each step that isn't complete, or has been for less than the new
-  margin. A lowered margin holds nothing.
+  old value counts for its own length after the edit, plus the longer of the margins before and
+  after that edit. A raised TTL or margin counts for each step that isn't complete, or has been for
+  less than the new margin. A lowered margin holds nothing.
 - An abort's hold for the parent goes by the longest `parent_delay` that the zone has had since the
   rollover began. Until `withdraw_new` runs, a raise moves `parent_settled_at` by as much. If the
   delay was 0 and the signer has already confirmed `delegate_to_old`, the hold counts from the edit.

@@ -29,9 +29,9 @@ With Postgres 14 or later installed, this serves http://127.0.0.1:8080 on a deve
     ADMIN_NAME=admin ADMIN_PASSWORD='choose a long password' stet run
 
 `stet release` builds the program for production. It also reads DATABASE_URL, HOST, PORT and HOSTS,
-and any number of copies can share a database. Stop any copy from before schedules when you upgrade,
-since it doesn't record used keys, or pause and move a schedule. It won't start again on the
-upgraded database.
+and any number of copies can share a database. Stop any copy from before timing could be edited when
+you upgrade, since it can't start a rollover on the upgraded database, or hold a step after an edit.
+It won't start again there.
 
 An operator logs in, registers a zone, gets a key for its signer, and asks for a rollover. Times are
 in seconds, and the margin has to cover a change reaching every name server, the parent's too:
@@ -104,12 +104,31 @@ A zone holds one offer, and offering it again gets 204. Otherwise an offer gets 
 as an offer, and then `offer_held`. A retry without an `Idempotency-Key` gets `key_used` if a
 rollover has taken the first try, so that's no reason to destroy the private half.
 
+### Editing a zone's timing
+Enter a value as it changes. A field that's left out keeps its value:
+
+    curl $api/zones/example.com/timing -H "$operator" --json '{"key_ttl": 300, "margin": 60}'
+
+The next rollover takes its waits from the new timing, and one that's under way keeps its own. But a
+resolver keeps a record for the TTL that it was served with, so **a step may run later than its
+`wait` says**, and `rollover.next_step_at` shows when:
+- After a TTL is lowered, a step that would break a record with the old TTL waits until that has run
+  out.
+- If a TTL or the margin is raised during a rollover, a step waits for any record that it would
+  break and that may have been served with the new value.
+- If `parent_delay` is raised during a rollover, its abort is held for the new delay. A confirmation
+  of the parent that came too soon for that has to be given again.
+
+An edit can't call back a step that has run. So if you can, enter a higher value just before it's
+served, and a lower one just after.
+
 ### Routes
 | Route | Body | What it does |
 |-|-|-|
 | `GET /zones`, `GET /zones/:name` | | Shows plans. `rollover.waiting_for` is `time`, `signer` or `parent`. The list takes `limit`, `after` and `waiting_for`, which keeps the zones whose rollover or schedule shows that value |
 | `POST /zones` | `name`, `key`, `timing` | Registers a zone |
 | `DELETE /zones/:name` | | Removes it |
+| `POST /zones/:name/timing` | Any of `key_ttl`, `max_record_ttl`, `delegation_ttl`, `margin` and `parent_delay` | Edits its timing |
 | `POST /zones/:name/rollover` | `new_key`, optional | Starts a rollover. With `{}` it takes the offer, which is the zone's `next_key` |
 | `POST /zones/:name/rollover/postpone` | `until`, in RFC 3339 | Runs no step before then |
 | `POST /zones/:name/rollover/abort` | | Goes back to the old key |
@@ -130,19 +149,27 @@ Wherever an operator is shown a zone, `signer_key` is null if it has none, and o
 A change to a zone or its plan takes an `Idempotency-Key` header, so that it's safe to retry.
 
 ## What's proved
-**The plan** (src/plan.stet), for every order of events, aborts and scheduled starts included. These
-hold from a newly registered zone on, as long as no other program writes its rows.
-- No step runs before the previous step's completion plus the wait from the zone's TTLs and margin,
-  or during a postponement. An abort's first step has no previous one.
-- A step is due as soon as that wait and any postponement are over, and runs if it's tried then.
+**The plan** (src/plan.stet), for every order of events, aborts, edits and scheduled starts included.
+These hold from a newly registered zone on, as long as no other program writes its rows.
+- No step runs before the previous step's completion plus the wait from the TTLs and margin that the
+  zone had when the rollover began, or during a postponement. An abort's first step has no previous
+  one.
+- A step is due as soon as that wait, any postponement and any hold for cached records are over, and
+  runs if it's tried then. That hold is just as long as NOTES.md says, and delays nothing in a zone
+  whose timing has never been edited.
+- Only an edit changes a zone's timing, and it sets just the fields that it names. It leaves the key
+  set, its version, the offer, the schedule and a rollover's waits alone.
 - A step runs once. Trying it again, however much later, advances nothing.
 - The key that signs the zone is published, and so is any key that the parent may be naming.
 - Only another postponement, a first abort or a new rollover changes a postponement. A request, an
-  abort and a confirmation are each dated once, and only the signer's confirmation sets its version.
-  The keys never change without a new version.
-- In an abort with a hold, the parent isn't confirmed until `parent_delay` after the signer first
-  confirmed `delegate_to_old`. Nothing moves that moment, and no other plan has a hold. The new key
-  stays published for at least the delegation's TTL and the margin after it.
+  abort and a confirmation are each dated once, unless a raised `parent_delay` takes back the
+  parent's. Only the signer's confirmation sets its version. The keys never change without a new
+  version.
+- In an abort with a hold for the parent, that isn't confirmed until `parent_delay` after the signer
+  first confirmed `delegate_to_old`, or after the edit that brought the hold in, if that's later.
+  The delay is the longest that the zone has had from the rollover's start to `withdraw_new`. Only a
+  raise moves that moment, and no other plan has such a hold. The new key stays published after it
+  for at least the delegation's TTL and the margin that the rollover began with.
 - A schedule starts a rollover just when it's tried at or after `next_at`, isn't paused, has an
   offer and finds no rollover under way. That rollover is to the offered key, and uses the offer up.
 - Only a rollover's completion or setting the schedule moves `next_at`. A rollover's first abort
@@ -150,24 +177,26 @@ hold from a newly registered zone on, as long as no other program writes its row
 - A new offer is refused if its key was found to have been used. Finding that is only tested. No
   event ends an offer but a rollover to its key, and with none held only a start that names a key
   works.
-- Every start, confirmation, postponement, abort, offer and change of schedule is accepted and takes
-  effect, unless one of the reasons in `refusal` (src/changes.stet) applies. It's then refused for
-  that, and changes nothing.
+- Every start, confirmation, postponement, abort, offer, edit and change of schedule is accepted and
+  takes effect, unless one of the reasons in `refusal` (src/changes.stet) applies. It's then refused
+  for that, and changes nothing.
 - An unfinished plan is always waiting for a time or a confirmation. A finished rollover is on the
   new key alone, and a finished abort is on the old key alone.
 
-**Resolvers** (src/resolvers.stet and src/history.stet). Through any number of rollovers and aborts,
-a resolver's cached keys include the key that any of its cached signatures or delegations needs.
-That assumes that the TTLs, the margin and the confirmations are true, that the database's clock
-keeps time, and that the zone had only its first key in any cache when it was registered.
-Registering it again begins a new history. A true confirmation of the parent also means that it has
-no request for another key left to act on. That the hold ensures this is only tested.
+**Resolvers** (src/resolvers.stet and src/history.stet). Through any number of rollovers, aborts and
+edits, a resolver's cached keys include the key that any of its cached signatures or delegations
+needs. That assumes that no record is served with a longer TTL, or takes longer to reach every name
+server, than the zone's timing said at the time, that the confirmations are true, and that the
+database's clock keeps time. The zone must have had only its first key, and no longer TTL, in any
+cache when it was registered, and registering it again begins a new history. A true confirmation of
+the parent also means that it has no request for another key left to act on. That the hold ensures
+this is only tested.
 
 **Routes and the jobs.**
-- A route that starts, postpones, aborts, confirms, offers or schedules applies just the event that
-  was asked for, to the zone that was looked up, at the time that was read from the database. One
-  job only tries the next step, and the other only a scheduled start. What's handed over to be saved
-  is just what that event makes of the loaded plan.
+- A route that starts, postpones, aborts, confirms, offers, schedules or edits applies just the
+  event that was asked for, to the zone that was looked up, at the time that was read from the
+  database. One job only tries the next step, and the other only a scheduled start. What's handed
+  over to be saved is just what that event makes of the loaded plan.
 - Apart from what the library saves, such as accounts and signers' keys, the only other writes are
   to register and remove a zone, and to record its used keys and who issued its signer's key.
   Removal is refused if the plan that was loaded is under way.
@@ -195,6 +224,8 @@ to be for another key of the zone's algorithm. If it fails that check, the reque
   a schedule, on two real servers that are killed as they work (test/many_zones.py).
 - That an offer ends with the signer's key that made it, even in a race. A foreign key sees to that
   (src/offers.tests and src/schedule.tests).
+- That edits made at once each take effect, that a bad one is refused whole, and that the signer's
+  key and the used keys outlast an edit (src/timing.tests).
 - That a zone remembers its used keys, so that no offer is made twice.
 - That `?waiting_for=` lists just the zones that show that value, in full pages (src/filter.tests).
 - That plans and schedules go by the database's clock when it's days behind or ahead of the server's
