@@ -149,34 +149,40 @@ Wherever an operator is shown a zone, `signer_key` is null if it has none, and o
 A change to a zone or its plan takes an `Idempotency-Key` header, so that it's safe to retry.
 
 ## What's proved
+These hold from a newly registered zone on, as long as no other program writes its rows. They trust
+the database's clock and every confirmation. Confirming the parent is taken to mean that it serves
+that record and has no request for another key left to act on. That `parent_delay` makes this so in
+an abort is only tested, and with a delay of 0 it's up to the operator.
+
 **The plan** (src/plan.stet), for every order of events, aborts, edits and scheduled starts included.
-These hold from a newly registered zone on, as long as no other program writes its rows.
 - No step runs before the previous step's completion plus the wait from the TTLs and margin that the
   zone had when the rollover began, or during a postponement. An abort's first step has no previous
   one.
 - A step is due as soon as that wait, any postponement and any hold for cached records are over, and
-  runs if it's tried then. That hold is just as long as NOTES.md says, and delays nothing in a zone
-  whose timing has never been edited.
+  runs if it's tried then. The hold delays nothing in a zone whose timing has never been edited.
+  "Resolvers" below says when it's proved to be long enough.
 - Only an edit changes a zone's timing, and it sets just the fields that it names. It leaves the key
   set, its version, the offer, the schedule and a rollover's waits alone.
 - A step runs once. Trying it again, however much later, advances nothing.
 - The key that signs the zone is published, and so is any key that the parent may be naming.
-- Only another postponement, a first abort or a new rollover changes a postponement. A request, an
-  abort and a confirmation are each dated once, unless a raised `parent_delay` takes back the
-  parent's. Only the signer's confirmation sets its version. The keys never change without a new
-  version.
-- In an abort with a hold for the parent, that isn't confirmed until `parent_delay` after the signer
-  first confirmed `delegate_to_old`, or after the edit that brought the hold in, if that's later.
-  The delay is the longest that the zone has had from the rollover's start to `withdraw_new`. Only a
-  raise moves that moment, and no other plan has such a hold. The new key stays published after it
-  for at least the delegation's TTL and the margin that the rollover began with.
+- The keys never change without a new version, and only the signer's confirmation changes
+  `signer_version`.
+- Only another postponement, a first abort or a new rollover changes a postponement.
+- Repeating an abort or a confirmation doesn't move its time. Only a raised `parent_delay` takes a
+  confirmation back, and only the parent's in an abort.
+- When an abort is held for the parent, the parent can't be confirmed before `parent_settled_at`.
+  The new key stays published after that for at least the delegation TTL and margin that the
+  rollover began with. No other plan has such a hold.
+- `parent_settled_at` is `parent_delay` after the signer first confirmed `delegate_to_old`, or after
+  the edit that raised the delay from 0, if that's later. It goes by the zone's longest delay from
+  the rollover's start to `withdraw_new`, so only a raise moves it.
 - A schedule starts a rollover just when it's tried at or after `next_at`, isn't paused, has an
   offer and finds no rollover under way. That rollover is to the offered key, and uses the offer up.
 - Only a rollover's completion or setting the schedule moves `next_at`. A rollover's first abort
   pauses the schedule, and only setting it resumes it.
-- A new offer is refused if its key was found to have been used. Finding that is only tested. No
-  event ends an offer but a rollover to its key, and with none held only a start that names a key
-  works.
+- A new offer is refused if its key was found to have been used. Finding that is only tested.
+- An offer lasts until a rollover to its key starts, or the signer's key ends. With no offer, a
+  rollover starts only if an operator names its key.
 - Every start, confirmation, postponement, abort, offer, edit and change of schedule is accepted and
   takes effect, unless one of the reasons in `refusal` (src/changes.stet) applies. It's then refused
   for that, and changes nothing.
@@ -185,12 +191,15 @@ These hold from a newly registered zone on, as long as no other program writes i
 
 **Resolvers** (src/resolvers.stet and src/history.stet). Through any number of rollovers, aborts and
 edits, a resolver's cached keys include the key that any of its cached signatures or delegations
-needs. That assumes that no record is served with a longer TTL, or takes longer to reach every name
-server, than the zone's timing said at the time, that the confirmations are true, and that the
-database's clock keeps time. The zone must have had only its first key, and no longer TTL, in any
-cache when it was registered, and registering it again begins a new history. A true confirmation of
-the parent also means that it has no request for another key left to act on. That the hold ensures
-this is only tested.
+needs. That assumes that:
+- No record is served with a longer TTL, or takes longer to reach every name server, than the zone's
+  timing said at the time.
+- When the zone was registered, no cache had any key but its first, or any longer TTL. Registering it
+  again begins a new history.
+
+The proof covers a raised TTL or margin only for steps that weren't yet complete at the edit. For a
+step that was, the hold is only tested, on a few examples. **It can be too short if the margin is
+raised and a TTL is lowered with it or before it** (REVIEWS.md).
 
 **Routes and the jobs.**
 - A route that starts, postpones, aborts, confirms, offers, schedules or edits applies just the
@@ -200,9 +209,9 @@ this is only tested.
 - Apart from what the library saves, such as accounts and signers' keys, the only other writes are
   to register and remove a zone, and to record its used keys and who issued its signer's key.
   Removal is refused if the plan that was loaded is under way.
-- A signer's key is made only after a password check, for the zone that was looked up. It's given
-  only that zone's keys and offer, and neither a version can be confirmed nor a key offered without
-  it. Any operator can issue one.
+- A signer's key is made only after a password check, for the zone that was looked up. A signer is
+  given only that zone's keys and offer. Confirming a version or offering a key takes the signer's
+  key, though any operator can issue one.
 - In a signer's reply, the key that signs the records is published. Any key that the parent may be
   naming is published and in `sign_keys_with`, and `ds` is worked out from the key that the parent
   was last asked for.
@@ -210,7 +219,8 @@ this is only tested.
   The new key alone is then published if it's `completed`, and the old one if it's `aborted`.
 
 These proofs stop at SQL and at JSON. They don't say which rows a statement reads or writes, which
-path leads to which handler, or how a request and its reply are spelled.
+path leads to which handler, or how a request and its reply are spelled. That `GET /zones` and
+`GET /zones/:name` show the stored plan is only tested.
 
 ## What's checked as it runs
 Before each commit of a plan, and before a signer is given its keys, the plan is checked to have the
