@@ -58,3 +58,43 @@ Each of these is as README.md or NOTES.md says, and I saw each happen.
    86400 to 1, the next rollover signed with its new key within seconds.
 7. **A plan that another program has broken looks healthy to operators,** while its signer and an
    abort get 500. One zone's unreadable value gives its whole page of the list a 500.
+
+## 2027-01-07, a second review, of 3ce2872
+I ran the built server on Postgres, and looked where the review above didn't. **I found no new bug.**
+The code hasn't changed since then, so its bug is still open.
+- Upgrades from the builds of 7050c30, 2cd3f9f, 305d18e and d9434ec, each with 100 zones in about 30
+  states of a rollover or an abort. Every zone was shown as before, kept its signer's key, took an
+  edit and finished with no step early. Each old build then refused to start.
+- A database that's down, read-only or silent, one with another time zone, date style and collation,
+  rows that another session has locked, and a dump and restore.
+- 1,200 zones with 200 callers at once. All started within 6 s of one `next_at`. A restart with 300
+  broken plans delayed no good one, and freezing a busy server ran no step twice.
+- Operators' names and removal, a second admin, times with nanoseconds or a leap second, late and
+  refused retries, and README.md's commands.
+
+### For the owner to decide
+I saw each of these happen. Neither README.md nor NOTES.md mentions the first four.
+1. **An admin who leaves can't be shut out, except in SQL or with their own password.** I added a
+   second admin by restarting with another `ADMIN_NAME`. Their `DELETE /operators/:id` of the first
+   got 403 `outranked`. Restarting with a new `ADMIN_PASSWORD` changed nothing. The first admin's
+   password and session went on working.
+2. **Restoring an older backup sends signers back to a retired key, with no warning.** I took a dump,
+   rolled a zone from A to B, and restored the dump. Its signer was given version 1, with A alone,
+   and its confirmation of version 5 got 409 "Fetch the key set again". The parent names B by then,
+   so a signer that still has A and obeys breaks the zone. Nothing tells a signer to refuse a lower
+   version.
+3. **With one server, an open SQL transaction on one zone's steps stops every zone's.** I left
+   `begin; update step set wait = wait where zone_id = 1;` open, as someone might while repairing a
+   plan. Once that zone's step was due, three other zones' due steps, one of them an abort's, didn't
+   run until I ended it five minutes later. `/healthz` was fine, and the log warned after a minute.
+   With two servers the other zones went on, as they did if only the `zone` row was locked.
+4. **An `Idempotency-Key` is forgotten after a day.** I started a rollover with one, and aborted it.
+   A retry after 86,000 s changed nothing, but one after 86,500 s started the rollover again.
+5. **A mistaken confirmation of the parent also turns off the abort's hold.** With a `parent_delay`
+   of three days, I confirmed the new DS record, and aborted at once, as if I'd seen that the parent
+   didn't serve it yet. The old record was accepted straight away, and the new key was withdrawn a
+   day later, while the parent could still act on it. Postponing is the only defense.
+6. **An old copy that's left running at an upgrade loses a hold, with no warning.** After `key_ttl`
+   went from 86400 to 300, a copy of d9434ec took the signer's confirmation of `publish_new`.
+   `sign_with_new` then ran after 900 s, and not about 87,000 s, even though that copy had been
+   stopped by then. README.md does say to stop such copies.
