@@ -117,10 +117,14 @@ pub const first_timing = plan.Timing {
   margin: 600,
 }
 
-// Returns an operator and the signer of a new zone with key A. Its waits are 4,200 s and 87,000 s.
-pub fn zone_with_key_a(name: Str = "example.com") -> (TestClient, TestClient) {
+// Returns an operator and the signer of a new zone with key A. By default its waits are 4,200 s and
+// 87,000 s.
+pub fn zone_with_key_a(
+  name: Str = "example.com",
+  timing: plan.Timing = first_timing,
+) -> (TestClient, TestClient) {
   admin = log_in()
-  body = zone_body(name, first_timing).replace("{key(1)}", "{p256_key('A')}")
+  body = zone_body(name, timing).replace("{key(1)}", "{p256_key('A')}")
   expect admin.post("/zones", body).status() == 201
   (admin, new_signer(admin, name))
 }

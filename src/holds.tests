@@ -1,0 +1,83 @@
+// Edits a zone's timing while a step is waiting, on the real server, and sees when that step runs.
+
+import json
+import keys
+import server/scenarios { TestClient, consistently, move_clock }
+import ./main { with_server }
+import ./plan { Timing }
+import ./scene {
+  abort, database_now, edit_timing, finish_steps, roll_to, rollover_time, shown, version, waits,
+  zone_with_key_a,
+}
+
+with scenarios
+with Keys, keys.KeyChecks = scene.fake_keys()
+
+const long_key_ttl = Timing { ..scene.first_timing, key_ttl: 86_400 }
+
+// Takes a new zone's rollover through that many steps.
+fn rolled(count: Int, timing: Timing = long_key_ttl) -> (TestClient, TestClient) {
+  (admin, signer) = zone_with_key_a(timing: timing)
+  expect roll_to(admin, 'B').status() == 201
+  finish_steps(admin, signer, count)
+  (admin, signer)
+}
+
+// Returns when the next step is due after the edit.
+fn due_after(admin: TestClient, body: Str) -> Moment {
+  scene.time_at(edit_timing(admin, body), "rollover.next_step_at")
+}
+
+// Checks that the step at `index` runs at that time, and no sooner.
+fn expect_runs_at(admin: TestClient, signer: TestClient, index: Int, due_at: Moment) {
+  served = version(signer)
+  move_clock(due_at - database_now() - 5s)
+  expect consistently(2s, () => version(signer) == served)
+  finish_steps(admin, signer, 1)
+  expect due_at <= rollover_time(admin, "steps.{index}.ran_at") < due_at + 2s
+}
+
+test "a raised margin counts for a TTL that's lowered with it, before it or after it" {
+  // These are `sign_with_new`, `retire_old` and `withdraw_new`.
+  (index, field) = each((1, "key_ttl"), (3, "delegation_ttl"), (6, "delegation_ttl"))
+  (lower, raise) =
+    (json.object().put(field, 300).finish(), json.object().put("margin", 7_200).finish())
+  bodies = match each(0..3) {
+    0 => [json.object().put(field, 300).put("margin", 7_200).finish(), `{}`]
+    1 => [lower, raise]
+    else => [raise, lower]
+  }
+
+  with_server(() => {
+    (admin, signer) = rolled(min(index, 3))
+    if index == 6 {
+      expect abort(admin).status() == 200
+      finish_steps(admin, signer, 2)
+    }
+
+    completed_at = rollover_time(admin, "steps.{index - 1}.completed_at")
+    move_clock(60s)
+    for body in bodies { expect edit_timing(admin, body).status() == 200 }
+    expect rollover_time(admin, "next_step_at") == completed_at + 93_600s
+    expect waits(shown(admin))[index] == 87_000
+    expect_runs_at(admin, signer, index, completed_at + 93_600s)
+  })
+}
+
+test "a raised margin counts for a TTL that was lowered before the rollover" {
+  with_server(() => {
+    (admin, signer) = zone_with_key_a(timing: long_key_ttl)
+    before = database_now()
+    expect edit_timing(admin, `{"key_ttl":300}`).status() == 200
+    after = database_now()
+    expect roll_to(admin, 'B').status() == 201
+    move_clock(100s)
+    expect edit_timing(admin, `{"margin":7200}`).status() == 200
+    move_clock(100s)
+    finish_steps(admin, signer, 1)
+
+    due_at = rollover_time(admin, "next_step_at")
+    expect waits(shown(admin))[1] == 900 and before <= due_at - 93_600s <= after
+    expect_runs_at(admin, signer, 1, due_at)
+  })
+}
