@@ -2,7 +2,7 @@
 
 import json
 import keys
-import server/scenarios { TestClient, consistently, move_clock }
+import server/scenarios { TestClient, becomes_true, consistently, move_clock }
 import ./main { with_server }
 import ./plan { Timing }
 import ./scene {
@@ -79,5 +79,65 @@ test "a raised margin counts for a TTL that was lowered before the rollover" {
     due_at = rollover_time(admin, "next_step_at")
     expect waits(shown(admin))[1] == 900 and before <= due_at - 93_600s <= after
     expect_runs_at(admin, signer, 1, due_at)
+  })
+}
+
+const short_delegation_ttl = Timing { ..long_key_ttl, delegation_ttl: 3_600 }
+
+test "a higher TTL holds a step however late it's entered, and can't be taken back" {
+  with_server(() => {
+    (admin, signer) = rolled(3, short_delegation_ttl)
+    confirmed_at = rollover_time(admin, "steps.2.completed_at")
+    move_clock(660s)
+    expect rollover_time(admin, "next_step_at") == confirmed_at + 4_200s
+    for body in [`{"delegation_ttl":172800}`, `{"delegation_ttl":3600}`] {
+      expect due_after(admin, body) == confirmed_at + 173_400s
+    }
+
+    expect_runs_at(admin, signer, 3, confirmed_at + 173_400s)
+  })
+}
+
+test "a higher TTL that's entered after a step has run leaves the rollover as it was" {
+  with_server(() => {
+    (admin, signer) = rolled(3, short_delegation_ttl)
+    move_clock(4_200s)
+    expect becomes_true(5s, () => version(signer) == 5)
+    if each(false, true) { finish_steps(admin, signer, 1) }
+
+    before = shown(admin)
+    edited = edit_timing(admin, `{"delegation_ttl":172800}`)
+    expect edited.status() == 200
+    for field in ["key_set", "rollover"] { expect edited.json_at(field) == before.json_at(field) }
+  })
+}
+
+test "the longest TTL and the longest margin add up, even if the zone never had both at once" {
+  with_server(() => {
+    (admin, signer) = rolled(1)
+    completed_at = rollover_time(admin, "steps.0.completed_at")
+    move_clock(8_000s)
+    edits = [
+      (`{}`, 87_000s),
+      (`{"delegation_ttl":172800}`, 87_000s),
+      (`{"margin":7200}`, 93_600s),
+      (`{"margin":60}`, 93_600s),
+      (`{"key_ttl":172800}`, 180_000s),
+    ]
+    for (body, held) in edits { expect due_after(admin, body) == completed_at + held }
+
+    expect_runs_at(admin, signer, 1, completed_at + 180_000s)
+  })
+}
+
+test "a higher key TTL that's too late for the signatures still holds the request to the parent" {
+  with_server(() => {
+    (admin, signer) = rolled(1)
+    completed_at = rollover_time(admin, "steps.0.completed_at")
+    move_clock(87_000s)
+    expect becomes_true(5s, () => version(signer) == 3)
+    expect edit_timing(admin, `{"key_ttl":172800}`).status() == 200
+    finish_steps(admin, signer, 1)
+    expect_runs_at(admin, signer, 2, completed_at + 173_400s)
   })
 }
