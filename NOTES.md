@@ -1,14 +1,7 @@
 # Notes
 
 ## Open questions about the spec
-- **Is it right that an edit of a zone's timing can delay a step?** The ticket has the next rollover
-  go by the new timing, and one that's under way go on as planned. Each step's `wait` does. But
-  resolvers keep a record for the TTL that it was served with, so a rollover soon after a TTL is
-  lowered, or one during which a value is raised, could break rule 5 or 7. Those rules win, and the
-  step is held as "Other rules" says.
-- **Should an operator be able to take back a value that was never served?** A TTL that's entered
-  too high and then corrected can't be told from one that was lowered, so it holds steps until it
-  would have run out. Today that can only be undone in SQL.
+None.
 
 ## Rules that must always hold
 1. No step runs before the previous step's completion time plus the wait that the plan computed from
@@ -33,6 +26,8 @@
     A refused edit changes none.
 13. A zone keeps its key set, its signer's key, its offer, its schedule and its used keys through an
     edit.
+14. No step runs while an answer that it would break may be cached, by any value that's entered
+    before it runs, in any order.
 
 ## Other rules
 - A step is complete at its confirmation, so a signer that fetches and never confirms holds its plan
@@ -74,10 +69,12 @@
 - Zone names are in ASCII, and ignore case and a final dot. One with a slash, as in RFC 2317, is
   refused. TTLs, margins and `parent_delay` are 0 to 2^31 - 1.
 - A rollover's waits, and those of its abort, come from the timing that the zone had when it began.
-- A step is also held until the answers that it would break have left every cache. A lowered TTL's
-  old value counts for its own length after the edit, plus the longer of the margins before and
-  after that edit. A raised TTL or margin counts for each step that isn't complete, or has been for
-  less than the new margin. A lowered margin holds nothing.
+- A step that hasn't run is also held until each answer that it would break has expired. That counts
+  from the completion of the step that replaced the answer, and adds the longest TTL of its kind and
+  the longest margin that the zone has had since. A TTL that was lowered before that completion also
+  counts, from its edit, with the longest margin from just before that edit on.
+- A cached key set without the new key holds `delegate_to_new` as well as `sign_with_new`, since a
+  DS record for the new key would break it too. That only shows if a value is raised between them.
 - An abort's hold for the parent goes by the longest `parent_delay` that the zone has had since the
   rollover began. Until `withdraw_new` runs, a raise moves `parent_settled_at` by as much. If the
   delay was 0 and the signer has already confirmed `delegate_to_old`, the hold counts from the edit.

@@ -113,9 +113,10 @@ The next rollover takes its waits from the new timing, and one that's under way 
 resolver keeps a record for the TTL that it was served with, so **a step may run later than its
 `wait` says**, and `rollover.next_step_at` shows when:
 - After a TTL is lowered, a step that would break a record with the old TTL waits until that has run
-  out.
-- If a TTL or the margin is raised during a rollover, a step waits for any record that it would
-  break and that may have been served with the new value.
+  out, and for the longest margin from just before that edit on.
+- If a TTL or the margin is raised, a step that has yet to run waits for any record that it would
+  break, however late the edit comes. It goes by the longest TTL and the longest margin that the
+  zone has had since that record was replaced, so lowering either again takes nothing back.
 - If `parent_delay` is raised during a rollover, its abort is held for the new delay. A confirmation
   of the parent that came too soon for that has to be given again.
 
@@ -198,8 +199,7 @@ needs. That assumes that:
   again begins a new history.
 
 The proof covers a raised TTL or margin only for steps that weren't yet complete at the edit. For a
-step that was, the hold is only tested, on a few examples. **It can be too short if the margin is
-raised and a TTL is lowered with it or before it** (REVIEWS.md).
+step that was, the hold is only tested, on a few examples and against a slow model.
 
 **Routes and the jobs.**
 - A route that starts, postpones, aborts, confirms, offers, schedules or edits applies just the

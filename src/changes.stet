@@ -2,7 +2,7 @@
 // None of this is built into the server.
 
 import ./dns { Dnskey, Ttl }
-import ./plan { Action, Event, Plan, Refusal, Timing }
+import ./plan { Action, Event, Plan, Refusal, Timing, TimingEdit }
 import ./rules { completed_at, has_run, not_before, planned, ran_at, starts }
 
 // A hold is set by a postponement, and ends only with a first abort or a new rollover.
@@ -74,69 +74,110 @@ pub spec fn keeps_planned_timing(before: Plan, after: Plan, event: Event) -> Boo
   after.rollover?.timing == Timing { ..was, parent_delay }
 }
 
-// A TTL that's lowered is remembered until the last answer that had it expires.
-pub spec fn keeps_cached_until(before: Plan, after: Plan, now: Moment) -> Bool {
-  (was, zone) = (before.zone, after.zone)
-  since = now + max(was.timing.margin, zone.timing.margin) * 1s
-  keys = if_lowered(was.timing.key_ttl, zone.timing.key_ttl, since)
-  records = if_lowered(was.timing.max_record_ttl, zone.timing.max_record_ttl, since)
-  delegation = if_lowered(was.timing.delegation_ttl, zone.timing.delegation_ttl, since)
-
-  zone.keys_cached_until == last_of(was.keys_cached_until, keys)
-    and zone.records_cached_until == last_of(was.records_cached_until, records)
-    and zone.delegation_cached_until == last_of(was.delegation_cached_until, delegation)
+// A TTL that's lowered is remembered with the margin that it had, and with every later one.
+pub spec fn keeps_cached_until(before: Plan, after: Plan, event: Event, now: Moment) -> Bool {
+  keeps_lowered(before, after, event, now, :publish_new)
+    and keeps_lowered(before, after, event, now, :sign_with_new)
+    and keeps_lowered(before, after, event, now, :delegate_to_new)
 }
 
-spec fn if_lowered(old_ttl: Ttl, new_ttl: Ttl, since: Moment) -> Moment? {
-  if new_ttl < old_ttl { since + old_ttl * 1s } else { none }
+spec fn keeps_lowered(before: Plan, after: Plan, event: Event, now: Moment, step: Action) -> Bool {
+  (was, kept) = (replaced(before, step), replaced(after, step))
+  if event is not :edit_timing(_) { return kept == was }
+  lowered = if kept.ttl < was.ttl { some(now + was.ttl * 1s) } else { none }
+  with_old_margin = lowered.map(at => at + before.zone.timing.margin * 1s)
+  with_new_margin = kept.ttl_ends_at.map(at => at + after.zone.timing.margin * 1s)
+
+  kept.ttl_ends_at == last_of(was.ttl_ends_at, lowered)
+    and kept.cached_until == last_of(was.cached_until, last_of(with_old_margin, with_new_margin))
+}
+
+// What the zone knows of the kind of answer that a step replaces.
+pub data Known { ttl: Ttl, ttl_ends_at: Moment?, cached_until: Moment? }
+
+pub spec fn replaced(plan: Plan, step: Action) -> Known {
+  zone = plan.zone
+  (ttl, ttl_ends_at, cached_until) = match step {
+    :publish_new => (zone.timing.key_ttl, zone.keys_ttl_ends_at, zone.keys_cached_until)
+    :sign_with_new | :sign_with_old =>
+      (zone.timing.max_record_ttl, zone.records_ttl_ends_at, zone.records_cached_until)
+    else => (zone.timing.delegation_ttl, zone.delegation_ttl_ends_at, zone.delegation_cached_until)
+  }
+
+  Known { ttl, ttl_ends_at, cached_until }
 }
 
 spec fn last_of(one: Moment?, other: Moment?) -> Moment? {
   if one is some(a) and other is some(b) { max(a, b) } else { one else other }
 }
 
-// A step that has yet to run is held for just the answers that it would break, and never let go
-// sooner.
-pub spec fn keeps_not_before(before: Plan, after: Plan, event: Event, now: Moment) -> Bool {
+pub spec fn keeps_holds(before: Plan, after: Plan, event: Event, now: Moment) -> Bool {
   every action: Action {
-    needed = match action {
-      _ if has_run(before, action) => none
-      :sign_with_new => new_expiry(before, after, event, now, :publish_new)
-      :retire_old => last_of(
-        new_expiry(before, after, event, now, :sign_with_new),
-        new_expiry(before, after, event, now, :delegate_to_new),
-      )
-      :withdraw_new => last_of(
-        new_expiry(before, after, event, now, :sign_with_old),
-        new_expiry(before, after, event, now, :delegate_to_old),
-      )
-      else => none
+    if starts(before, event, now) {
+      not_before(after, action) is none
+    } else {
+      keeps_longest(before, after, event, action) and keeps_not_before(before, after, event, action)
     }
-
-    not_before(after, action)
-      == if starts(before, event, now) { none } else { last_of(not_before(before, action), needed) }
   }
 }
 
-// When the answers that a step replaces expire, if this event bears on that. It does if it
-// completes the step, or is an edit within the margin after.
-pub spec fn new_expiry(
-  before: Plan,
-  after: Plan,
-  event: Event,
-  now: Moment,
-  step: Action,
-) -> Moment? {
-  zone = after.zone
-  (ttl, cached_until) = match step {
-    :publish_new => (zone.timing.key_ttl, zone.keys_cached_until)
-    :sign_with_new | :sign_with_old => (zone.timing.max_record_ttl, zone.records_cached_until)
-    else => (zone.timing.delegation_ttl, zone.delegation_cached_until)
+pub spec fn ttl_ends_at(plan: Plan, step: Action) -> Moment? {
+  plan.steps.get(step.name)?.ttl_ends_at
+}
+
+pub spec fn longest_margin(plan: Plan, step: Action) -> Int {
+  plan.steps.get(step.name)?.longest_margin else 0
+}
+
+// Whether this event bears on the answers that a step replaces. It does if it completes the step,
+// or is an edit at any time after.
+spec fn bears_on(before: Plan, after: Plan, event: Event, step: Action) -> Bool {
+  step is not :retire_old | :withdraw_new
+    and completed_at(after, step) is not none
+    and (completed_at(before, step) is none or event is :edit_timing(_))
+}
+
+// A step begins with the TTLs that were lowered before its completion, and from then on keeps the
+// longest TTL and the longest margin.
+spec fn keeps_longest(before: Plan, after: Plan, event: Event, step: Action) -> Bool {
+  was = (ttl_ends_at(before, step), longest_margin(before, step))
+  kept = (ttl_ends_at(after, step), longest_margin(after, step))
+  if not bears_on(before, after, event, step) { return kept == was }
+
+  known = replaced(after, step)
+  (ends_at, margin) = if completed_at(before, step) is none { (known.ttl_ends_at, 0) } else { was }
+  kept.0 == last_of(ends_at, completed_at(after, step).map(at => at + known.ttl * 1s))
+    and kept.1 == max(margin, after.zone.timing.margin)
+}
+
+// A step that has yet to run is held for just the answers that it would break, and never let go
+// sooner.
+spec fn keeps_not_before(before: Plan, after: Plan, event: Event, action: Action) -> Bool {
+  needed = match action {
+    _ if has_run(before, action) => none
+    :sign_with_new => new_expiry(before, after, event, :publish_new)
+    :delegate_to_new if has_run(before, :sign_with_new) =>
+      new_expiry(before, after, event, :publish_new)
+    :retire_old => last_of(
+      new_expiry(before, after, event, :sign_with_new),
+      new_expiry(before, after, event, :delegate_to_new),
+    )
+    :withdraw_new => last_of(
+      new_expiry(before, after, event, :sign_with_old),
+      new_expiry(before, after, event, :delegate_to_old),
+    )
+    else => none
   }
 
-  shown_at = (try completed_at(after, step)) + zone.timing.margin * 1s
-  if completed_at(before, step) is none { return last_of(cached_until, shown_at + ttl * 1s) }
-  if event is :edit_timing(_) and now < shown_at { shown_at + ttl * 1s } else { none }
+  not_before(after, action) == last_of(not_before(before, action), needed)
+}
+
+// When the answers that a step replaces expire, if this event bears on that.
+spec fn new_expiry(before: Plan, after: Plan, event: Event, step: Action) -> Moment? {
+  if not bears_on(before, after, event, step) { return none }
+  expiry = ttl_ends_at(after, step).map(at => at + longest_margin(after, step) * 1s)
+  if completed_at(before, step) is not none { return expiry }
+  last_of(replaced(after, step).cached_until, expiry)
 }
 
 // Only the signer makes an offer, and only a rollover to that key uses it up.
@@ -257,7 +298,7 @@ pub spec fn keeps_course(before: Plan, after: Plan, event: Event, now: Moment) -
   keeps_zone(before, after, event)
     and keeps_timing(before, after, event)
     and keeps_planned_timing(before, after, event)
-    and keeps_cached_until(before, after, now)
+    and keeps_cached_until(before, after, event, now)
     and rules.has_same_keys(before, after)
     and after.zone.version == before.zone.version
     and after.offer == before.offer
@@ -272,7 +313,7 @@ pub spec fn keeps_times(before: Plan, after: Plan, event: Event, now: Moment) ->
     and completes(before, after, event, now)
     and keeps_schedule(before, after, event, now)
     and keeps_parent_settled_at(before, after, event, now)
-    and keeps_not_before(before, after, event, now)
+    and keeps_holds(before, after, event, now)
 }
 
 pub spec fn only_holds_steps(before: Plan, after: Plan) -> Bool {
@@ -289,12 +330,67 @@ spec fn is_same_step(before: Plan, after: Plan, action: Action) -> Bool {
     and ran_at(after, action) == ran_at(before, action)
 }
 
-pub spec fn holds_step(before: Plan, after: Plan, held: Action, until: Moment?) -> Bool {
-  only_holds_steps(before, after) and every action: Action {
+spec fn has_same_longest(before: Plan, after: Plan, step: Action) -> Bool {
+  ttl_ends_at(after, step) == ttl_ends_at(before, step)
+    and longest_margin(after, step) == longest_margin(before, step)
+}
+
+spec fn holds_only(before: Plan, after: Plan, held: Action, until: Moment?) -> Bool {
+  every action: Action {
     is_held = action == held and before.steps.has(held.name) and not has_run(before, held)
     not_before(after, action)
       == last_of(not_before(before, action), if is_held { until } else { none })
   }
+}
+
+pub spec fn holds_step(before: Plan, after: Plan, held: Action, until: Moment) -> Bool {
+  only_holds_steps(before, after)
+    and holds_only(before, after, held, until)
+    and every action: Action { has_same_longest(before, after, action) }
+}
+
+pub spec fn notes_longest(
+  before: Plan,
+  after: Plan,
+  step: Action,
+  ends_at: Moment,
+  margin: Ttl,
+) -> Bool {
+  only_holds_steps(before, after)
+    and ttl_ends_at(after, step) == ends_at
+    and longest_margin(after, step) == margin
+    and every action: Action {
+      not_before(after, action) == not_before(before, action)
+        and (action == step or has_same_longest(before, after, action))
+    }
+}
+
+pub spec fn marks_complete(before: Plan, after: Plan, step: Action, at: Moment) -> Bool {
+  identical(after, Plan { ..before, steps: after.steps }) and every action: Action {
+    is_same_step(before, after, action)
+      and has_same_longest(before, after, action)
+      and not_before(after, action) == not_before(before, action)
+      and completed_at(after, action)
+        == if action == step { some(at) } else { completed_at(before, action) }
+  }
+}
+
+pub spec fn begins_hold(before: Plan, after: Plan, step: Action, at: Moment, held: Action) -> Bool {
+  (known, margin) = (replaced(before, step), before.zone.timing.margin)
+  ends_at = last_of(known.ttl_ends_at, at + known.ttl * 1s)
+  until = last_of(known.cached_until, ends_at.map(end => end + margin * 1s))
+  ttl_ends_at(after, step) == ends_at
+    and longest_margin(after, step) == margin
+    and holds_only(before, after, held, until)
+    and every action: Action { action == step or has_same_longest(before, after, action) }
+}
+
+// What any edit does for one step, once the zone has its new timing.
+pub spec fn outwaits_step(before: Plan, after: Plan, step: Action, held: Action) -> Bool {
+  event = Event.edit_timing(TimingEdit {})
+  keeps_longest(before, after, event, step)
+    and holds_only(before, after, held, new_expiry(before, after, event, step))
+    and every action: Action { action == step or has_same_longest(before, after, action) }
 }
 
 // The schedule and the holds go by a completion in the same way whichever confirmation it's from.
@@ -302,7 +398,7 @@ pub spec fn completes_step(before: Plan, after: Plan, step: Action, now: Moment)
   event = Event.signer_serves(before.zone.version)
   identical(after, Plan { ..before, steps: after.steps, schedule: after.schedule })
     and (if rules.is_valid(before) {
-      keeps_schedule(before, after, event, now) and keeps_not_before(before, after, event, now)
+      keeps_schedule(before, after, event, now) and keeps_holds(before, after, event, now)
     })
     and every action: Action {
       completed = if action == step and ran_at(before, step) is some(ran) {

@@ -162,5 +162,22 @@ pub Migrations is db.Schema {
     // Nor would it hold a step for what resolvers have cached.
     db.step("add_step_not_before", "alter table step add column not_before timestamptz")
       .block_rollback(),
+    db.step(
+      "add_zone_ttl_ends_at",
+      """
+        alter table zone add column keys_ttl_ends_at timestamptz,
+          add column records_ttl_ends_at timestamptz,
+          add column delegation_ttl_ends_at timestamptz
+        """,
+    ),
+
+    // Nor for a value that's entered late.
+    db.step(
+      "add_step_longest_values",
+      """
+        alter table step add column ttl_ends_at timestamptz,
+          add column longest_margin bigint not null default 0
+        """,
+    ).block_rollback(),
   ]
 }

@@ -158,6 +158,9 @@ spec fn is_unedited(plan: Plan) -> Bool {
   plan.zone.keys_cached_until is none
     and plan.zone.records_cached_until is none
     and plan.zone.delegation_cached_until is none
+    and plan.zone.keys_ttl_ends_at is none
+    and plan.zone.records_ttl_ends_at is none
+    and plan.zone.delegation_ttl_ends_at is none
     and planned(plan) == plan.zone.timing
     and every action: Action { is_held_within_wait(plan, action) }
 }

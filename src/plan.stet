@@ -44,7 +44,12 @@ pub data Zone {
   due_at: Moment? = none,    // When its next step runs, if that's only a matter of time.
   start_at: Moment? = none,  // Likewise, when its schedule starts a rollover.
 
-  // Until when a resolver may hold an answer with a TTL that has since been lowered.
+  // When the TTLs that have been lowered run out, each counted from its edit.
+  keys_ttl_ends_at: Moment? = none,
+  records_ttl_ends_at: Moment? = none,
+  delegation_ttl_ends_at: Moment? = none,
+
+  // The same, but each with the longest margin from just before its edit on.
   keys_cached_until: Moment? = none,
   records_cached_until: Moment? = none,
   delegation_cached_until: Moment? = none,
@@ -87,6 +92,11 @@ pub data Step {
   not_before: Moment? = none,  // When the answers that it would break have all expired.
   ran_at: Moment? = none,
   completed_at: Moment? = none,
+
+  // Once it's complete: when the longest TTL of the answers that it replaced runs out, and the
+  // longest margin that the zone has had since.
+  ttl_ends_at: Moment? = none,
+  longest_margin: Ttl = 0,
 }
 
 pub Step is Row
@@ -309,10 +319,8 @@ pub fn Plan.apply(edit self, event: Event, now: Moment) {
     changes.keeps_parent_settled_at(old self, self, event, now)
   }
 
-  claim if succeeds { changes.keeps_cached_until(old self, self, now) }
-  claim if succeeds and rules.is_valid(old self) {
-    changes.keeps_not_before(old self, self, event, now)
-  }
+  claim if succeeds { changes.keeps_cached_until(old self, self, event, now) }
+  claim if succeeds and rules.is_valid(old self) { changes.keeps_holds(old self, self, event, now) }
 
   // However it's edited, no abort withdraws a key under a shorter delay than the zone then has.
   claim if succeeds and rules.is_valid(old self) and rules.covers_parent_delay(old self) {
@@ -508,31 +516,59 @@ fn Plan.complete_if_run(edit self, action: Action, now: Moment) {
 
   // The database's clock may have been set back, which mustn't shorten the next wait.
   completed_at = max(now, ran_at)
-  @steps[action.name].completed_at = completed_at
-  if @zone.replaced_by(action) is some(answers) {
-    expires_at = completed_at + (@zone.timing.margin + answers.ttl) * 1s
-    @hold_step(answers.broken_by, later_of(answers.cached_until, expires_at))
-  }
+  @complete_step(action, completed_at)
+  @begin_hold(action, completed_at)
 
   if action is :retire_old and edit @schedule is some(schedule) {
     schedule.next_at = completed_at + schedule.period * 1s
   }
 }
 
-// The answers that a step replaces, and the later step that would break any that are still cached.
-data Replaced { ttl: Ttl, cached_until: Moment?, broken_by: Action }
+fn Plan.complete_step(edit self, action: Action, completed_at: Moment) {
+  claim changes.marks_complete(old self, self, action, completed_at)
 
-fn Zone.replaced_by(self, action: Action) -> Replaced? {
+  @steps[action.name].completed_at = completed_at
+}
+
+fn Plan.begin_hold(edit self, action: Action, completed_at: Moment) {
+  claim changes.only_holds_steps(old self, self)
+  claim match (old self).replaced_by(action) {
+    some(answers) => changes.begins_hold(old self, self, action, completed_at, answers.broken_by)
+    none => identical(self, old self)
+  }
+
+  answers = @replaced_by(action) else return
+  ttl_ends_at = later_of(answers.ttl_ends_at, completed_at + answers.ttl * 1s)
+  margin = @zone.timing.margin
+  @note_longest(action, ttl_ends_at, margin)
+  @hold_step(answers.broken_by, later_of(answers.cached_until, ttl_ends_at + margin * 1s))
+}
+
+// The answers that a step replaces, and the next step that would break any that are still cached.
+data Replaced { ttl: Ttl, ttl_ends_at: Moment?, cached_until: Moment?, broken_by: Action }
+
+fn Plan.replaced_by(self, action: Action) -> Replaced? {
+  (zone, timing) = (@zone, @zone.timing)
+  first_use: Action = if @has_run(:sign_with_new) { :delegate_to_new } else { :sign_with_new }
   removal: Action = if action.is_undo { :withdraw_new } else { :retire_old }
-  (ttl, cached_until, broken_by) = match action {
-    :publish_new => (@timing.key_ttl, @keys_cached_until, Action.sign_with_new)
-    :sign_with_new | :sign_with_old => (@timing.max_record_ttl, @records_cached_until, removal)
+  (ttl, ttl_ends_at, cached_until, broken_by) = match action {
+    :publish_new => (timing.key_ttl, zone.keys_ttl_ends_at, zone.keys_cached_until, first_use)
+    :sign_with_new | :sign_with_old =>
+      (timing.max_record_ttl, zone.records_ttl_ends_at, zone.records_cached_until, removal)
     :delegate_to_new | :delegate_to_old =>
-      (@timing.delegation_ttl, @delegation_cached_until, removal)
+      (timing.delegation_ttl, zone.delegation_ttl_ends_at, zone.delegation_cached_until, removal)
     :retire_old | :withdraw_new => return none
   }
 
-  Replaced { ttl, cached_until, broken_by }
+  Replaced { ttl, ttl_ends_at, cached_until, broken_by }
+}
+
+fn Plan.note_longest(edit self, action: Action, ttl_ends_at: Moment, margin: Ttl) {
+  claim changes.notes_longest(old self, self, action, ttl_ends_at, margin)
+
+  edit step = @steps.get(action.name) else panic("the step is complete")
+  step.ttl_ends_at = ttl_ends_at
+  step.longest_margin = margin
 }
 
 fn Plan.hold_step(edit self, action: Action, until: Moment) {
@@ -609,7 +645,7 @@ fn Plan.edit_timing(edit self, wanted: TimingEdit, now: Moment) {
 
   @zone.edit_timing(wanted, now)
   @follow_raised_parent_delay(now)
-  @outwait_slow_servers(now)
+  @outwait_replaced_answers()
 }
 
 fn Zone.edit_timing(edit self, wanted: TimingEdit, now: Moment) {
@@ -622,27 +658,35 @@ fn Zone.edit_timing(edit self, wanted: TimingEdit, now: Moment) {
     parent_delay: wanted.parent_delay else was.parent_delay,
   }
 
-  // A name server may go on giving an old TTL until the change reaches it.
-  reached_at = now + max(was.margin, @timing.margin) * 1s
-  note_if_lowered(edit @keys_cached_until, was.key_ttl, @timing.key_ttl, reached_at)
-  note_if_lowered(
-    edit @records_cached_until,
-    was.max_record_ttl,
-    @timing.max_record_ttl,
-    reached_at,
-  )
-  note_if_lowered(
-    edit @delegation_cached_until,
-    was.delegation_ttl,
-    @timing.delegation_ttl,
-    reached_at,
-  )
+  @note_lowered_ttls(was, now)
 }
 
-fn note_if_lowered(edit cached_until: Moment?, old_ttl: Ttl, new_ttl: Ttl, reached_at: Moment) {
-  if new_ttl < old_ttl {
-    cached_until = later_of(cached_until, reached_at + old_ttl * 1s)
-  }
+// A name server may go on giving an old TTL until the change reaches it, and any later margin may
+// be the truth about how long that took.
+fn Zone.note_lowered_ttls(edit self, was: Timing, now: Moment) {
+  keys = end_if_lowered(was.key_ttl, @timing.key_ttl, now)
+  records = end_if_lowered(was.max_record_ttl, @timing.max_record_ttl, now)
+  delegation = end_if_lowered(was.delegation_ttl, @timing.delegation_ttl, now)
+
+  extend_to(edit @keys_ttl_ends_at, keys)
+  extend_to(edit @keys_cached_until, keys, was.margin)
+  extend_to(edit @keys_cached_until, @keys_ttl_ends_at, @timing.margin)
+
+  extend_to(edit @records_ttl_ends_at, records)
+  extend_to(edit @records_cached_until, records, was.margin)
+  extend_to(edit @records_cached_until, @records_ttl_ends_at, @timing.margin)
+
+  extend_to(edit @delegation_ttl_ends_at, delegation)
+  extend_to(edit @delegation_cached_until, delegation, was.margin)
+  extend_to(edit @delegation_cached_until, @delegation_ttl_ends_at, @timing.margin)
+}
+
+fn end_if_lowered(old_ttl: Ttl, new_ttl: Ttl, now: Moment) -> Moment? {
+  if new_ttl < old_ttl { now + old_ttl * 1s } else { none }
+}
+
+fn extend_to(edit until: Moment?, ttl_ends_at: Moment?, margin: Ttl = 0) {
+  if ttl_ends_at is some(at) { until = later_of(until, at + margin * 1s) }
 }
 
 // Until the new key is withdrawn, an abort outwaits the slowest parent that it's been told of.
@@ -665,29 +709,30 @@ fn Plan.follow_raised_parent_delay(edit self, now: Moment) {
   }
 }
 
-// Until a complete step has reached every name server, the answers that it replaces are still being
-// given, so a raised TTL or margin counts for them.
-fn Plan.outwait_slow_servers(edit self, now: Moment) {
+// A value may have been true long before it's entered, so it counts for each complete step.
+fn Plan.outwait_replaced_answers(edit self) {
   claim changes.only_holds_steps(old self, self)
   claim if rules.is_valid(old self) {
-    changes.keeps_not_before(old self, self, :edit_timing(TimingEdit {}), now)
+    changes.keeps_holds(old self, self, :edit_timing(TimingEdit {}), Moment.from_seconds(0))
   }
 
-  @outwait_step(:publish_new, now)
-  @outwait_step(:sign_with_new, now)
-  @outwait_step(:delegate_to_new, now)
-  @outwait_step(:sign_with_old, now)
-  @outwait_step(:delegate_to_old, now)
+  @outwait_step(:publish_new)
+  @outwait_step(:sign_with_new)
+  @outwait_step(:delegate_to_new)
+  @outwait_step(:sign_with_old)
+  @outwait_step(:delegate_to_old)
 }
 
-fn Plan.outwait_step(edit self, action: Action, now: Moment) {
+fn Plan.outwait_step(edit self, action: Action) {
   claim changes.only_holds_steps(old self, self)
-  claim if @zone.replaced_by(action) is some(answers) {
-    until = changes.new_expiry(old self, old self, :edit_timing(TimingEdit {}), now, action)
-    changes.holds_step(old self, self, answers.broken_by, until)
+  claim if (old self).replaced_by(action) is some(answers) {
+    changes.outwaits_step(old self, self, action, answers.broken_by)
   }
 
-  answers = @zone.replaced_by(action) else return
-  reached_at = (@completed_at(action) else return) + @zone.timing.margin * 1s
-  if now < reached_at { @hold_step(answers.broken_by, reached_at + answers.ttl * 1s) }
+  answers = @replaced_by(action) else return
+  step = @step(action) else return
+  ttl_ends_at = later_of(step.ttl_ends_at, (step.completed_at else return) + answers.ttl * 1s)
+  margin = max(step.longest_margin, @zone.timing.margin)
+  @note_longest(action, ttl_ends_at, margin)
+  @hold_step(answers.broken_by, ttl_ends_at + margin * 1s)
 }

@@ -287,10 +287,11 @@ test "a rollover and its abort keep their waits when values are lowered" {
   expect plan.zone.due_at == at(32 + 45)
 }
 
-test "a raise counts for a step until it has been complete for the margin" {
+test "a raise counts for a step however long it has been complete" {
   (second, wanted, due) = each(
     (5, TimingEdit { key_ttl: 100 }, 106),
-    (6, TimingEdit { key_ttl: 100 }, 26),
+    (6, TimingEdit { key_ttl: 100 }, 106),
+    (900, TimingEdit { key_ttl: 100 }, 106),
     (5, TimingEdit { margin: 50 }, 71),
     (5, TimingEdit { max_record_ttl: 900, delegation_ttl: 900, parent_delay: 900 }, 26),
   )
@@ -305,7 +306,7 @@ test "a raised TTL keeps the old key for just as long as its answers may be cach
     (TimingEdit { max_record_ttl: 900 }, 27 + 905),
     (TimingEdit { delegation_ttl: 900 }, 28 + 905),
     (TimingEdit { max_record_ttl: 41 }, 28 + 45),
-    (TimingEdit { key_ttl: 900 }, 28 + 45),
+    (TimingEdit { key_ttl: 900 }, 908 + 45),  // This only holds `sign_with_new`, until second 906.
   )
   var plan = started()
   plan.finish_steps(1)
