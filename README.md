@@ -29,9 +29,9 @@ With Postgres 14 or later installed, this serves http://127.0.0.1:8080 on a deve
     ADMIN_NAME=admin ADMIN_PASSWORD='choose a long password' stet run
 
 `stet release` builds the program for production. It also reads DATABASE_URL, HOST, PORT and HOSTS,
-and any number of copies can share a database. Stop any copy from before timing could be edited when
-you upgrade, since it can't start a rollover on the upgraded database, or hold a step after an edit.
-It won't start again there.
+and any number of copies can share a database. Stop every older copy when you upgrade, since it may
+run a step too early after an edit. It won't start again on the upgraded database. The upgrade may
+delay a step of a zone whose timing has been edited, as NOTES.md says.
 
 An operator logs in, registers a zone, gets a key for its signer, and asks for a rollover. Times are
 in seconds, and the margin has to cover a change reaching every name server, the parent's too:

@@ -1,5 +1,6 @@
 // The tables.
 
+import sql
 import server/api_keys_sql
 import server/db
 import server/db_group
@@ -179,5 +180,78 @@ pub Migrations is db.Schema {
           add column longest_margin bigint not null default 0
         """,
     ).block_rollback(),
+    db.step("fill_longest_values", fill_longest_values),
   ]
 }
+
+// Earlier builds kept no history of a zone's timing, so this takes the longest values that its rows
+// allow for. A lowered TTL ends no later than it's cached.
+//
+// Where a rollover shows an edit, there may have been a margin that has since been replaced. That
+// either moved the hold, or was ignored for being shorter than the step's age. The guess at it
+// stops at 30 days, so that a long wait for a parent isn't repeated.
+//
+// Any other hold grows by a margin at most. Its `due_at` is shown as before, and the job moves it.
+const fill_longest_values: Sql = """
+  create temporary table replaced on commit drop as
+  select step.zone_id, step.action, broken_by, ends_at, is_edited,
+    least(2147483647, greatest(zone.margin, rollover.margin,
+      floor(extract(epoch from held.not_before - ends_at)),
+      case when is_edited then least(2592000, floor(extract(epoch from
+        greatest(now(), held.not_before - lowest_ttl * interval '1 s') - step.completed_at))) end
+    ))::bigint as margin
+  from step
+  join zone on zone.id = step.zone_id
+  join rollover on rollover.zone_id = step.zone_id
+  join lateral (values
+    ('publish_new', array['sign_with_new', 'delegate_to_new'],
+      zone.key_ttl, rollover.key_ttl, keys_cached_until),
+    ('sign_with_new', array['retire_old'],
+      zone.max_record_ttl, rollover.max_record_ttl, records_cached_until),
+    ('delegate_to_new', array['retire_old'],
+      zone.delegation_ttl, rollover.delegation_ttl, delegation_cached_until),
+    ('sign_with_old', array['withdraw_new'],
+      zone.max_record_ttl, rollover.max_record_ttl, records_cached_until),
+    ('delegate_to_old', array['withdraw_new'],
+      zone.delegation_ttl, rollover.delegation_ttl, delegation_cached_until)
+  ) as kind (action, broken_by, ttl, planned_ttl, cached_until) on kind.action = step.action
+  join step held on held.zone_id = step.zone_id and held.action = broken_by[1]
+  cross join lateral (
+    select greatest(step.completed_at + ttl * interval '1 s', cached_until) as ends_at,
+      case when cached_until is null then planned_ttl else 0 end as lowest_ttl,
+      (ttl, zone.margin) <> (planned_ttl, rollover.margin)
+        or (cached_until > step.completed_at + ttl * interval '1 s'
+          and cached_until is distinct from held.not_before) as is_edited
+  ) as known
+  where step.completed_at is not null;
+
+  update step set ttl_ends_at = ends_at, longest_margin = margin
+  from replaced where (replaced.zone_id, replaced.action) = (step.zone_id, step.action);
+
+  update step set not_before = greatest(not_before, (
+    select max(ends_at + margin * interval '1 s') from replaced
+    where replaced.zone_id = step.zone_id and step.action = any(broken_by)))
+  where ran_at is null;
+
+  update zone set due_at = greatest(due_at, (
+    select not_before from step join rollover using (zone_id)
+    where zone_id = zone.id and completed_at is null
+      and (action in ('sign_with_old', 'delegate_to_old', 'withdraw_new')) = (aborted_at is not null)
+    order by array_position(array['publish_new', 'sign_with_new', 'delegate_to_new', 'retire_old',
+      'sign_with_old', 'delegate_to_old', 'withdraw_new'], action)
+    limit 1))
+  where due_at is not null and id in (select zone_id from replaced where is_edited);
+
+  update zone set
+    keys_ttl_ends_at = keys_cached_until,
+    records_ttl_ends_at = records_cached_until,
+    delegation_ttl_ends_at = delegation_cached_until,
+    keys_cached_until = keys_cached_until + longest.margin,
+    records_cached_until = records_cached_until + longest.margin,
+    delegation_cached_until = delegation_cached_until + longest.margin
+  from (
+    select id, greatest(zone.margin, rollover.margin) * interval '1 s' as margin
+    from zone left join rollover on zone_id = id
+  ) as longest
+  where longest.id = zone.id
+  """

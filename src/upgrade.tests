@@ -9,7 +9,10 @@ import server/test_db
 import ./database
 import ./main
 import ./samples { cut_rsa_text, whole_rsa_text }
-import ./scene { abort, confirm, is_conflict, log_in, new_signer, offer, rollover_field }
+import ./scene {
+  abort, database_now, edit_timing, rollover_time, confirm, is_conflict, log_in, new_signer, offer,
+  rollover_field,
+}
 
 with scenarios
 with Keys, keys.KeyChecks = scene.fake_keys()
@@ -185,5 +188,137 @@ test "a rollover from before edits completes as planned, and the next goes by an
 
     expect scene.edit_timing(admin, `{"max_record_ttl":172800}`).status() == 200
     expect scene.waits(scene.roll_to(admin, 'D')) == [0, 4_200, 0, 173_400]
+  })
+}
+
+// ## Rows from before a step kept its longest TTL and margin
+
+fn with_unkept_history(inserts: [Sql], steps: fn()) {
+  main.with_database(database.Migrations.steps[..20], inserts, steps)
+}
+
+// The zone has a `key_ttl` of 86,400 and a margin of 600. The signer confirmed `publish_new` at T,
+// which is 8,000 s before these rows are written.
+const published_b: Sql = """
+  insert into zone (name, first_key, key_ttl, max_record_ttl, delegation_ttl, margin, version,
+    signer_version, due_at)
+  values ('example.com', '257 3 13 ' || repeat('QUFB', 21) || 'QQ==', 86400, 3600, 86400, 600, 2, 2,
+    now() + '79000 s');
+  insert into rollover (zone_id, old_key, new_key, requested_at, key_ttl, max_record_ttl,
+    delegation_ttl, margin, parent_delay)
+  select id, first_key, '257 3 13 ' || repeat('QkJC', 21) || 'Qg==', now() - interval '8200 s',
+    86400, 3600, 86400, 600, 0 from zone;
+  insert into step (zone_id, action, wait, ran_at, completed_at, not_before)
+  select id, action, wait, done_at, done_at, not_before from zone, (values
+    ('publish_new', 0, now() - interval '8000 s', null),
+    ('sign_with_new', 87000, null, now() + '79000 s'), ('delegate_to_new', 0, null, null),
+    ('retire_old', 87000, null, null)) as planned (action, wait, done_at, not_before)
+  """
+
+// Returns how long after T `sign_with_new` is shown to be due.
+fn shown_hold(admin: TestClient) -> Duration {
+  rollover_time(admin, "next_step_at") - rollover_time(admin, "steps.0.completed_at")
+}
+
+test "an upgrade doesn't delay a zone whose timing was never edited, and a late value holds it" {
+  with_unkept_history([published_b], () => {
+    admin = log_in()
+    if each(false, true) {
+      scene.finish_steps(admin, new_signer(admin), 1)
+      return scene.expect_prompt(admin, 1, 87_000s)
+    }
+
+    for (body, held) in [(`{}`, 87_000s), (`{"key_ttl":300,"margin":7200}`, 93_600s)] {
+      expect edit_timing(admin, body).status() == 200 and shown_hold(admin) == held
+    }
+  })
+}
+
+// Instead, `key_ttl` was lowered to 300 as the rollover began, at T - 200 s.
+const lowered_first: Sql = """
+  update zone set key_ttl = 300, due_at = due_at - interval '200 s',
+    keys_cached_until = due_at - interval '200 s';
+  update rollover set key_ttl = 300;
+  update step set wait = 900, not_before = not_before - interval '200 s'
+  where action = 'sign_with_new'
+  """
+
+test "a TTL that was lowered before an upgrade keeps its hold, and takes a margin after it" {
+  with_unkept_history([published_b, lowered_first], () => {
+    admin = log_in()
+    expect shown_hold(admin) == 87_000s - 200s and scene.waits(scene.shown(admin))[1] == 900
+    expect edit_timing(admin, `{"margin":7200}`).status() == 200
+    expect shown_hold(admin) == 94_200s - 200s
+  })
+}
+
+// The margin also went up to 7,200 just after that, which moved no hold.
+const raised_first: Sql = """
+  update zone set margin = 7200;
+  update rollover set margin = 7200;
+  update step set wait = wait + 6600 where wait > 0
+  """
+
+test "a margin that was raised before an upgrade and its rollover counts for a lowered TTL" {
+  with_unkept_history([published_b, lowered_first, raised_first], () => {
+    admin = log_in()
+    signer = new_signer(admin)
+    move_clock(rollover_time(admin, "next_step_at") - database_now())
+    expect becomes_true(5s, () => shown_hold(admin) == 94_200s - 200s)
+    scene.finish_steps(admin, signer, 1)
+    scene.expect_prompt(admin, 1, 94_200s - 200s)
+  })
+}
+
+test "an upgrade holds a step for the edits that an earlier build didn't count" {
+  // What that build made of some edits, an edit after the upgrade, and the least that's safe.
+  cases: List<(Sql, Text?, Duration)> = [
+    // At T + 60 s, `key_ttl` became 300 and the margin 7,200.
+    (
+      "update zone set key_ttl = 300, margin = 7200, keys_cached_until = due_at + '6660 s'",
+      none,
+      93_600s,
+    ),
+    // Likewise, but one after the other, and then the margin went back.
+    ("update zone set key_ttl = 300, keys_cached_until = due_at + '60 s'", none, 93_600s),
+    // At T + 8,000 s, `key_ttl` was raised.
+    ("update zone set key_ttl = 172800", none, 173_400s),
+    // And then lowered again.
+    ("update zone set keys_cached_until = due_at + '94400 s'", none, 173_400s),
+    // At T + 8,000 s, the margin became 7,200 and then 60.
+    ("update zone set margin = 60", none, 93_600s),
+    // At T + 60 s, the margin became 7,200 and then 600.
+    (
+      "update zone set due_at = due_at + '6600 s'; update step set not_before = not_before + '6600 s'",
+      `{"key_ttl":172800}`,
+      180_000s,
+    ),
+  ]
+
+  (edited, later, least) = cases[each(0..cases.size)]
+  with_unkept_history([published_b, edited], () => {
+    admin = log_in()
+    if later is some(body) { expect edit_timing(admin, body).status() == 200 }
+    held = shown_hold(admin)
+    expect least <= held
+    scene.finish_steps(admin, new_signer(admin), 1)
+    scene.expect_prompt(admin, 1, held)
+  })
+}
+
+// The margin went up to 7,200 after `key_ttl` was lowered. A scene begins the day before this.
+const lowered_between_rollovers: Sql = """
+  delete from rollover;
+  update zone set key_ttl = 300, margin = 7200, due_at = null,
+    keys_cached_until = '2027-03-02T09:00:00Z'
+  """
+
+test "a TTL that was lowered before an upgrade holds the next rollover, with a raised margin" {
+  with_unkept_history([published_b, lowered_between_rollovers], () => {
+    admin = log_in()
+    expect edit_timing(admin, `{"margin":60}`).status() == 200
+    expect scene.roll_to(admin, 'B').status() == 201
+    scene.finish_steps(admin, new_signer(admin), 1)
+    expect rollover_field(admin, "next_step_at") == "2027-03-02T11:00:00.000Z"
   })
 }
