@@ -161,7 +161,7 @@ an abort is only tested, and with a delay of 0 it's up to the operator.
   one.
 - A step is due as soon as that wait, any postponement and any hold for cached records are over, and
   runs if it's tried then. The hold delays nothing in a zone whose timing has never been edited.
-  "Resolvers" below says when it's proved to be long enough.
+  The next two parts say when it's proved to be long enough.
 - Only an edit changes a zone's timing, and it sets just the fields that it names. It leaves the key
   set, its version, the offer, the schedule and a rollover's waits alone.
 - A step runs once. Trying it again, however much later, advances nothing.
@@ -198,8 +198,10 @@ needs. That assumes that:
 - When the zone was registered, no cache had any key but its first, or any longer TTL. Registering it
   again begins a new history.
 
-The proof covers a raised TTL or margin only for steps that weren't yet complete at the edit. For a
-step that was, the hold is only tested, on a few examples and against a slow model.
+**Values that are entered late** (src/entered.stet). No step runs before the completion of the step
+that replaced an answer which it would break, plus the longest TTL of that kind and the longest
+margin that the zone has had since. Nor does it run before an earlier lowering of that TTL, plus the
+old TTL and the longest margin from just before that edit on. Both hold for edits in any order.
 
 **Routes and the jobs.**
 - A route that starts, postpones, aborts, confirms, offers, schedules or edits applies just the
@@ -236,6 +238,8 @@ to be for another key of the zone's algorithm. If it fails that check, the reque
   (src/offers.tests and src/schedule.tests).
 - That edits made at once each take effect, that a bad one is refused whole, and that the signer's
   key and the used keys outlast an edit (src/timing.tests).
+- That an edited zone's steps are held no longer than those values call for, against a slow model
+  that keeps every timing (src/ledger.tests).
 - That a zone remembers its used keys, so that no offer is made twice.
 - That `?waiting_for=` lists just the zones that show that value, in full pages (src/filter.tests).
 - That plans and schedules go by the database's clock when it's days behind or ahead of the server's
@@ -245,7 +249,7 @@ to be for another key of the zone's algorithm. If it fails that check, the reque
   order and within `parent_delay`, and an operator only confirms what it serves. Generated runs play
   such a parent (src/resolvers.tests).
 - That damaged RSA keys are refused, that stored ones keep working, and that an earlier version's
-  rows are upgraded (src/upgrade.tests).
+  rows are upgraded, with their holds (src/upgrade.tests).
 - Who is shown as having issued a signer's key, and when.
 - That a parent which checks the CDS record's signature can always act on it.
 - Signing in, who may call each route, and that no reply tells a signer or a stranger about another
