@@ -293,6 +293,12 @@ pub fn Plan.apply(edit self, event: Event, now: Moment) {
 
   claim if fails { identical(self, old self) }
 
+  // A signer is only ever sent to fetch a later key set than its own, even if the plan has been
+  // restored from a backup.
+  claim if fails Refusal.wrong_version {
+    event is :signer_serves(version) and version < @zone.version
+  }
+
   // No step runs before the previous one's completion plus its wait.
   claim if succeeds and rules.is_valid(old self) { rules.is_valid(self) }
 
