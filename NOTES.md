@@ -67,8 +67,6 @@
 - A rollover by hand moves a paused schedule's `next_at` when it completes, and doesn't resume it.
   An abort doesn't pause a schedule that's set later, and nor does one that's refused.
 - DS records have SHA-256 digests, and a confirmation has to give that form.
-- A signer that confirms any version but the latest gets 409 `wrong_version`, and should fetch
-  again.
 - Zone names are in ASCII, and ignore case and a final dot. One with a slash, as in RFC 2317, is
   refused. TTLs, margins and `parent_delay` are 0 to 2^31 - 1.
 - A rollover's waits, and those of its abort, come from the timing that the zone had when it began.

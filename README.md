@@ -66,6 +66,12 @@ A signer publishes the DNSKEY records in `publish`, and may publish `ds` as its 
 both with every key in `sign_keys_with`, since a parent ignores a CDS record unless the key that it
 still names has signed it. It signs all other records with `sign_records_with`.
 
+**A signer must never go back to a lower version, unless an operator tells it that the zone was
+registered again.** If it's given one, or other keys under the version that it serves, the database
+has lost steps. It has to keep serving its present keys, stop confirming, and tell an operator.
+Confirming a version above the zone's gets 409 `version_ahead`, which means the same. Confirming one
+below the zone's gets 409 `wrong_version`, and the signer should fetch again.
+
 ### A scheduled round
 The operator sets a key's lifetime once, here 90 days. The first round is due that long from now,
 unless `next_at` says when. The signer offers its next key whenever `GET /signer/next-key` gives

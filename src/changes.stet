@@ -253,7 +253,8 @@ pub spec fn refusal(plan: Plan, event: Event, now: Moment) -> Refusal? {
     :start(none) if plan.offer is none => :no_key_offered
     :start(some(key)) if key == rules.final_key(plan) => :same_key
     :start(some(key)) if key.algorithm != rules.final_key(plan).algorithm => :other_algorithm
-    :signer_serves(version) if version != plan.zone.version => :wrong_version
+    :signer_serves(version) if version < plan.zone.version => :wrong_version
+    :signer_serves(version) if version > plan.zone.version => :version_ahead
     :parent_names(key) if key != rules.latest_key(plan, :delegate_to_new, :delegate_to_old) =>
       :wrong_delegation
     :parent_names(_) if awaits_parent(plan) and plan.zone.signer_version != plan.zone.version =>

@@ -153,7 +153,7 @@ test "a signer fetches and confirms only its own zone's keys" {
     expect fetched.json_at("publish") == json.encode([key(1)])
     expect fetched.text_at("ds") == key(1).ds(samples.name("b.example"))
 
-    expect confirm(signer, 2).text_at("code") == "wrong_version"
+    expect confirm(signer, 2).text_at("code") == "version_ahead"
     expect confirm(signer, 1).status() == 204
     expect admin.get("/zones/a.example").int_at("signer_version") == 0
     expect admin.get("/zones/b.example").int_at("signer_version") == 1

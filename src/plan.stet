@@ -274,6 +274,7 @@ pub type Refusal =
   | same_key
   | other_algorithm
   | wrong_version
+  | version_ahead
   | wrong_delegation
   | signer_behind
   | parent_may_still_act
@@ -481,7 +482,8 @@ fn Plan.confirm_signer(edit self, version: Int, now: Moment) {
     changes.keeps_times(old self, self, :signer_serves(version), now)
   }
 
-  if version != @zone.version { fail Refusal.wrong_version }
+  if version < @zone.version { fail Refusal.wrong_version }
+  if version > @zone.version { fail Refusal.version_ahead }
   @zone.signer_version = version
   if @current() is some(action) and not action.needs_parent { @complete_if_run(action, now) }
   if @has_parent_hold() { @date_parent_hold(now) }

@@ -62,7 +62,8 @@ test "a wait counts from the signer's confirmation, and a repeat changes nothing
   var plan = started()
   _ = plan.run_next()
   expect plan.awaited() == :signer and plan.zone.due_at is none
-  expect plan.apply(:signer_serves(each(0, 1, 3)), at(100)) fails :wrong_version
+  expect plan.apply(:signer_serves(each(0, 1)), at(100)) fails :wrong_version
+  expect plan.apply(:signer_serves(3), at(100)) fails :version_ahead
 
   plan.apply(:signer_serves(2), at(100))
   plan.apply(:signer_serves(2), at(110))

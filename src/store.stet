@@ -273,6 +273,10 @@ pub fn to_error(refusal: Refusal) -> error.Error {
     :other_algorithm =>
       error.conflict("The new key has to have the old one's algorithm.", code: "other_algorithm")
     :wrong_version => error.conflict("Fetch the key set again.", code: "wrong_version")
+    :version_ahead => error.conflict(
+      "The zone hasn't reached that version. Keep serving your present keys, and tell an operator.",
+      code: "version_ahead",
+    )
     :wrong_delegation => error.conflict(
       "That isn't the record that the parent was asked for.",
       code: "wrong_delegation",
