@@ -129,6 +129,34 @@ resolver keeps a record for the TTL that it was served with, so **a step may run
 An edit can't call back a step that has run. So if you can, enter a higher value just before it's
 served, and a lower one just after.
 
+### After restoring a backup
+Keep the signers from reaching the service until you've compared each with its zone's `key_set`. A
+zone has lost steps if its signer serves a higher version, or other keys under the same one. Don't
+abort or start a rollover there. Leave its signer serving what it has, and register it again:
+
+1. Note which key the signer signs its records with, and the other that it publishes, if any.
+2. Revoke the signer's key, drop any rollover that the backup had under way, and remove the zone:
+
+       curl -X DELETE $api/zones/example.com/signer-key -H "$operator"
+       psql "$DATABASE_URL" -c \
+         "delete from rollover using zone where id = zone_id and name = 'example.com'"
+       curl -X DELETE $api/zones/example.com -H "$operator"
+
+3. Register it with the other key, or with the signing key if that's the only one. Give the longest
+   TTLs and margin that a cached record may have, and then edit them down to today's.
+4. If there are two keys, start a rollover to the signing key. Issue a signer's key, keep it, and
+   stand in for the signer: confirm version 2, and then version 3 when it comes. Both are true once
+   the signer has finished signing with that key. Wait for version 4, and don't abort before then.
+5. Issue a new signer's key for the signer, and tell it that the zone was registered again. It's
+   given the keys that it already publishes, and the same signing key.
+6. With two keys, the rollover now ends as any does, on the signing key alone. The parent may have
+   requests left from before, so confirm it no sooner than `parent_delay` after the signer's
+   confirmation.
+
+That forgets the zone's schedule, its offer and its used keys. Set the schedule again, and have the
+signer offer a new key. In every zone, repeat whatever else was done since the backup, such as an
+edit, an abort or a revoked key, and remove again any operator or admin who had left.
+
 ### Routes
 | Route | Body | What it does |
 |-|-|-|
@@ -174,6 +202,7 @@ an abort is only tested, and with a delay of 0 it's up to the operator.
 - The key that signs the zone is published, and so is any key that the parent may be naming.
 - The keys never change without a new version, and only the signer's confirmation changes
   `signer_version`.
+- A signer is only told to fetch again if the zone has a later version than it confirmed.
 - Only another postponement, a first abort or a new rollover changes a postponement.
 - Repeating an abort or a confirmation doesn't move its time. Only a raised `parent_delay` takes a
   confirmation back, and only the parent's in an abort.
@@ -256,6 +285,8 @@ to be for another key of the zone's algorithm. If it fails that check, the reque
   such a parent (src/resolvers.tests).
 - That damaged RSA keys are refused, that stored ones keep working, and that an earlier version's
   rows are upgraded, with their holds (src/upgrade.tests).
+- That the steps under "After restoring a backup" recover a zone from each point of a rollover and an
+  abort, with a real dump (test/restore.py). That has no resolvers, and no slow parent.
 - Who is shown as having issued a signer's key, and when.
 - That a parent which checks the CDS record's signature can always act on it.
 - Signing in, who may call each route, and that no reply tells a signer or a stranger about another

@@ -1,4 +1,5 @@
-// What a signer is told once the database has lost steps that it has served.
+// What a signer is told once the database has lost steps that it has served. test/restore.py
+// takes a real backup, and follows README.md's steps to recover.
 
 import keys
 import server/db
