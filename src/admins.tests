@@ -1,13 +1,13 @@
 // Adds admins by restarting the real server, and has them remove each other.
 
-import json
 import keys
 import sql
+import tasks
 import server/db { Schema }
-import server/scenarios { TestClient, start }
+import server/scenarios { TestClient, becomes_true, start, start_command }
 import ./database
 import ./main { with_server }
-import ./scene { log_in, new_signer, register, try_log_in }
+import ./scene { add_operator, log_in, new_signer, register, try_log_in }
 
 with scenarios
 with Keys, keys.KeyChecks = scene.fake_keys()
@@ -42,6 +42,41 @@ test "an admin removes an earlier one for good, and the signers' keys that they 
     for index, name in ["admin", "second"] {
       expect signers[index].get("/signer/keys").status() == 200
       expect third.get("/zones").text_at("items.{index}.signer_key.issued_by") == name
+    }
+  })
+}
+
+const earlier_admins: Sql = """
+  insert into st_member (id, name, login_name, stamp, role)
+  values ('m1', 'Ann', 'ann', '', 1), ('m2', 'Bo', 'bo', '', 1)
+  """
+
+test "an admin may remove any earlier admin and any operator, and nobody else" {
+  (caller, target) = (each(0..3), each(0..6))
+  main.with_database(database.Migrations.steps[..20], [earlier_admins], () => {
+    admins = [log_in(), start_with_admin("second"), start_with_admin("third")]
+    start(["ADMIN_NAME=admin"])  // A restart with an earlier name changes nobody's place.
+    expect add_operator(admins[2], "operator").status() == 201
+
+    // In the order that they were added.
+    ids = ["m1", "m2", id_of("admin"), id_of("second"), id_of("third"), id_of("operator")]
+    may_remove = target < caller + 2 or target == 5
+    expect remove(admins[caller], ids[target]) == if may_remove { 204 } else { 403 }
+    expect admins[2].get("/operators").contains("\"{ids[target]}\"") != may_remove
+  })
+}
+
+test "of admins who are added at once, each may remove just those who are listed before them" {
+  with_server(() => {
+    names: List<Text> = ["ann", "bo", "cy"]
+    _ = tasks.map_index(3, i => start_command("ADMIN_NAME={names[i]} PORT={8_091 + i}"))
+    admin = log_in()
+    expect becomes_true(1m, () => admin.get("/operators").int_at("size") == 4)
+
+    listed = admin.get("/operators")
+    for place in 1..4 {
+      later = log_in(listed.text_at("{place}.name"))
+      expect remove(later, listed.text_at("{place - 1}.id")) == 204
     }
   })
 }

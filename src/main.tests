@@ -14,8 +14,8 @@ import server/scenarios {
 import server/test_db
 import server/two_worlds
 import ./scene {
-  abort, postpone, confirm, confirm_delegation, expect_prompt, log_in, new_signer, register, roll,
-  rollover_field, serve, try_log_in, version, zone_body,
+  abort, add_operator, postpone, confirm, confirm_delegation, expect_prompt, log_in, new_signer,
+  register, roll, rollover_field, serve, try_log_in, version, zone_body,
 }
 import ./samples { key }
 
@@ -471,10 +471,6 @@ test "a zone isn't removed from under a rollover that starts at the same time" {
 
     expect statuses == [201, 409] or statuses == [404, 204]
   })
-}
-
-fn add_operator(by: TestClient, name: Str) -> Reply {
-  by.post("/operators", json.object().put("name", name).put("password", scene.password).finish())
 }
 
 test "only an admin adds or removes an operator, whose signers go on working" {

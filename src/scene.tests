@@ -22,6 +22,10 @@ pub fn log_in(name: Str = "admin") -> TestClient {
   as_user(name).with_login(try_log_in(name, password))
 }
 
+pub fn add_operator(by: TestClient, name: Str) -> Reply {
+  by.post("/operators", json.object().put("name", name).put("password", password).finish())
+}
+
 // The zone has key 1. Its waits are 25 s before signing and 45 s before retiring.
 pub fn zone_body(name: Str, timing: plan.Timing = samples.usual_timing) -> Text {
   json.object().put("name", name).put("key", key(1)).put("timing", timing).finish()
