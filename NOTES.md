@@ -31,6 +31,7 @@
     edit.
 14. No step runs while an answer that it would break may be cached, by any value that's entered
     before it runs, in any order.
+15. A removed admin can do nothing, and no admin can remove a later one.
 
 ## Other rules
 - A step is complete at its confirmation, so a signer that fetches and never confirms holds its plan
@@ -39,6 +40,8 @@
   the registrar. The service makes no DNS queries, and takes an operator's confirmation on trust.
 - The signer makes the keys, and keeps the private halves. A zone has one key, which signs both its
   keys and its records.
+- Admins from before one could remove another are equals, so it takes a new admin to remove any of
+  them. The `role` that a login shows is higher for each later admin.
 - Operators share zones, so each may manage every zone.
 - The database's clock is trusted. A jump forward shortens a wait by that much, and so does a
   confirmation while it's slow. Only the margin covers that.

@@ -157,6 +157,18 @@ That forgets the zone's schedule, its offer and its used keys. Set the schedule 
 signer offer a new key. In every zone, repeat whatever else was done since the backup, such as an
 edit, an abort or a revoked key, and remove again any operator or admin who had left.
 
+### When an admin leaves
+Restart the server with an `ADMIN_NAME` that has never been used, and its `ADMIN_PASSWORD`. The new
+admin logs in, finds the leaver's `id`, and removes them:
+
+    curl $api/operators -H "$operator"
+    curl -X DELETE $api/operators/ID -H "$operator"
+
+That ends the leaver's sessions and password, and a start with their `ADMIN_NAME` doesn't bring them
+back. An admin can remove any earlier admin, and gets 403 for themselves or a later one. Operators
+that the leaver added stay, and so do the signers' keys that they issued. So remove any operator
+whose password they may know, and issue new keys for the zones that show their name.
+
 ### Routes
 | Route | Body | What it does |
 |-|-|-|
@@ -175,7 +187,7 @@ edit, an abort or a revoked key, and remove again any operator or admin who had 
 | `POST /signer/next-key` | `key` | For a signer: offers its next key. `GET` gives the offer, or null |
 | `POST /login`, `POST /logout` | `name` and `password`, to log in | Begins or ends a session |
 | `POST /password` | `old_password`, `new_password` | Changes your password |
-| `POST /operators` | `name`, `password` | For an admin: adds an operator. `GET` lists them, and `DELETE /operators/:id` removes one |
+| `POST /operators` | `name`, `password` | For an admin: adds an operator. `GET` lists them, and `DELETE /operators/:id` removes one, or an earlier admin |
 | `GET /healthz` | | Says whether the server is up, even if its database isn't |
 
 Wherever an operator is shown a zone, `signer_key` is null if it has none, and otherwise has
@@ -244,8 +256,8 @@ old TTL and the longest margin from just before that edit on. Both hold for edit
   database. One job only tries the next step, and the other only a scheduled start. What's handed
   over to be saved is just what that event makes of the loaded plan.
 - Apart from what the library saves, such as accounts and signers' keys, the only other writes are
-  to register and remove a zone, and to record its used keys and who issued its signer's key.
-  Removal is refused if the plan that was loaded is under way.
+  to register and remove a zone, to record its used keys and who issued its signer's key, and to
+  count the admins. A zone's removal is refused if the plan that was loaded is under way.
 - A signer's key is made only after a password check, for the zone that was looked up. A signer is
   given only that zone's keys and offer. Confirming a version or offering a key takes the signer's
   key, though any operator can issue one.
@@ -289,6 +301,8 @@ to be for another key of the zone's algorithm. If it fails that check, the reque
   abort, with a real dump (test/restore.py). That has no resolvers, and no slow parent.
 - Who is shown as having issued a signer's key, and when.
 - That a parent which checks the CDS record's signature can always act on it.
+- That an admin can remove just the earlier admins, and that a removed one can do nothing
+  (src/admins.tests).
 - Signing in, who may call each route, and that no reply tells a signer or a stranger about another
   zone.
 - Reading keys and names, working out and comparing DS records, the replies' JSON, and the rest of

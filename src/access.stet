@@ -8,6 +8,7 @@ import server/members_sql
 // The operators' accounts. A login gives a bearer token.
 pub const accounts: members_sql.Accounts = members_sql.Accounts {}
 
+// The first admin's. Each later admin has a higher one.
 pub const admin_role = 1
 
 // Any operator may manage any zone. A signer's key only works on a route that asks for its kind.

@@ -66,17 +66,16 @@ test "an admin may remove any earlier admin and any operator, and nobody else" {
   })
 }
 
-test "of admins who are added at once, each may remove just those who are listed before them" {
+test "of admins who are added at once, no two are equals" {
   with_server(() => {
     names: List<Text> = ["ann", "bo", "cy"]
     _ = tasks.map_index(3, i => start_command("ADMIN_NAME={names[i]} PORT={8_091 + i}"))
     admin = log_in()
     expect becomes_true(1m, () => admin.get("/operators").int_at("size") == 4)
 
-    listed = admin.get("/operators")
+    ranked = (names + ["admin"]).sorted_by(name => try_log_in(name, scene.password).int_at("role"))
     for place in 1..4 {
-      later = log_in(listed.text_at("{place}.name"))
-      expect remove(later, listed.text_at("{place - 1}.id")) == 204
+      expect remove(log_in(ranked[place]), id_of(ranked[place - 1])) == 204
     }
   })
 }

@@ -181,6 +181,15 @@ pub Migrations is db.Schema {
         """,
     ).block_rollback(),
     db.step("fill_longest_values", fill_longest_values),
+
+    // Its one row has the role of the latest admin, which was 1 for all of the earlier ones.
+    db.step(
+      "create_latest_admin",
+      """
+        create table latest_admin (role bigint not null);
+        insert into latest_admin (role) select coalesce(max(role), 0) from st_member
+        """,
+    ),
   ]
 }
 

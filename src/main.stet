@@ -24,6 +24,7 @@ claim never uses Db.write except [
   store.add_zone,
   store.remove_zone,
   store.record_signer_key,
+  store.next_admin_role,
 ]
 
 claim never uses db_group.update except [store.apply]
@@ -59,7 +60,7 @@ fn main() {
 
   var opened = db.open_from_settings(db.all_serializable())
   opened.migrate<database.Migrations>()
-  with Db = opened { operators.add_first_admin() }
+  with Db = opened { operators.add_admin() }
 
   session.bearer_only()
   cores.each(config.core_count(port), _ => {

@@ -9,15 +9,27 @@ import server/members
 import server/members_sql
 import server/verbs { Verbs }
 import ./access { Operator, accounts }
+import ./store
 
 // This runs at every start, so a lost connection mustn't end a server that has plans to run. It's
 // safe to repeat, since each name is used only once.
-pub fn add_first_admin() {
+pub fn add_admin() {
   backoff.retry(
-    () => members.add_admin_from_env("ADMIN_NAME", "ADMIN_PASSWORD", accounts, access.admin_role),
+    () => members.add_admin_from_env_with(
+      "ADMIN_NAME",
+      "ADMIN_PASSWORD",
+      accounts,
+      on_added: (tx, admin) => outrank_earlier_admins(edit tx, admin.id),
+    ),
     should_retry: failure => failure.status is 503 | 504,
     max_attempts: 8,
   )
+}
+
+// An admin can only remove those who have a lower role.
+fn outrank_earlier_admins(edit tx: Tx, id: Str) {
+  role = store.next_admin_role(edit tx)
+  members.set_role(edit tx, id, role, members.allowed_by_app(), accounts)
 }
 
 pub fn add_routes(edit router: http.Router<Text>) {

@@ -1,4 +1,4 @@
-// Reads and writes the zones and their plans.
+// Reads and writes the zones and their plans, and counts the admins.
 
 import error
 import json { Json }
@@ -43,6 +43,14 @@ Schedules is tables.Shared { name = "schedule" }
 // zone lasts, so they aren't loaded with its plan.
 type UsedKeys {}
 UsedKeys is tables.Shared { name = "used_key" }
+
+type LatestAdmin {}
+LatestAdmin is tables.Shared { name = "latest_admin" }
+
+// Returns a role above every earlier admin's, even if several servers are adding one at once.
+pub fn next_admin_role(edit tx: Tx) -> Int {
+  row.required(tx.execute_one<Int>("update {LatestAdmin.rows()} set role = role + 1 returning role"))
+}
 
 pub type ZoneId = Id<Zones>
 
