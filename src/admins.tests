@@ -1,13 +1,15 @@
 // Adds admins by restarting the real server, and has them remove each other.
 
+import json
 import keys
 import sql
 import tasks
 import server/db { Schema }
-import server/scenarios { TestClient, becomes_true, start, start_command }
+import server/scenarios { TestClient, becomes_true, start, start_command, wait }
 import ./database
 import ./main { with_server }
 import ./scene { add_operator, log_in, new_signer, register, try_log_in }
+import ./samples
 
 with scenarios
 with Keys, keys.KeyChecks = scene.fake_keys()
@@ -77,5 +79,47 @@ test "of admins who are added at once, no two are equals" {
     for place in 1..4 {
       expect remove(log_in(ranked[place]), id_of(ranked[place - 1])) == 204
     }
+  })
+}
+
+// A body that the route would accept.
+fn body_for(pattern: Str) -> Text {
+  with_password = json.object().put("password", scene.password)
+  match pattern {
+    "/operators" => with_password.put("name", "spare").finish()
+    "/password" => json.object()
+      .put("old_password", scene.password)
+      .put("new_password", "another long one")
+      .finish()
+    "/zones" => scene.zone_body("other.example")
+    "/zones/:name/signer-key" => with_password.finish()
+    "/zones/:name/timing" => `{"margin":900}`
+    "/zones/:name/rollover" => json.object().put("new_key", samples.key(2)).finish()
+    "/zones/:name/schedule" => `{"every":60}`
+    else => `{}`
+  }
+}
+
+// This finds the routes by itself, so it covers any that are added.
+test "a request that an admin began before their removal does nothing after it" {
+  with_server(() => {
+    (first, second) = (log_in(), start_with_admin("second"))
+    register(second)
+    (id, zones) = (id_of("admin"), second.get("/zones").body)
+    routes = scenarios.served_routes()
+      .filter(((method, pattern)) => { method != "GET" and pattern is not "/login" | "/logout" })
+
+    _ = tasks.map_index(routes.size + 1, i => {
+      (method, pattern) = routes.get(i) else {
+        wait(1s)
+        expect remove(second, id) == 204
+        return
+      }
+
+      path = pattern.replace(":name", "example.com").replace(":id", id)
+      expect first.with_slow_body(2s).call(method, path, body_for(pattern)).status() == 401
+    })
+
+    expect second.get("/zones").body == zones and second.get("/operators").int_at("size") == 1
   })
 }
