@@ -1,6 +1,7 @@
 // The operators' accounts. An admin adds and removes them, and nobody can sign up.
 
 import backoff
+import error
 import json { Json }
 import server/account
 import server/db { Tx }
@@ -65,9 +66,13 @@ fn change_password(operator: Operator, request: Request, given: NewPassword) -> 
   )
 }
 
-fn add(_: Staff<Text>, request: Request) -> http.Response {
+fn add(admin: Staff<Text>, request: Request) -> http.Response {
   login = members.login_in(request, "name")
-  members.sign_up(request, login, accounts, (_, added) => added.to_member().to_response(201))
+  members.sign_up(request, login, accounts, (tx, added) => {
+    // Unlike other changes, a sign-up doesn't check that its caller is still there.
+    if not members_sql.has_session(edit tx, admin.id) { fail error.new(401, code: "session_ended") }
+    added.to_member().to_response(201)
+  })
 }
 
 data Listed is Json { id: Text, name: Text }
