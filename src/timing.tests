@@ -123,6 +123,31 @@ test "an edit takes an operator, a zone and values in range, and a refused one c
 
 const fields: List<Text> = ["key_ttl", "max_record_ttl", "delegation_ttl", "margin", "parent_delay"]
 
+test "each value may be 30 days and no more, at registration and in an edit" {
+  with_server(() => {
+    (admin, _) = zone_with_key_a()
+    zeros = Timing { key_ttl: 0, max_record_ttl: 0, delegation_ttl: 0, margin: 0 }
+    for index, field in fields {
+      for (value, edited, registered) in [(2_592_001, 400, 400), (2_592_000, 200, 201)] {
+        expect edit_timing(admin, json.object().put(field, value).finish()).status() == edited
+        body = scene.zone_body("zone{index}.example", zeros)
+          .replace("\"{field}\":0", "\"{field}\":{value}")
+        expect admin.post("/zones", body).status() == registered
+      }
+    }
+  })
+}
+
+test "an edit with a mistyped value changes nothing, and holds no step" {
+  with_server(() => {
+    (admin, signer) = zone_with_key_a()
+    expect edit_timing(admin, `{"margin":900,"max_record_ttl":86400000}`).status() == 400
+    expect has_timing(admin, first_timing)
+    scene.roll_by_hand(admin, signer, 'B')
+    for index, needed in [4_200s, 0s, 87_000s] { scene.expect_prompt(admin, index + 1, needed) }
+  })
+}
+
 test "two operators who edit at once each change only what they name" {
   set_time_limit(5m)
   with_server(() => {

@@ -322,3 +322,17 @@ test "a TTL that was lowered before an upgrade holds the next rollover, with a r
     expect rollover_field(admin, "next_step_at") == "2027-03-02T11:00:00.000Z"
   })
 }
+
+const very_slow_parent: Sql =
+  "update zone set parent_delay = 5000000; update rollover set parent_delay = 5000000"
+
+test "a stored value above 30 days is kept through an edit and through rollovers" {
+  with_unkept_history([published_b, very_slow_parent], () => {
+    admin = log_in()
+    signer = new_signer(admin)
+    expect edit_timing(admin, `{"margin":900}`).int_at("timing.parent_delay") == 5_000_000
+    scene.finish_steps(admin, signer, 3)
+    scene.roll_by_hand(admin, signer, 'C')
+    expect scene.shown(admin).int_at("timing.parent_delay") == 5_000_000
+  })
+}
