@@ -243,6 +243,17 @@ pub spec fn begins(before: Plan, after: Plan, event: Event) -> Bool {
     and after.zone.version == before.zone.version
 }
 
+// No value can be taken back, so one that's new is at most 30 days. `was` is none for a new zone.
+pub spec fn is_within_limit(timing: Timing, was: Timing?) -> Bool {
+  may_become(was?.key_ttl, timing.key_ttl)
+    and may_become(was?.max_record_ttl, timing.max_record_ttl)
+    and may_become(was?.delegation_ttl, timing.delegation_ttl)
+    and may_become(was?.margin, timing.margin)
+    and may_become(was?.parent_delay, timing.parent_delay)
+}
+
+spec fn may_become(was: Ttl?, value: Ttl) -> Bool { value == was or value <= 30 * 24 * 60 * 60 }
+
 // ## Which events are accepted
 
 // Returns why the plan has to refuse this event, or none if it has to accept it.
@@ -418,6 +429,12 @@ pub spec fn completes_step(before: Plan, after: Plan, step: Action, now: Moment)
 pub fn apply_never_panics(edit plan: Plan, event: Event, now: Moment) {
   require rules.is_valid(plan), plan.zone.version < Int.max_value()
   claim never panics
+
+  plan.apply(event, now)
+}
+
+pub fn apply_keeps_limit(edit plan: Plan, event: Event, now: Moment) {
+  claim is_within_limit(plan.zone.timing, old plan.zone.timing)
 
   plan.apply(event, now)
 }

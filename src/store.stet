@@ -49,12 +49,16 @@ LatestAdmin is tables.Shared { name = "latest_admin" }
 
 // Returns a role above every earlier admin's, even if several servers are adding one at once.
 pub fn next_admin_role(edit tx: Tx) -> Int {
-  row.required(tx.execute_one<Int>("update {LatestAdmin.rows()} set role = role + 1 returning role"))
+  row.required(
+    tx.execute_one<Int>("update {LatestAdmin.rows()} set role = role + 1 returning role")
+  )
 }
 
 pub type ZoneId = Id<Zones>
 
 pub fn add_zone(edit tx: Tx, name: dns.Name, key: NewKey, timing: Timing) -> ZoneId {
+  proved require changes.is_within_limit(timing, none)
+
   zone = Zone { name, first_key: key, timing }
   tx.execute_one<ZoneId>("""
     insert into {Zones.rows()}
