@@ -71,7 +71,8 @@
   An abort doesn't pause a schedule that's set later, and nor does one that's refused.
 - DS records have SHA-256 digests, and a confirmation has to give that form.
 - Zone names are in ASCII, and ignore case and a final dot. One with a slash, as in RFC 2317, is
-  refused. TTLs, margins and `parent_delay` are 0 to 2^31 - 1.
+  refused.
+- A stored value above 30 days lasts until an edit names that field, and can't be sent again.
 - A rollover's waits, and those of its abort, come from the timing that the zone had when it began.
 - A step that hasn't run is also held until each answer that it would break has expired. That counts
   from the completion of the step that replaced the answer, and adds the longest TTL of its kind and

@@ -129,6 +129,11 @@ resolver keeps a record for the TTL that it was served with, so **a step may run
 An edit can't call back a step that has run. So if you can, enter a higher value just before it's
 served, and a lower one just after.
 
+Each of the five values is 0 to 2,592,000 (30 days), and registering or editing gets 400 for any
+other. A larger one that's already stored keeps working. **No value can be taken back, so a smaller
+slip still holds steps,** even if it's corrected at once. A `max_record_ttl` of 864000 in place of
+86400 keeps the old key, or an abort's new one, for ten days.
+
 ### After restoring a backup
 Keep the signers from reaching the service until you've compared each with its zone's `key_set`. A
 zone has lost steps if its signer serves a higher version, or other keys under the same one. Don't
@@ -210,6 +215,7 @@ an abort is only tested, and with a delay of 0 it's up to the operator.
   The next two parts say when it's proved to be long enough.
 - Only an edit changes a zone's timing, and it sets just the fields that it names. It leaves the key
   set, its version, the offer, the schedule and a rollover's waits alone.
+- No zone is registered with a value above 30 days, and no edit changes a value to one.
 - A step runs once. Trying it again, however much later, advances nothing.
 - The key that signs the zone is published, and so is any key that the parent may be naming.
 - The keys never change without a new version, and only the signer's confirmation changes

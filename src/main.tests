@@ -93,9 +93,9 @@ test "a zone's parent_delay is shown with its timing, and is 0 if it's left out"
       expect register_with_delay(admin, "a.example", ",\"parent_delay\":{delay}").status() == 400
     }
 
-    expect register_with_delay(admin, "a.example", `,"parent_delay":2147483647`).status() == 201
+    expect register_with_delay(admin, "a.example", `,"parent_delay":2592000`).status() == 201
     expect register_with_delay(admin, "b.example", "").status() == 201
-    expect admin.get("/zones/a.example").int_at("timing.parent_delay") == 2_147_483_647
+    expect admin.get("/zones/a.example").int_at("timing.parent_delay") == 2_592_000
     expect admin.get("/zones/b.example").int_at("timing.parent_delay") == 0
   })
 }

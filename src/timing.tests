@@ -113,7 +113,7 @@ test "an edit takes an operator, a zone and values in range, and a refused one c
     expect_only_timing_changes(admin, `{}`, first_timing)
 
     for field in fields {
-      for value in [0, 2_147_483_647] {
+      for value in [0, 2_592_000] {
         edited = edit_timing(admin, json.object().put(field, value).finish())
         expect edited.int_at("timing.{field}") == value
       }

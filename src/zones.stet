@@ -7,7 +7,7 @@ import server/owned
 import server/verbs { Verbs }
 import ./access { Operator }
 import ./dns { NewKey }
-import ./plan { Awaited, Event, Period, Plan, Timing, TimingEdit }
+import ./plan { Awaited, Event, NewTiming, Period, Plan, TimingEdit }
 import ./signers
 import ./store { ZoneId }
 import ./views { ZoneView }
@@ -30,10 +30,10 @@ fn view(edit tx: Tx, id: ZoneId, whole: Plan) -> ZoneView {
   views.zone(id, whole, store.signer_key(edit tx, id))
 }
 
-data NewZone is Json { name: dns.Name, key: NewKey, timing: Timing }
+data NewZone is Json { name: dns.Name, key: NewKey, timing: NewTiming }
 
 fn register(_: Operator, edit tx: Tx, new: NewZone) -> Created<ZoneView> {
-  id = store.add_zone(edit tx, new.name, new.key, new.timing)
+  id = store.add_zone(edit tx, new.name, new.key, new.timing.to_timing())
   Created(view(edit tx, id, store.load(edit tx, id)))
 }
 

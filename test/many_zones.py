@@ -15,6 +15,7 @@ from http.client import HTTPException
 
 ZONES = 300
 EVERY = 7_776_000
+LIMIT = 2_592_000
 PASSWORD = "a long test password"
 PORTS = [int(os.environ["PORT"]), int(os.environ["PORT"]) + 1]
 TIMING = {"key_ttl": 1, "max_record_ttl": 2, "delegation_ttl": 3, "margin": 1}
@@ -136,12 +137,16 @@ def seconds(text):
     return datetime.datetime.fromisoformat(text.replace("Z", "+00:00")).timestamp()
 
 
-def check_largest_zone():
-    name = ".".join(["a" * 63] * 3 + ["a" * 61])
-    timing = dict.fromkeys([*TIMING, "parent_delay"], 2**31 - 1)
+def check_largest_zone(letter, stored):
+    """An earlier build may have stored values above the limit."""
+    name = ".".join([letter * 63] * 3 + [letter * 61])
+    timing = dict.fromkeys([*TIMING, "parent_delay"], LIMIT)
     call("POST", "/zones", admin, {"name": name, "key": largest_key(), "timing": timing}, 201)
+    values = ", ".join(f"{field} = {stored}" for field in timing)
+    update = f"update zone set {values} where name = '{name}'"
+    subprocess.run(["psql", os.environ["DATABASE_URL"], "-q", "-c", update], check=True)
     started = call("POST", f"/zones/{name}/rollover", admin, {"new_key": largest_key()}, 201)
-    assert started["rollover"]["steps"][3]["wait"] == 2**32 - 2
+    assert started["rollover"]["steps"][3]["wait"] == 2 * stored
 
     token = call("POST", f"/zones/{name}/signer-key", admin, {"password": PASSWORD}, 201)["key"]
     offer = {"key": largest_key()}
@@ -158,7 +163,7 @@ def check_largest_zone():
     call("POST", "/signer/confirm", token, {"version": 2}, 204)
     rollover = call("POST", f"/zones/{name}/timing", admin, timing)["rollover"]
     waited = seconds(rollover["next_step_at"]) - seconds(rollover["steps"][0]["completed_at"])
-    assert round(waited, 3) == rollover["steps"][1]["wait"] == 2**32 - 2, rollover
+    assert round(waited, 3) == rollover["steps"][1]["wait"] == 2 * stored, rollover
 
 
 def check_edits_at_once(pool, zone):
@@ -202,7 +207,8 @@ try:
     for port in PORTS:
         start(port)
     admin = call("POST", "/login", body={"name": "admin", "password": PASSWORD})["token"]
-    check_largest_zone()
+    check_largest_zone("a", LIMIT)
+    check_largest_zone("b", 2**31 - 1)
 
     with ThreadPoolExecutor(8) as pool:
         zones = list(pool.map(Zone, range(ZONES)))
@@ -215,7 +221,7 @@ try:
         assert count_listed("waiting_for=operator") == ZONES * 3 // 4
         check_edits_at_once(pool, zones[0])
 
-    assert count_listed() == ZONES + 1
+    assert count_listed() == ZONES + 2
 finally:
     for server in servers.values():
         server.kill()
