@@ -328,6 +328,33 @@ pub spec fn keeps_times(before: Plan, after: Plan, event: Event, now: Moment) ->
     and keeps_holds(before, after, event, now)
 }
 
+pub spec fn sets_timing(before: Plan, after: Plan, event: Event, now: Moment) -> Bool {
+  identical(after, Plan { ..before, zone: after.zone })
+    and keeps_zone(before, after, event)
+    and keeps_timing(before, after, event)
+    and keeps_cached_until(before, after, event, now)
+    and after.zone.first_key == before.zone.first_key
+    and after.zone.version == before.zone.version
+}
+
+// What any edit does to an abort's hold for the parent, once the zone has its new timing.
+pub spec fn follows_parent_delay(before: Plan, after: Plan, now: Moment) -> Bool {
+  event = Event.edit_timing(TimingEdit {})
+  identical(after, Plan { ..before, rollover: after.rollover, steps: after.steps })
+    and keeps_planned_timing(before, after, event)
+    and rules.has_same_keys(before, after)
+    and keeps_dates(before, after, event, now)
+    and keeps_postponement(before, after, event, now)
+    and (if rules.is_valid(before) {
+      keeps_parent_settled_at(before, after, event, now) and completes(before, after, event, now)
+    })
+    and every action: Action {
+      is_same_step(before, after, action)
+        and has_same_longest(before, after, action)
+        and not_before(after, action) == not_before(before, action)
+    }
+}
+
 pub spec fn only_holds_steps(before: Plan, after: Plan) -> Bool {
   identical(after, Plan { ..before, steps: after.steps })
     and (rules.is_valid(after) or not rules.is_valid(before))

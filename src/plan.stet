@@ -670,14 +670,16 @@ fn Plan.edit_timing(edit self, wanted: TimingEdit, now: Moment) {
     changes.keeps_times(old self, self, :edit_timing(wanted), now)
   }
 
-  @zone.edit_timing(wanted, now)
+  @set_timing(wanted, now)
   @follow_raised_parent_delay(now)
   @outwait_replaced_answers()
 }
 
-fn Zone.edit_timing(edit self, wanted: TimingEdit, now: Moment) {
-  was = @timing
-  @timing = Timing {
+fn Plan.set_timing(edit self, wanted: TimingEdit, now: Moment) {
+  claim changes.sets_timing(old self, self, :edit_timing(wanted), now)
+
+  was = @zone.timing
+  @zone.timing = Timing {
     key_ttl: wanted.key_ttl else was.key_ttl,
     max_record_ttl: wanted.max_record_ttl else was.max_record_ttl,
     delegation_ttl: wanted.delegation_ttl else was.delegation_ttl,
@@ -685,7 +687,7 @@ fn Zone.edit_timing(edit self, wanted: TimingEdit, now: Moment) {
     parent_delay: wanted.parent_delay else was.parent_delay,
   }
 
-  @note_lowered_ttls(was, now)
+  @zone.note_lowered_ttls(was, now)
 }
 
 // A name server may go on giving an old TTL until the change reaches it, and any later margin may
@@ -719,6 +721,7 @@ fn extend_to(edit until: Moment?, ttl_ends_at: Moment?, margin: Ttl = 0) {
 // Until the new key is withdrawn, an abort outwaits the slowest parent that it's been told of.
 fn Plan.follow_raised_parent_delay(edit self, now: Moment) {
   claim if rules.is_valid(old self) { rules.is_valid(self) }
+  claim changes.follows_parent_delay(old self, self, now)
 
   if @has_run(:withdraw_new) { return }
   edit rollover = @rollover else return
