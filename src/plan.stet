@@ -444,6 +444,9 @@ pub fn Plan.apply(edit self, event: Event, now: Moment) {
 
 fn Plan.start(edit self, named: Dnskey?, now: Moment, is_scheduled: Bool) {
   claim if succeeds and rules.is_valid(old self) { rules.is_valid(self) }
+  claim if succeeds and rules.is_valid(old self) {
+    changes.keeps_times(old self, self, :start(named), now)
+  }
 
   // A rollover begins just where the last one ended.
   claim if succeeds and rules.is_valid(old self) {
@@ -470,6 +473,9 @@ fn Plan.start(edit self, named: Dnskey?, now: Moment, is_scheduled: Bool) {
 
 fn Plan.start_if_due(edit self, now: Moment) {
   claim if succeeds and rules.is_valid(old self) { rules.is_valid(self) }
+  claim if succeeds and rules.is_valid(old self) {
+    changes.keeps_times(old self, self, :start_if_due, now)
+  }
 
   start_at = @next_start() else return
   if start_at <= now { @start(none, now, is_scheduled: true) }
@@ -482,6 +488,7 @@ fn Plan.add_step(edit self, action: Action, wait: Wait) { @steps[action.name] = 
 
 fn Plan.run_if_due(edit self, now: Moment) {
   claim if rules.is_valid(old self) { rules.is_valid(self) }
+  claim if rules.is_valid(old self) { changes.keeps_times(old self, self, :run_if_due, now) }
 
   due_at = @next_due() else return
   if now < due_at { return }
@@ -609,6 +616,9 @@ fn Plan.hold_step(edit self, action: Action, until: Moment) {
 // This replaces an earlier postponement, so one that was too long can be shortened.
 fn Plan.postpone(edit self, until: Moment, now: Moment) {
   claim if succeeds and rules.is_valid(old self) { rules.is_valid(self) }
+  claim if succeeds and rules.is_valid(old self) {
+    changes.keeps_times(old self, self, :postpone(until), now)
+  }
 
   if @current() is none { fail Refusal.no_rollover }
   if @has_run(:retire_old) or @has_run(:withdraw_new) { fail Refusal.too_late }
@@ -621,6 +631,9 @@ fn Plan.postpone(edit self, until: Moment, now: Moment) {
 // that has run is undone even if it wasn't confirmed, since it may have taken effect all the same.
 fn Plan.abort(edit self, now: Moment) {
   claim if succeeds and rules.is_valid(old self) { rules.is_valid(self) }
+  claim if succeeds and rules.is_valid(old self) {
+    changes.keeps_times(old self, self, :abort, now)
+  }
 
   if @is_aborted() { return }
   if @has_run(:retire_old) { fail Refusal.too_late }
