@@ -1,10 +1,10 @@
 # Notes
 
 ## Open questions about the spec
-- **Is it enough that an upgrade counts only what the old rows show?** A zone from before a step
-  kept its longest TTL and margin should never be held for less than "Other rules" says. But a margin
-  that was entered and replaced again before the upgrade may have left no trace, and then it can't
-  count. An operator who knows of one can enter it again, or postpone the step.
+- **Is it enough that an upgrade counts only what the old rows show?** A zone that an earlier build
+  wrote should never be held for less than "Other rules" says. But a margin that was entered and
+  replaced again before the upgrade may have left no trace, and then it can't count. An operator who
+  knows of one can enter it again, or postpone the step.
 
 ## Rules that must always hold
 1. No step runs before the previous step's completion time plus the wait that the plan computed from
@@ -80,10 +80,10 @@
   counts, from its edit, with the longest margin from just before that edit on.
 - A cached key set without the new key holds `delegate_to_new` as well as `sign_with_new`, since a
   DS record for the new key would break it too. That only shows if a value is raised between them.
-- At that upgrade, a lowered TTL's hold grows by a margin. If nothing else was edited, `next_step_at`
-  only shows that once the time comes or the plan changes. A step whose rollover shows any other edit
-  is held for the longest TTL and margin that the zone can have had, which may double its wait. The
-  guess at that margin stops at 30 days.
+- At an upgrade from a build that didn't count late values, a lowered TTL's hold grows by a margin.
+  If nothing else was edited, `next_step_at` only shows that once the time comes or the plan
+  changes. A step whose rollover shows any other edit is held for the longest TTL and margin that
+  the zone can have had. The guess at that margin is often as long as the wait, and at most 30 days.
 - An abort's hold for the parent goes by the longest `parent_delay` that the zone has had since the
   rollover began. Until `withdraw_new` runs, a raise moves `parent_settled_at` by as much. If the
   delay was 0 and the signer has already confirmed `delegate_to_old`, the hold counts from the edit.

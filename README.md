@@ -303,8 +303,8 @@ to be for another key of the zone's algorithm. If it fails that check, the reque
   such a parent (src/resolvers.tests).
 - That damaged RSA keys are refused, that stored ones keep working, and that an earlier version's
   rows are upgraded, with their holds (src/upgrade.tests).
-- That the steps under "After restoring a backup" recover a zone from each point of a rollover and an
-  abort, with a real dump (test/restore.py). That has no resolvers, and no slow parent.
+- That the steps under "After restoring a backup" recover a zone from each point of a rollover and
+  an abort, with a real dump (test/restore.py). That test has no resolvers, and no slow parent.
 - Who is shown as having issued a signer's key, and when.
 - That a parent which checks the CDS record's signature can always act on it.
 - That an admin can remove just the earlier admins, and that a removed one can do nothing

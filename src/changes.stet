@@ -111,6 +111,7 @@ spec fn last_of(one: Moment?, other: Moment?) -> Moment? {
   if one is some(a) and other is some(b) { max(a, b) } else { one else other }
 }
 
+// A new rollover's steps begin with no hold.
 pub spec fn keeps_holds(before: Plan, after: Plan, event: Event, now: Moment) -> Bool {
   every action: Action {
     if starts(before, event, now) {

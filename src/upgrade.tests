@@ -289,7 +289,10 @@ test "an upgrade holds a step for the edits that an earlier build didn't count" 
     ("update zone set margin = 60", none, 93_600s),
     // At T + 60 s, the margin became 7,200 and then 600.
     (
-      "update zone set due_at = due_at + '6600 s'; update step set not_before = not_before + '6600 s'",
+      """
+        update zone set due_at = due_at + '6600 s';
+        update step set not_before = not_before + '6600 s'
+        """,
       `{"key_ttl":172800}`,
       180_000s,
     ),
