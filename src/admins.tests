@@ -4,11 +4,10 @@ import json
 import keys
 import sql
 import tasks
-import server/db { Schema }
 import server/scenarios { TestClient, becomes_true, start, start_command, wait }
-import ./database
-import ./main { with_server }
-import ./scene { add_operator, log_in, new_signer, register, try_log_in }
+import ./scene {
+  add_operator, log_in, new_signer, register, try_log_in, with_rows_from, with_server,
+}
 import ./samples
 
 with scenarios
@@ -55,7 +54,7 @@ const earlier_admins: Sql = """
 
 test "an admin may remove any earlier admin and any operator, and nobody else" {
   (caller, target) = (each(0..3), each(0..6))
-  main.with_database(database.Migrations.steps[..20], [earlier_admins], () => {
+  with_rows_from(:before_late_values, [earlier_admins], () => {
     admins = [log_in(), start_with_admin("second"), start_with_admin("third")]
     start(["ADMIN_NAME=admin"])  // A restart with an earlier name changes nobody's place.
     expect add_operator(admins[2], "operator").status() == 201

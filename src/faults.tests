@@ -6,8 +6,9 @@ import keys
 import sim
 import server/scenarios { becomes_true, move_clock, wait }
 import server/test_db
-import ./main { with_server }
-import ./scene { abort, confirm, confirm_delegation, log_in, new_signer, register, roll, version }
+import ./scene {
+  abort, confirm, confirm_delegation, log_in, new_signer, register, roll, version, with_server,
+}
 
 with scenarios
 with Keys, keys.KeyChecks = scene.fake_keys()

@@ -3,12 +3,12 @@
 import json
 import keys
 import sql
-import server/db { Schema }
 import server/scenarios { Reply, TestClient, becomes_true }
-import ./database
-import ./main { with_server }
 import ./plan { Awaited }
-import ./scene { abort, finish_steps, log_in, offer, roll_to, schedule, shown, zone_with_key_a }
+import ./scene {
+  abort, finish_steps, log_in, offer, roll_to, schedule, shown, with_rows, with_server,
+  zone_with_key_a,
+}
 
 with scenarios
 with Keys, keys.KeyChecks = scene.fake_keys()
@@ -100,7 +100,7 @@ const many_zones: Sql = """
   """
 
 test "a filtered list is in order of name, and every page but the last is full" {
-  main.with_database(database.Migrations.steps, [many_zones], () => {
+  with_rows([many_zones], () => {
     admin = log_in()
     scheduled: List<Text> = ["z001.example", "z125.example", "z249.example"]
     for name in scheduled { expect schedule(admin, name: name).status() == 200 }

@@ -3,11 +3,10 @@
 import json
 import keys
 import server/scenarios { TestClient, becomes_true, consistently, move_clock }
-import ./main { with_server }
 import ./plan { Timing }
 import ./scene {
   abort, database_now, edit_timing, finish_steps, roll_to, rollover_time, shown, version, waits,
-  zone_with_key_a,
+  with_server, zone_with_key_a,
 }
 
 with scenarios

@@ -3,10 +3,9 @@
 import json
 import keys
 import sim
-import sql
 import tasks
 import time
-import server/db { Schema }
+import server/db
 import server/scenarios {
   Reply, TestClient, anonymous, becomes_true, checkpoint, consistently, day, kill, move_clock,
   start, wait,
@@ -14,26 +13,13 @@ import server/scenarios {
 import server/test_db
 import server/two_worlds
 import ./scene {
-  abort, add_operator, postpone, confirm, confirm_delegation, expect_prompt, log_in, new_signer,
-  register, roll, rollover_field, serve, try_log_in, version, zone_body,
+  abort, add_operator, confirm, confirm_delegation, expect_prompt, log_in, new_signer, postpone,
+  register, roll, rollover_field, serve, try_log_in, version, with_server, zone_body,
 }
 import ./samples { key }
 
 with scenarios
 with Keys, keys.KeyChecks = scene.fake_keys()
-
-pub fn with_server(steps: fn()) { with_database(database.Migrations.steps, [], steps) }
-
-// The server runs any other migrations as it starts.
-pub fn with_database(migrated: [db.Step], inserts: [Sql], steps: fn()) {
-  test_db.run(
-    main,
-    migrated,
-    settings: ["ADMIN_NAME=admin", "ADMIN_PASSWORD={scene.password}"],
-    inserts: inserts,
-    steps,
-  )
-}
 
 test "only an operator registers a zone, and only once" {
   with_server(() => {

@@ -5,11 +5,10 @@ import tasks
 import server/db
 import server/scenarios { Reply, TestClient, consistently }
 import server/test_db
-import ./main { with_server }
 import ./samples { p256_key }
 import ./scene {
   abort, finish_steps, has_key_at, is_conflict, new_signer, offer, offer_text, roll_by_hand,
-  roll_to, roll_to_offer, shown, zone_with_key_a,
+  roll_to, roll_to_offer, shown, with_server, zone_with_key_a,
 }
 
 with scenarios

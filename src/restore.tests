@@ -5,8 +5,7 @@ import keys
 import server/db
 import server/scenarios { becomes_true }
 import server/test_db
-import ./main { with_server }
-import ./scene { confirm, is_conflict, roll_to, shown, version, zone_with_key_a }
+import ./scene { confirm, is_conflict, roll_to, shown, version, with_server, zone_with_key_a }
 
 with scenarios
 with Keys, keys.KeyChecks = scene.fake_keys()

@@ -3,16 +3,53 @@
 
 import json
 import keys { FakeKeys }
+import sql
 import time
+import server/db { Schema }
 import server/scenarios { Reply, TestClient, anonymous, as_user, becomes_true, move_clock }
 import server/test_db
+import ./database
+import ./main
 import ./plan
 import ./samples { key, p256_key }
+
+// ## Starting the server
 
 // The test database accepts any client, so its password is empty.
 pub fn fake_keys() -> FakeKeys { FakeKeys.with_keys([("DATABASE_URL", "".bytes)]) }
 
 pub const password: Str = "a long test password"
+
+pub fn with_server(steps: fn()) { with_rows([], steps) }
+
+pub fn with_rows(inserts: [Sql], steps: fn()) {
+  with_database(database.Migrations.steps, inserts, steps)
+}
+
+// The released builds whose databases are tested, and how many migrations each had.
+pub table Release    | migrations: Size {
+  first              | 9   // The last is create_rollover.
+  before_offers      | 12  // create_signer_key
+  before_edits       | 17  // add_rollover_is_scheduled
+  before_late_values | 20  // add_step_not_before. Its admins are all equals.
+}
+
+// The rows go into that release's tables, and the server upgrades them as it starts.
+pub fn with_rows_from(release: Release, inserts: [Sql], steps: fn()) {
+  with_database(database.Migrations.steps[..release.migrations], inserts, steps)
+}
+
+fn with_database(migrated: [db.Step], inserts: [Sql], steps: fn()) {
+  test_db.run(
+    main.main,
+    migrated,
+    settings: ["ADMIN_NAME=admin", "ADMIN_PASSWORD={password}"],
+    inserts: inserts,
+    steps,
+  )
+}
+
+// ## Requests
 
 pub fn try_log_in(name: Str, given: Str) -> Reply {
   anonymous().post("/login", json.object().put("name", name).put("password", given).finish())

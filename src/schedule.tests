@@ -5,14 +5,13 @@ import sim
 import sql
 import tasks
 import server/scenarios {
-  TestClient, becomes_true, checkpoint, consistently, day, kill, move_clock, start, wait,
+  TestClient, becomes_true, consistently, day, kill, move_clock, start, wait,
 }
 import server/test_db
-import ./main { with_server }
 import ./scene {
   abort, confirm, database_now, finish_steps, has_key_at, is_conflict, new_signer, next_at, offer,
   period, roll_to, roll_to_offer, rollover_field, rollover_time, schedule, schedule_waits_for,
-  shown, time_at, zone_with_key_a,
+  shown, time_at, with_server, zone_with_key_a,
 }
 
 with scenarios

@@ -3,11 +3,10 @@
 import keys
 import tasks
 import server/scenarios { TestClient, becomes_true, consistently, kill, move_clock, start, wait }
-import ./main { with_server }
 import ./plan { Timing }
 import ./scene {
   abort, confirm, confirm_delegation, log_in, new_signer, roll, rollover_field, rollover_time,
-  serve, version,
+  serve, version, with_server,
 }
 
 with scenarios

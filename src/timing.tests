@@ -4,11 +4,11 @@ import json
 import keys
 import tasks
 import server/scenarios { TestClient, becomes_true, consistently, day, kill, move_clock, start }
-import ./main { with_server }
 import ./plan { Timing }
 import ./scene {
   abort, confirm, database_now, edit_timing, finish_steps, first_timing, has_key_at, is_conflict,
-  log_in, offer, roll_to, rollover_field, rollover_time, schedule, shown, waits, zone_with_key_a,
+  log_in, offer, roll_to, rollover_field, rollover_time, schedule, shown, waits, with_server,
+  zone_with_key_a,
 }
 
 with scenarios

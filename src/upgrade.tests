@@ -3,24 +3,16 @@
 import json
 import keys
 import sql
-import server/db { Schema }
 import server/scenarios { TestClient, becomes_true, move_clock }
 import server/test_db
-import ./database
-import ./main
 import ./samples { cut_rsa_text, whole_rsa_text }
 import ./scene {
-  abort, database_now, edit_timing, rollover_time, confirm, is_conflict, log_in, new_signer, offer,
-  rollover_field,
+  abort, confirm, database_now, edit_timing, is_conflict, log_in, new_signer, offer, rollover_field,
+  rollover_time, with_rows_from,
 }
 
 with scenarios
 with Keys, keys.KeyChecks = scene.fake_keys()
-
-// The first version had nine migrations.
-fn with_old_rows(inserts: [Sql], steps: fn()) {
-  main.with_database(database.Migrations.steps[..9], inserts, steps)
-}
 
 const zone_with_cut_key: Sql = """
   insert into zone
@@ -70,7 +62,7 @@ fn roll_to_whole_key(admin: TestClient, signer: TestClient) {
 }
 
 test "a zone with a stored key that was cut short is listed, served and rolled" {
-  with_old_rows([zone_with_cut_key], () => {
+  with_rows_from(:first, [zone_with_cut_key], () => {
     admin = log_in()
     listed = admin.get("/zones")
     expect listed.text_at("items.0.key_set.sign_records_with") == cut_rsa_text()
@@ -84,7 +76,7 @@ test "a zone with a stored key that was cut short is listed, served and rolled" 
 
 test "a stored rollover between damaged keys can finish or abort, and another can follow" {
   is_aborted = each(false, true)
-  with_old_rows([zone_with_cut_key, rollover_to_zeros], () => {
+  with_rows_from(:first, [zone_with_cut_key, rollover_to_zeros], () => {
     admin = log_in()
     signer = new_signer(admin)
     if is_aborted {
@@ -111,7 +103,7 @@ const signers_keys: Sql = """
   """
 
 test "a signer's key from an earlier version shows as much as is known of its issue" {
-  with_old_rows([zone_with_cut_key, signers_keys], () => {
+  with_rows_from(:first, [zone_with_cut_key, signers_keys], () => {
     admin = log_in()
     expect admin.delete("/operators/m1").status() == 204
     listed = admin.get("/zones")
@@ -141,7 +133,7 @@ const rolling_from_b_to_c: Sql = """
   """
 
 test "a zone from before offers goes on rolling, and the keys that it had on record are used" {
-  main.with_database(database.Migrations.steps[..12], [rolling_from_b_to_c], () => {
+  with_rows_from(:before_offers, [rolling_from_b_to_c], () => {
     admin = log_in()
     signer = new_signer(admin)
     zone = scene.shown(admin)
@@ -167,7 +159,7 @@ const another_zone: Sql = """
 
 test "a rollover from before edits is given its own zone's timing" {
   rows = [rolling_from_b_to_c, slow_parent, another_zone]
-  main.with_database(database.Migrations.steps[..17], rows, () => {
+  with_rows_from(:before_edits, rows, () => {
     expect log_in().get("/zones").status() == 200
     timings = test_db.rows("""
       select concat_ws(' ', key_ttl, max_record_ttl, delegation_ttl, margin, parent_delay)
@@ -178,7 +170,7 @@ test "a rollover from before edits is given its own zone's timing" {
 }
 
 test "a rollover from before edits completes as planned, and the next goes by an edit" {
-  main.with_database(database.Migrations.steps[..17], [rolling_from_b_to_c], () => {
+  with_rows_from(:before_edits, [rolling_from_b_to_c], () => {
     admin = log_in()
     zone = scene.shown(admin)
     expect zone.json_at("timing") == json.encode(scene.first_timing)
@@ -192,10 +184,6 @@ test "a rollover from before edits completes as planned, and the next goes by an
 }
 
 // ## Rows from before a step kept its longest TTL and margin
-
-fn with_unkept_history(inserts: [Sql], steps: fn()) {
-  main.with_database(database.Migrations.steps[..20], inserts, steps)
-}
 
 // The zone has a `key_ttl` of 86,400 and a margin of 600. The signer confirmed `publish_new` at T,
 // which is 8,000 s before these rows are written.
@@ -221,7 +209,7 @@ fn shown_hold(admin: TestClient) -> Duration {
 }
 
 test "an upgrade doesn't delay a zone whose timing was never edited, and a late value holds it" {
-  with_unkept_history([published_b], () => {
+  with_rows_from(:before_late_values, [published_b], () => {
     admin = log_in()
     if each(false, true) {
       scene.finish_steps(admin, new_signer(admin), 1)
@@ -244,7 +232,7 @@ const lowered_first: Sql = """
   """
 
 test "a TTL that was lowered before an upgrade keeps its hold, and takes a margin after it" {
-  with_unkept_history([published_b, lowered_first], () => {
+  with_rows_from(:before_late_values, [published_b, lowered_first], () => {
     admin = log_in()
     expect shown_hold(admin) == 87_000s - 200s and scene.waits(scene.shown(admin))[1] == 900
     expect edit_timing(admin, `{"margin":7200}`).status() == 200
@@ -260,7 +248,7 @@ const raised_first: Sql = """
   """
 
 test "a margin that was raised before an upgrade and its rollover counts for a lowered TTL" {
-  with_unkept_history([published_b, lowered_first, raised_first], () => {
+  with_rows_from(:before_late_values, [published_b, lowered_first, raised_first], () => {
     admin = log_in()
     signer = new_signer(admin)
     move_clock(rollover_time(admin, "next_step_at") - database_now())
@@ -299,7 +287,7 @@ test "an upgrade holds a step for the edits that an earlier build didn't count" 
   ]
 
   (edited, later, least) = cases[each(0..cases.size)]
-  with_unkept_history([published_b, edited], () => {
+  with_rows_from(:before_late_values, [published_b, edited], () => {
     admin = log_in()
     if later is some(body) { expect edit_timing(admin, body).status() == 200 }
     held = shown_hold(admin)
@@ -317,7 +305,7 @@ const lowered_between_rollovers: Sql = """
   """
 
 test "a TTL that was lowered before an upgrade holds the next rollover, with a raised margin" {
-  with_unkept_history([published_b, lowered_between_rollovers], () => {
+  with_rows_from(:before_late_values, [published_b, lowered_between_rollovers], () => {
     admin = log_in()
     expect edit_timing(admin, `{"margin":60}`).status() == 200
     expect scene.roll_to(admin, 'B').status() == 201
@@ -330,7 +318,7 @@ const very_slow_parent: Sql =
   "update zone set parent_delay = 5000000; update rollover set parent_delay = 5000000"
 
 test "a stored value above 30 days is kept through an edit and through rollovers" {
-  with_unkept_history([published_b, very_slow_parent], () => {
+  with_rows_from(:before_late_values, [published_b, very_slow_parent], () => {
     admin = log_in()
     signer = new_signer(admin)
     expect edit_timing(admin, `{"margin":900}`).int_at("timing.parent_delay") == 5_000_000
