@@ -93,7 +93,7 @@ fn body_for(pattern: Str) -> Text {
     "/zones" => scene.zone_body("other.example")
     "/zones/:name/signer-key" => with_password.finish()
     "/zones/:name/timing" => `{"margin":900}`
-    "/zones/:name/rollover" => json.object().put("new_key", samples.key(2)).finish()
+    "/zones/:name/rollover" => json.object().put("new_key", samples.p256_key('B')).finish()
     "/zones/:name/schedule" => `{"every":60}`
     else => `{}`
   }

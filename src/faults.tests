@@ -7,7 +7,7 @@ import sim
 import server/scenarios { becomes_true, move_clock, wait }
 import server/test_db
 import ./scene {
-  abort, confirm, confirm_delegation, log_in, new_signer, register, roll, version, with_server,
+  abort, confirm, confirm_delegation, roll_to, short_timing, version, with_server, zone_with_key_a,
 }
 
 with scenarios
@@ -22,21 +22,21 @@ fn stage(action: Str, wait: Duration, publish: [u8], sign_with: u8, delegate_to:
 
 fn forward() -> List<Stage> {
   [
-    stage("publish_new", 0s, [1, 2], 1, 1),
-    stage("sign_with_new", 25s, [1, 2], 2, 1),
-    stage("delegate_to_new", 0s, [1, 2], 2, 2),
-    stage("retire_old", 45s, [2], 2, 2),
+    stage("publish_new", 0s, "AB", 'A', 'A'),
+    stage("sign_with_new", 25s, "AB", 'B', 'A'),
+    stage("delegate_to_new", 0s, "AB", 'B', 'B'),
+    stage("retire_old", 45s, "B", 'B', 'B'),
   ]
 }
 
 // The steps that undo the first two or three of those.
 fn back(count: Int) -> List<Stage> {
   match count {
-    2 => [stage("sign_with_old", 0s, [1, 2], 1, 1), stage("withdraw_new", 35s, [1], 1, 1)]
+    2 => [stage("sign_with_old", 0s, "AB", 'A', 'A'), stage("withdraw_new", 35s, "A", 'A', 'A')]
     else => [
-      stage("sign_with_old", 0s, [1, 2], 1, 2),
-      stage("delegate_to_old", 0s, [1, 2], 1, 1),
-      stage("withdraw_new", 45s, [1], 1, 1),
+      stage("sign_with_old", 0s, "AB", 'A', 'B'),
+      stage("delegate_to_old", 0s, "AB", 'A', 'A'),
+      stage("withdraw_new", 45s, "A", 'A', 'A'),
     ]
   }
 }
@@ -50,10 +50,8 @@ fn check_faults_in(faulty: Str, kinds: [sim.FaultKind], abort_after: Int? = none
   }
 
   with_server(() => {
-    admin = log_in()
-    register(admin)
-    signer = new_signer(admin)
-    expect roll(admin).status() == 201
+    (admin, signer) = zone_with_key_a(timing: short_timing)
+    expect roll_to(admin, 'B').status() == 201
 
     var seen = List<List<Text?>>()
     for index, stage in stages {

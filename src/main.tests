@@ -13,10 +13,11 @@ import server/scenarios {
 import server/test_db
 import server/two_worlds
 import ./scene {
-  abort, add_operator, confirm, confirm_delegation, expect_prompt, log_in, new_signer, postpone,
-  register, roll, rollover_field, serve, try_log_in, version, with_server, zone_body,
+  abort, add_operator, confirm, confirm_delegation, expect_prompt, log_in, new_signer, offer,
+  postpone, register, roll_to, rollover_field, serve, short_timing, try_log_in, version,
+  with_server, zone_body, zone_with_key_a,
 }
-import ./samples { key }
+import ./samples { p256_key }
 
 with scenarios
 with Keys, keys.KeyChecks = scene.fake_keys()
@@ -33,7 +34,7 @@ test "only an operator registers a zone, and only once" {
 
 test "a zone with a bad name or TTL is refused" {
   with_server(() => {
-    (admin, good) = (log_in(), zone_body("example.com"))
+    (admin, good) = (log_in(), zone_body("example.com", short_timing))
     expect admin.post("/zones", zone_body("example..com")).status() == 400
     for ttl in ["-1", "2147483648", "1.5", "null"] {
       expect admin.post("/zones", good.replace(`"key_ttl":20`, "\"key_ttl\":{ttl}")).status() == 400
@@ -44,7 +45,7 @@ test "a zone with a bad name or TTL is refused" {
 test "a damaged RSA key gets the 400 that any bad key does" {
   with_server(() => {
     admin = log_in()
-    body = zone_body("example.com").replace("{key(1)}", samples.whole_rsa_text())
+    body = zone_body("example.com").replace("{p256_key('A')}", samples.whole_rsa_text())
     expect admin.post("/zones", body).status() == 201
 
     damaged = [
@@ -55,19 +56,21 @@ test "a damaged RSA key gets the 400 that any bad key does" {
       samples.rsa_text([3, 1, 0, 1, 0], 255),
     ]
     for text in damaged {
-      for reply in offer_key(admin, text) { expect reply.status() == 400 }
-      expect offer_key(admin, text).map(reply => copy reply.body)
-        == offer_key(admin, "257 3 8 ?").map(reply => copy reply.body)
+      for reply in register_and_roll_to(admin, text) { expect reply.status() == 400 }
+      expect register_and_roll_to(admin, text).map(reply => copy reply.body)
+        == register_and_roll_to(admin, "257 3 8 ?").map(reply => copy reply.body)
     }
 
-    for reply in offer_key(admin, samples.rsa_text([1, 3], 160)) { expect reply.status() == 201 }
+    for reply in register_and_roll_to(admin, samples.rsa_text([1, 3], 160)) {
+      expect reply.status() == 201
+    }
   })
 }
 
 // Sends a key as another zone's first, and as the new key of example.com.
-fn offer_key(operator: TestClient, text: Str) -> List<Reply> {
+fn register_and_roll_to(operator: TestClient, text: Str) -> List<Reply> {
   [
-    operator.post("/zones", zone_body("other.example").replace("{key(1)}", text)),
+    operator.post("/zones", zone_body("other.example").replace("{p256_key('A')}", text)),
     operator.post("/zones/example.com/rollover", json.object().put("new_key", text).finish()),
   ]
 }
@@ -93,14 +96,14 @@ fn register_with_delay(operator: TestClient, name: Str, field: Str) -> Reply {
 test "a rollover's plan has the waits that the zone's TTLs call for" {
   with_server(() => {
     admin = log_in()
-    expect roll(admin).status() == 404
-    register(admin)
+    expect roll_to(admin, 'B').status() == 404
+    register(admin, timing: short_timing)
     registered = admin.get("/zones/example.com")
     expect registered.json_at("rollover") == "null"
-    expect registered.text_at("key_set.sign_records_with") == "{key(1)}"
-    expect roll(admin, 1).text_at("code") == "same_key"
+    expect registered.text_at("key_set.sign_records_with") == "{p256_key('A')}"
+    expect roll_to(admin, 'A').text_at("code") == "same_key"
 
-    started = roll(admin)
+    started = roll_to(admin, 'B')
     expect started.status() == 201 and started.text_at("rollover.status") == "rolling"
     expect started.int_at("rollover.steps.size") == 4
     planned = [
@@ -120,7 +123,7 @@ test "of two rollovers that are asked for at once, only one starts" {
   with_server(() => {
     admin = log_in()
     register(admin)
-    replies = tasks.map_index(2, i => roll(admin, u8(2 + i)))
+    replies = tasks.map_index(2, i => roll_to(admin, "BC"[i]))
     expect replies.map(reply => reply.status()).sorted() == [201, 409]
     winner = replies.first_where(reply => reply.status() == 201) else panic("one started")
     expect admin.get("/zones/example.com").text_at("rollover.new_key")
@@ -136,8 +139,8 @@ test "a signer fetches and confirms only its own zone's keys" {
 
     fetched = signer.get("/signer/keys")
     expect fetched.text_at("zone") == "b.example" and fetched.int_at("version") == 1
-    expect fetched.json_at("publish") == json.encode([key(1)])
-    expect fetched.text_at("ds") == key(1).ds(samples.name("b.example"))
+    expect fetched.json_at("publish") == json.encode([p256_key('A')])
+    expect fetched.text_at("ds") == p256_key('A').ds(samples.name("b.example"))
 
     expect confirm(signer, 2).text_at("code") == "version_ahead"
     expect confirm(signer, 1).status() == 204
@@ -151,13 +154,11 @@ test "a signer or a stranger can't tell what's done with another zone" {
   set_time_limit(5m)
   is_registered = each(true, false)
   two_worlds.run(with_server, worlds => {
-    admin = log_in()
-    register(admin, "a.example")
-    signer = new_signer(admin, "a.example")
+    (admin, signer) = zone_with_key_a("a.example")
     if is_registered { register(admin, "b.example") }
     _ = worlds.secretly(owner: admin, outsiders: [signer, anonymous()], () => {
       if is_registered {
-        roll(admin, 2, "b.example")
+        roll_to(admin, 'B', "b.example")
       } else {
         admin.post("/zones", zone_body("b.example"))
       }
@@ -166,8 +167,8 @@ test "a signer or a stranger can't tell what's done with another zone" {
     worlds.also_get(["/zones/b.example"])
     for outsider in [signer, anonymous()] {
       for sent in [1, 2] { _ = confirm(outsider, sent) }
-      for offered in [u8(2), 3] { _ = scene.offer_text(outsider, "{key(offered)}") }
-      _ = roll(outsider, 3, "b.example")
+      for offered in "BC".bytes { _ = offer(outsider, offered) }
+      _ = roll_to(outsider, 'C', "b.example")
       _ = outsider.post("/zones/b.example/timing", `{"margin":900}`)
       _ = outsider.post("/zones/b.example/rollover/postpone", `{"until":"2100-01-01T00:00:00Z"}`)
       _ = outsider.post("/zones/b.example/rollover/abort", "")
@@ -178,9 +179,7 @@ test "a signer or a stranger can't tell what's done with another zone" {
 // This finds the routes by itself, so it covers any that are added.
 test "a signer or a stranger can call none of the operators' routes" {
   with_server(() => {
-    admin = log_in()
-    register(admin)
-    signer = new_signer(admin)
+    (_, signer) = zone_with_key_a()
     for (method, pattern) in scenarios.served_routes() {
       if pattern is "/login" | "/healthz" { continue }
       path = pattern.replace(":name", "example.com").replace(":id", "1")
@@ -192,9 +191,7 @@ test "a signer or a stranger can call none of the operators' routes" {
 
 test "a signer's key takes a password, and ends when it's replaced or revoked" {
   with_server(() => {
-    admin = log_in()
-    register(admin)
-    first = new_signer(admin)
+    (admin, first) = zone_with_key_a()
     expect scene.issue_signer_key(admin, "example.com", "a wrong password").status() == 403
     expect first.get("/signer/keys").status() == 200
 
@@ -216,52 +213,46 @@ test "of several signer's keys that are issued at once, only one works" {
 
 test "a signer's key outlasts its issuer's password, and years of waiting" {
   with_server(() => {
-    admin = log_in()
-    register(admin)
-    signer = new_signer(admin)
+    (admin, signer) = zone_with_key_a()
     body = json.object().put("old_password", scene.password).put("new_password", "another long one")
     expect admin.post("/password", body.finish()).status() == 200
     move_clock(day * 3_650)
     wait(5s)
-    serve(signer, 1, [1], 1, 1)
+    serve(signer, 1, "A", 'A', 'A')
   })
 }
 
 test "the job takes a rollover to its end, each step at its earliest safe time" {
   with_server(() => {
-    admin = log_in()
-    register(admin)
-    signer = new_signer(admin)
-    expect roll(admin).status() == 201
-    serve(signer, 2, [1, 2], 1, 1)
+    (admin, signer) = zone_with_key_a(timing: short_timing)
+    expect roll_to(admin, 'B').status() == 201
+    serve(signer, 2, "AB", 'A', 'A')
     expect rollover_field(admin, "waiting_for") == "time"
-    serve(signer, 3, [1, 2], 2, 1)
-    serve(signer, 4, [1, 2], 2, 2)
+    serve(signer, 3, "AB", 'B', 'A')
+    serve(signer, 4, "AB", 'B', 'B')
 
     move_clock(day * 7)
     expect consistently(3s, () => rollover_field(admin, "waiting_for") == "parent")
-    for seen in [u8(1), 3] {
+    for seen in "AC".bytes {
       expect confirm_delegation(admin, seen).text_at("code") == "wrong_delegation"
     }
 
-    expect confirm_delegation(admin, 2).status() == 200
-    serve(signer, 5, [2], 2, 2)
+    expect confirm_delegation(admin, 'B').status() == 200
+    serve(signer, 5, "B", 'B', 'B')
 
     expect rollover_field(admin, "status") == "completed"
     for index, needed in [25s, 0s, 45s] { expect_prompt(admin, index + 1, needed) }
 
-    expect roll(admin, 3).status() == 201
-    serve(signer, 6, [2, 3], 2, 2)
+    expect roll_to(admin, 'C').status() == 201
+    serve(signer, 6, "BC", 'B', 'B')
   })
 }
 
 test "after a long outage, the plan goes on one step at a time" {
   with_server(() => {
-    admin = log_in()
-    register(admin)
-    signer = new_signer(admin)
-    expect roll(admin).status() == 201
-    serve(signer, 2, [1, 2], 1, 1)
+    (admin, signer) = zone_with_key_a(timing: short_timing)
+    expect roll_to(admin, 'B').status() == 201
+    serve(signer, 2, "AB", 'A', 'A')
 
     kill()
     wait(day * 7)
@@ -291,17 +282,15 @@ test "a server that loses its database connection as it restarts still comes up"
 test "whatever fails while a step runs, the plan advances once" {
   set_time_limit(5m)
   with_server(() => {
-    admin = log_in()
-    register(admin)
-    signer = new_signer(admin)
+    (admin, signer) = zone_with_key_a(timing: short_timing)
     retrying = admin.with_header("idempotency-key", "roll")
     simulate(() => {
-      _ = roll(retrying)
+      _ = roll_to(retrying, 'B')
       wait(1s)
       _ = confirm(signer, 2)
     })
 
-    expect becomes_true(1m, () => roll(retrying).end is :status(201))
+    expect becomes_true(1m, () => roll_to(retrying, 'B').end is :status(201))
     expect becomes_true(1m, () => confirm(signer, 2).end is :status(204) or version(signer) == 3)
     expect becomes_true(1m, () => version(signer) == 3)
     expect confirm(signer, 2).text_at("code") == "wrong_version"
@@ -317,11 +306,9 @@ test "whatever fails while a step runs, the plan advances once" {
 
 // Returns an operator and the zone's signer, who has just confirmed that it publishes key 2.
 fn published() -> (TestClient, TestClient) {
-  admin = log_in()
-  register(admin)
-  signer = new_signer(admin)
-  expect roll(admin).status() == 201
-  serve(signer, 2, [1, 2], 1, 1)
+  (admin, signer) = zone_with_key_a(timing: short_timing)
+  expect roll_to(admin, 'B').status() == 201
+  serve(signer, 2, "AB", 'A', 'A')
   (admin, signer)
 }
 
@@ -349,7 +336,7 @@ test "a postponed step runs at the time that the operator chose" {
     until = scene.rollover_time(admin, "requested_at") + 40s
     expect postpone(admin, "{until}").status() == 200
     expect scene.rollover_time(admin, "next_step_at") == until
-    serve(signer, 3, [1, 2], 2, 1)
+    serve(signer, 3, "AB", 'B', 'A')
     expect until <= scene.rollover_time(admin, "steps.1.ran_at") < until + 2s
   })
 }
@@ -357,22 +344,22 @@ test "a postponed step runs at the time that the operator chose" {
 test "an abort undoes each step that has run, and then withdraws the new key" {
   with_server(() => {
     (admin, signer) = published()
-    serve(signer, 3, [1, 2], 2, 1)
-    serve(signer, 4, [1, 2], 2, 2)
-    expect confirm_delegation(admin, 2).status() == 200
+    serve(signer, 3, "AB", 'B', 'A')
+    serve(signer, 4, "AB", 'B', 'B')
+    expect confirm_delegation(admin, 'B').status() == 200
 
     aborted = abort(admin)
     expect aborted.text_at("rollover.status") == "aborting"
     expect aborted.text_at("rollover.steps.3.status") == "canceled"
-    serve(signer, 5, [1, 2], 1, 2)
-    serve(signer, 6, [1, 2], 1, 1)
-    expect confirm_delegation(admin, 2).text_at("code") == "wrong_delegation"
-    expect confirm_delegation(admin, 1).status() == 200
-    serve(signer, 7, [1], 1, 1)
+    serve(signer, 5, "AB", 'A', 'B')
+    serve(signer, 6, "AB", 'A', 'A')
+    expect confirm_delegation(admin, 'B').text_at("code") == "wrong_delegation"
+    expect confirm_delegation(admin, 'A').status() == 200
+    serve(signer, 7, "A", 'A', 'A')
 
     expect rollover_field(admin, "status") == "aborted"
     expect_prompt(admin, 6, 45s)
-    expect roll(admin).int_at("rollover.steps.size") == 4
+    expect roll_to(admin, 'B').int_at("rollover.steps.size") == 4
   })
 }
 
@@ -383,9 +370,9 @@ test "a rollover isn't shown as ended until the signer has dropped the other key
     if is_aborted {
       expect abort(admin).status() == 200
     } else {
-      serve(signer, 3, [1, 2], 2, 1)
-      serve(signer, 4, [1, 2], 2, 2)
-      expect confirm_delegation(admin, 2).status() == 200
+      serve(signer, 3, "AB", 'B', 'A')
+      serve(signer, 4, "AB", 'B', 'B')
+      expect confirm_delegation(admin, 'B').status() == 200
     }
 
     expect becomes_true(1m, () => signer.get("/signer/keys").int_at("publish.size") == 1)
@@ -398,10 +385,8 @@ test "a rollover isn't shown as ended until the signer has dropped the other key
 test "an abort that races with the job either stops a step or undoes it" {
   set_time_limit(5m)
   with_server(() => {
-    admin = log_in()
-    register(admin)
-    signer = new_signer(admin)
-    expect roll(admin).status() == 201
+    (admin, signer) = zone_with_key_a(timing: short_timing)
+    expect roll_to(admin, 'B').status() == 201
     simulate(only: [:lost_reply], () => {
       wait(Sim.below(6) * 100ms)
       _ = tasks.map_index(3, i => if i == 0 { confirm(signer, 2) } else { abort(admin) })
@@ -415,7 +400,7 @@ test "an abort that races with the job either stops a step or undoes it" {
 
     ran = test_db.rows("select action from step where ran_at is not null order by ran_at")
     expect ran.is_empty() or ran == [[some("publish_new")], [some("withdraw_new")]]
-    serve(signer, 1 + ran.size, [1], 1, 1)
+    serve(signer, 1 + ran.size, "A", 'A', 'A')
   })
 }
 
@@ -423,7 +408,7 @@ test "zones are listed by name, a page at a time" {
   with_server(() => {
     admin = log_in()
     for name in ["c.example", "a.example", "b.example"] { register(admin, name) }
-    expect roll(admin, 2, "c.example").status() == 201
+    expect roll_to(admin, 'B', "c.example").status() == 201
 
     first = admin.get("/zones?limit=2")
     expect first.int_at("items.size") == 2 and first.text_at("items.0.name") == "a.example"
@@ -437,7 +422,7 @@ test "a zone is removed only between rollovers, and its signer's key goes with i
     (admin, signer) = published()
     expect admin.delete("/zones/example.com").text_at("code") == "rollover_under_way"
     expect abort(admin).status() == 200
-    serve(signer, 3, [1], 1, 1)
+    serve(signer, 3, "A", 'A', 'A')
 
     expect admin.delete("/zones/example.com").status() == 204
     expect admin.get("/zones/example.com").status() == 404
@@ -452,7 +437,11 @@ test "a zone isn't removed from under a rollover that starts at the same time" {
     admin = log_in()
     register(admin)
     statuses = tasks.map_index(2, i => {
-      if i == 0 { roll(admin).status() } else { admin.delete("/zones/example.com").status() }
+      if i == 0 {
+        roll_to(admin, 'B').status()
+      } else {
+        admin.delete("/zones/example.com").status()
+      }
     })
 
     expect statuses == [201, 409] or statuses == [404, 204]
@@ -497,8 +486,8 @@ test "a zone shows who issued its signer's key and when, even once they've been 
     expect fetched.status() == 200 and fetched.body == shown.json_at("key_set")
 
     changes = [
-      confirm_delegation(admin, 1),
-      roll(admin),
+      confirm_delegation(admin, 'A'),
+      roll_to(admin, 'B'),
       postpone(admin, "2100-01-01T00:00:00Z"),
       abort(admin),
     ]

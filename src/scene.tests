@@ -1,5 +1,5 @@
 // Helpers for the tests that run the real server beside an empty database, on a simulated network
-// and clock.
+// and clock. Keys are named by letters, and every zone is registered with key 'A'.
 
 import json
 import keys { FakeKeys }
@@ -10,8 +10,8 @@ import server/scenarios { Reply, TestClient, anonymous, as_user, becomes_true, m
 import server/test_db
 import ./database
 import ./main
-import ./plan
-import ./samples { key, p256_key }
+import ./plan { Timing }
+import ./samples { p256_key }
 
 // ## Starting the server
 
@@ -63,17 +63,41 @@ pub fn add_operator(by: TestClient, name: Str) -> Reply {
   by.post("/operators", json.object().put("name", name).put("password", password).finish())
 }
 
-// The zone has key 1. Its waits are 25 s before signing and 45 s before retiring.
-pub fn zone_body(name: Str, timing: plan.Timing = samples.usual_timing) -> Text {
-  json.object().put("name", name).put("key", key(1)).put("timing", timing).finish()
+// Its waits are 4,200 s before signing and 87,000 s before retiring.
+pub const first_timing = Timing {
+  key_ttl: 3_600,
+  max_record_ttl: 3_600,
+  delegation_ttl: 86_400,
+  margin: 600,
 }
 
-pub fn register(operator: TestClient, name: Str = "example.com") {
-  expect operator.post("/zones", zone_body(name)).status() == 201
+// Its waits are 25 s and 45 s, which a test can sit through.
+pub const short_timing = samples.usual_timing
+
+pub fn zone_body(name: Str, timing: Timing = first_timing) -> Text {
+  json.object().put("name", name).put("key", p256_key('A')).put("timing", timing).finish()
 }
 
-pub fn roll(operator: TestClient, new_key: u8 = 2, name: Str = "example.com") -> Reply {
-  operator.post("/zones/{name}/rollover", json.object().put("new_key", key(new_key)).finish())
+pub fn register(operator: TestClient, name: Str = "example.com", timing: Timing = first_timing) {
+  expect operator.post("/zones", zone_body(name, timing)).status() == 201
+}
+
+// Returns an operator and the signer of a new zone.
+pub fn zone_with_key_a(
+  name: Str = "example.com",
+  timing: Timing = first_timing,
+) -> (TestClient, TestClient) {
+  admin = log_in()
+  register(admin, name, timing)
+  (admin, new_signer(admin, name))
+}
+
+pub fn roll_to(operator: TestClient, letter: u8, name: Str = "example.com") -> Reply {
+  operator.post("/zones/{name}/rollover", json.object().put("new_key", p256_key(letter)).finish())
+}
+
+pub fn roll_to_offer(operator: TestClient) -> Reply {
+  operator.post("/zones/example.com/rollover", `{}`)
 }
 
 pub fn issue_signer_key(operator: TestClient, name: Str, given: Str = password) -> Reply {
@@ -90,17 +114,17 @@ pub fn confirm(signer: TestClient, version: Int) -> Reply {
 }
 
 pub fn confirm_delegation(operator: TestClient, seen: u8) -> Reply {
-  ds = key(seen).ds(samples.name())
+  ds = p256_key(seen).ds(samples.name())
   operator.post("/zones/example.com/delegation", json.object().put("ds", ds).finish())
 }
 
 pub fn version(signer: TestClient) -> Int { signer.get("/signer/keys").int_at("version") }
 
 pub fn expect_keys(fetched: Reply, publish: [u8], sign_with: u8, delegate_to: u8) {
-  expect fetched.json_at("publish") == json.encode(publish.map(key))
+  expect fetched.json_at("publish") == json.encode(publish.map(letter => p256_key(letter)))
   expect fetched.json_at("sign_keys_with") == fetched.json_at("publish")
-  expect fetched.text_at("sign_records_with") == "{key(sign_with)}"
-  expect fetched.text_at("ds") == key(delegate_to).ds(samples.name())
+  expect fetched.text_at("sign_records_with") == "{p256_key(sign_with)}"
+  expect fetched.text_at("ds") == p256_key(delegate_to).ds(samples.name())
 }
 
 // Waits for the job to make this version, checks its keys, and confirms it.
@@ -147,36 +171,6 @@ pub fn edit_timing(operator: TestClient, body: Str) -> Reply {
 
 pub fn waits(zone: Reply) -> List<Int> {
   List.filled_by(zone.int_at("rollover.steps.size"), i => zone.int_at("rollover.steps.{i}.wait"))
-}
-
-// ## A zone of algorithm 13, whose keys are named by letters
-
-pub const first_timing = plan.Timing {
-  key_ttl: 3_600,
-  max_record_ttl: 3_600,
-  delegation_ttl: 86_400,
-  margin: 600,
-}
-
-// Returns an operator and the signer of a new zone with key A. By default its waits are 4,200 s and
-// 87,000 s.
-pub fn zone_with_key_a(
-  name: Str = "example.com",
-  timing: plan.Timing = first_timing,
-) -> (TestClient, TestClient) {
-  admin = log_in()
-  body = zone_body(name, timing).replace("{key(1)}", "{p256_key('A')}")
-  expect admin.post("/zones", body).status() == 201
-  (admin, new_signer(admin, name))
-}
-
-pub fn roll_to(operator: TestClient, letter: u8) -> Reply {
-  body = json.object().put("new_key", p256_key(letter)).finish()
-  operator.post("/zones/example.com/rollover", body)
-}
-
-pub fn roll_to_offer(operator: TestClient) -> Reply {
-  operator.post("/zones/example.com/rollover", `{}`)
 }
 
 pub fn offer_text(signer: TestClient, text: Str) -> Reply {

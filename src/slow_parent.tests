@@ -5,7 +5,7 @@ import tasks
 import server/scenarios { TestClient, becomes_true, consistently, kill, move_clock, start, wait }
 import ./plan { Timing }
 import ./scene {
-  abort, confirm, confirm_delegation, log_in, new_signer, roll, rollover_field, rollover_time,
+  abort, confirm, confirm_delegation, log_in, new_signer, roll_to, rollover_field, rollover_time,
   serve, version, with_server,
 }
 
@@ -25,18 +25,18 @@ fn waiting_for_parent(parent_delay: Int = 259_200) -> (TestClient, TestClient) {
   admin = log_in()
   expect admin.post("/zones", scene.zone_body("example.com", timing)).status() == 201
   signer = new_signer(admin)
-  expect roll(admin).status() == 201
-  serve(signer, 2, [1, 2], 1, 1)
+  expect roll_to(admin, 'B').status() == 201
+  serve(signer, 2, "AB", 'A', 'A')
   move_clock(4_200s)
-  serve(signer, 3, [1, 2], 2, 1)
-  serve(signer, 4, [1, 2], 2, 2)
+  serve(signer, 3, "AB", 'B', 'A')
+  serve(signer, 4, "AB", 'B', 'B')
   (admin, signer)
 }
 
 // Aborts, and returns once `delegate_to_old` has run and made version 6.
 fn ask_for_old_delegation(admin: TestClient, signer: TestClient) {
   expect abort(admin).status() == 200
-  serve(signer, 5, [1, 2], 1, 2)
+  serve(signer, 5, "AB", 'A', 'B')
   expect becomes_true(1m, () => version(signer) == 6)
 }
 
@@ -44,25 +44,25 @@ test "the old delegation can't be confirmed while the parent may still act on th
   with_server(() => {
     (admin, signer) = waiting_for_parent()
     ask_for_old_delegation(admin, signer)
-    serve(signer, 6, [1, 2], 1, 1)
-    expect confirm_delegation(admin, 1).status() == 409
+    serve(signer, 6, "AB", 'A', 'A')
+    expect confirm_delegation(admin, 'A').status() == 409
     expect rollover_field(admin, "waiting_for") == "parent"
     settled_at = rollover_time(admin, "parent_settled_at")
     expect 259_200s <= settled_at - rollover_time(admin, "steps.5.ran_at") < 259_202s
 
     before = admin.get("/zones/example.com").body
     move_clock(259_199s)
-    refused = confirm_delegation(admin, 1)
+    refused = confirm_delegation(admin, 'A')
     expect refused.status() == 409 and refused.text_at("code") == "parent_may_still_act"
     expect admin.get("/zones/example.com").body == before
 
     wait(1s)
-    expect confirm_delegation(admin, 1).status() == 200
+    expect confirm_delegation(admin, 'A').status() == 200
     move_clock(86_999s)
-    serve(signer, 7, [1], 1, 1)
+    serve(signer, 7, "A", 'A', 'A')
     scene.expect_prompt(admin, 6, 87_000s)
     expect rollover_time(admin, "parent_settled_at") == settled_at
-    expect roll(admin).json_at("rollover.parent_settled_at") == "null"
+    expect roll_to(admin, 'B').json_at("rollover.parent_settled_at") == "null"
   })
 }
 
@@ -76,7 +76,7 @@ test "a hold counts from the signer's first confirmation, and its end confirms n
     ask_for_old_delegation(admin, signer)
     move_clock(1_000s)
     expect has_no_settled_at(admin)
-    expect confirm_delegation(admin, 1).text_at("code") == "signer_behind"
+    expect confirm_delegation(admin, 'A').text_at("code") == "signer_behind"
 
     expect confirm(signer, 6).status() == 204
     settled_at = rollover_time(admin, "parent_settled_at")
@@ -87,29 +87,29 @@ test "a hold counts from the signer's first confirmation, and its end confirms n
       0 => confirm(signer, 6)
       1 => abort(admin)
       2 => scene.postpone(admin, "{settled_at + 1h}")
-      else => confirm_delegation(admin, 1)
+      else => confirm_delegation(admin, 'A')
     })
 
     expect replies.map(reply => reply.status()) == [204, 200, 200, 409]
     kill()
     start([])
     expect rollover_time(admin, "parent_settled_at") == settled_at
-    expect confirm_delegation(admin, 2).text_at("code") == "wrong_delegation"
+    expect confirm_delegation(admin, 'B').text_at("code") == "wrong_delegation"
 
     move_clock(999_500s)
     expect consistently(3s, () => rollover_field(admin, "waiting_for") == "parent")
-    serve(signer, 6, [1, 2], 1, 1)
+    serve(signer, 6, "AB", 'A', 'A')
   })
 }
 
 test "there's no hold once the parent was confirmed for the new key" {
   with_server(() => {
     (admin, signer) = waiting_for_parent()
-    expect confirm_delegation(admin, 2).status() == 200 and has_no_settled_at(admin)
+    expect confirm_delegation(admin, 'B').status() == 200 and has_no_settled_at(admin)
     ask_for_old_delegation(admin, signer)
-    serve(signer, 6, [1, 2], 1, 1)
+    serve(signer, 6, "AB", 'A', 'A')
     expect has_no_settled_at(admin)
-    expect confirm_delegation(admin, 1).status() == 200 and has_no_settled_at(admin)
+    expect confirm_delegation(admin, 'A').status() == 200 and has_no_settled_at(admin)
   })
 }
 
@@ -117,8 +117,8 @@ test "there's no hold with a delay of 0" {
   with_server(() => {
     (admin, signer) = waiting_for_parent(0)
     ask_for_old_delegation(admin, signer)
-    serve(signer, 6, [1, 2], 1, 1)
-    expect confirm_delegation(admin, 1).status() == 200 and has_no_settled_at(admin)
+    serve(signer, 6, "AB", 'A', 'A')
+    expect confirm_delegation(admin, 'A').status() == 200 and has_no_settled_at(admin)
   })
 }
 
@@ -128,8 +128,8 @@ test "a parent_delay that's entered during a rollover holds its abort" {
     expect scene.edit_timing(admin, `{"parent_delay":259200}`).status() == 200
     ask_for_old_delegation(admin, signer)
     expect has_no_settled_at(admin)
-    serve(signer, 6, [1, 2], 1, 1)
-    expect confirm_delegation(admin, 1).text_at("code") == "parent_may_still_act"
+    serve(signer, 6, "AB", 'A', 'A')
+    expect confirm_delegation(admin, 'A').text_at("code") == "parent_may_still_act"
   })
 }
 
@@ -138,20 +138,20 @@ test "a parent_delay that's entered late in an abort holds it from the edit" {
   with_server(() => {
     (admin, signer) = waiting_for_parent(0)
     ask_for_old_delegation(admin, signer)
-    serve(signer, 6, [1, 2], 1, 1)
-    if is_confirmed { expect confirm_delegation(admin, 1).status() == 200 }
+    serve(signer, 6, "AB", 'A', 'A')
+    if is_confirmed { expect confirm_delegation(admin, 'A').status() == 200 }
 
     before = scene.database_now()
     expect scene.edit_timing(admin, `{"parent_delay":259200}`).status() == 200
     expect before <= rollover_time(admin, "parent_settled_at") - 259_200s <= scene.database_now()
     move_clock(259_190s)
     expect consistently(2s, () => rollover_field(admin, "waiting_for") == "parent")
-    expect confirm_delegation(admin, 1).text_at("code") == "parent_may_still_act"
+    expect confirm_delegation(admin, 'A').text_at("code") == "parent_may_still_act"
 
     move_clock(10s)
-    expect confirm_delegation(admin, 1).status() == 200
+    expect confirm_delegation(admin, 'A').status() == 200
     move_clock(86_999s)
-    serve(signer, 7, [1], 1, 1)
+    serve(signer, 7, "A", 'A', 'A')
     scene.expect_prompt(admin, 6, 87_000s)
   })
 }
