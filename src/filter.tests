@@ -3,11 +3,11 @@
 import json
 import keys
 import sql
-import server/scenarios { Reply, TestClient, becomes_true }
+import server/scenarios { Reply, TestClient }
 import ./plan { Awaited }
 import ./scene {
-  abort, finish_steps, log_in, offer, roll_to, schedule, shown, with_rows, with_server,
-  zone_with_key_a,
+  abort, await_step, confirm_ds, finish_steps, log_in, offer, roll_to, schedule, shown, with_rows,
+  with_server, zone_with_key_a,
 }
 
 with scenarios
@@ -29,10 +29,6 @@ fn expect_waiting_for(admin: TestClient, wanted: [Awaited]) {
     expect is_shown == wanted.has(awaited)
     expect names(admin.get("/zones?waiting_for={awaited.name}")).has("example.com") == is_shown
   }
-}
-
-fn await_step(admin: TestClient) {
-  expect becomes_true(5s, () => scene.rollover_field(admin, "waiting_for") == "signer")
 }
 
 test "a zone is listed under just the values that its rollover and its schedule show" {
@@ -66,8 +62,7 @@ test "a zone is listed under just the values that its rollover and its schedule 
       expect_waiting_for(admin, [:parent, :operator])
     }
 
-    body = json.object().put("ds", shown(admin).text_at("key_set.ds")).finish()
-    expect admin.post("/zones/example.com/delegation", body).status() == 200
+    expect confirm_ds(admin, shown(admin).text_at("key_set.ds")).status() == 200
     expect_waiting_for(admin, [:time, if is_aborted { :operator } else { :rollover }])
     finish_steps(admin, signer, 1)
     expect_waiting_for(admin, [if is_aborted { :operator } else { :time }])

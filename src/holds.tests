@@ -5,22 +5,14 @@ import keys
 import server/scenarios { TestClient, becomes_true, consistently, move_clock }
 import ./plan { Timing }
 import ./scene {
-  abort, database_now, edit_timing, finish_steps, roll_to, rollover_time, shown, version, waits,
-  with_server, zone_with_key_a,
+  abort, database_now, edit_timing, finish_steps, roll_to, rolled, rollover_time, shown, version,
+  waits, with_server, zone_with_key_a,
 }
 
 with scenarios
 with Keys, keys.KeyChecks = scene.fake_keys()
 
 const long_key_ttl = Timing { ..scene.first_timing, key_ttl: 86_400 }
-
-// Takes a new zone's rollover through that many steps.
-fn rolled(count: Int, timing: Timing = long_key_ttl) -> (TestClient, TestClient) {
-  (admin, signer) = zone_with_key_a(timing: timing)
-  expect roll_to(admin, 'B').status() == 201
-  finish_steps(admin, signer, count)
-  (admin, signer)
-}
 
 // Returns when the next step is due after the edit.
 fn due_after(admin: TestClient, body: Str) -> Moment {
@@ -48,7 +40,7 @@ test "a raised margin counts for a TTL that's lowered with it, before it or afte
   }
 
   with_server(() => {
-    (admin, signer) = rolled(min(index, 3))
+    (admin, signer) = rolled(min(index, 3), long_key_ttl)
     if index == 6 {
       expect abort(admin).status() == 200
       finish_steps(admin, signer, 2)
@@ -113,7 +105,7 @@ test "a higher TTL that's entered after a step has run leaves the rollover as it
 
 test "the longest TTL and the longest margin add up, even if the zone never had both at once" {
   with_server(() => {
-    (admin, signer) = rolled(1)
+    (admin, signer) = rolled(1, long_key_ttl)
     completed_at = rollover_time(admin, "steps.0.completed_at")
     move_clock(8_000s)
     edits = [
@@ -131,7 +123,7 @@ test "the longest TTL and the longest margin add up, even if the zone never had 
 
 test "a higher key TTL that's too late for the signatures still holds the request to the parent" {
   with_server(() => {
-    (admin, signer) = rolled(1)
+    (admin, signer) = rolled(1, long_key_ttl)
     completed_at = rollover_time(admin, "steps.0.completed_at")
     move_clock(87_000s)
     expect becomes_true(5s, () => version(signer) == 3)

@@ -14,8 +14,8 @@ import server/test_db
 import server/two_worlds
 import ./scene {
   abort, add_operator, confirm, confirm_delegation, expect_prompt, log_in, new_signer, offer,
-  postpone, register, roll_to, rollover_field, serve, short_timing, try_log_in, version,
-  with_server, zone_body, zone_with_key_a,
+  postpone, register, roll_to, rolled, rollover_field, serve, short_timing, shown, try_log_in,
+  version, with_server, zone_body, zone_with_key_a,
 }
 import ./samples { p256_key }
 
@@ -98,7 +98,7 @@ test "a rollover's plan has the waits that the zone's TTLs call for" {
     admin = log_in()
     expect roll_to(admin, 'B').status() == 404
     register(admin, timing: short_timing)
-    registered = admin.get("/zones/example.com")
+    registered = shown(admin)
     expect registered.json_at("rollover") == "null"
     expect registered.text_at("key_set.sign_records_with") == "{p256_key('A')}"
     expect roll_to(admin, 'A').text_at("code") == "same_key"
@@ -126,8 +126,7 @@ test "of two rollovers that are asked for at once, only one starts" {
     replies = tasks.map_index(2, i => roll_to(admin, "BC"[i]))
     expect replies.map(reply => reply.status()).sorted() == [201, 409]
     winner = replies.first_where(reply => reply.status() == 201) else panic("one started")
-    expect admin.get("/zones/example.com").text_at("rollover.new_key")
-      == winner.text_at("rollover.new_key")
+    expect shown(admin).text_at("rollover.new_key") == winner.text_at("rollover.new_key")
   })
 }
 
@@ -250,10 +249,7 @@ test "the job takes a rollover to its end, each step at its earliest safe time" 
 
 test "after a long outage, the plan goes on one step at a time" {
   with_server(() => {
-    (admin, signer) = zone_with_key_a(timing: short_timing)
-    expect roll_to(admin, 'B').status() == 201
-    serve(signer, 2, "AB", 'A', 'A')
-
+    (admin, signer) = rolled(1, short_timing)
     kill()
     wait(day * 7)
     start([])
@@ -304,17 +300,9 @@ test "whatever fails while a step runs, the plan advances once" {
   })
 }
 
-// Returns an operator and the zone's signer, who has just confirmed that it publishes key 2.
-fn published() -> (TestClient, TestClient) {
-  (admin, signer) = zone_with_key_a(timing: short_timing)
-  expect roll_to(admin, 'B').status() == 201
-  serve(signer, 2, "AB", 'A', 'A')
-  (admin, signer)
-}
-
 test "a signer is given no keys from a plan that another program has broken" {
   with_server(() => {
-    (admin, signer) = published()
+    (admin, signer) = rolled(1, short_timing)
     with db.Pool = db.new_pool(), db.Db = test_db.of_scene() {
       _ = db.execute("update step set ran_at = now() where action = 'retire_old'")
     }
@@ -326,7 +314,7 @@ test "a signer is given no keys from a plan that another program has broken" {
 
 test "a postponed step runs at the time that the operator chose" {
   with_server(() => {
-    (admin, signer) = published()
+    (admin, signer) = rolled(1, short_timing)
     expect postpone(admin, "2020-01-01T00:00:00Z").text_at("code") == "time_has_passed"
     expect postpone(admin, "soon").status() == 400
     for far in ["9999-12-31T23:59:59.999999999Z", "9999-12-31T23:59:59-23:59"] {
@@ -343,11 +331,7 @@ test "a postponed step runs at the time that the operator chose" {
 
 test "an abort undoes each step that has run, and then withdraws the new key" {
   with_server(() => {
-    (admin, signer) = published()
-    serve(signer, 3, "AB", 'B', 'A')
-    serve(signer, 4, "AB", 'B', 'B')
-    expect confirm_delegation(admin, 'B').status() == 200
-
+    (admin, signer) = rolled(3, short_timing)
     aborted = abort(admin)
     expect aborted.text_at("rollover.status") == "aborting"
     expect aborted.text_at("rollover.steps.3.status") == "canceled"
@@ -366,14 +350,8 @@ test "an abort undoes each step that has run, and then withdraws the new key" {
 test "a rollover isn't shown as ended until the signer has dropped the other key" {
   is_aborted = each(false, true)
   with_server(() => {
-    (admin, signer) = published()
-    if is_aborted {
-      expect abort(admin).status() == 200
-    } else {
-      serve(signer, 3, "AB", 'B', 'A')
-      serve(signer, 4, "AB", 'B', 'B')
-      expect confirm_delegation(admin, 'B').status() == 200
-    }
+    (admin, signer) = rolled(if is_aborted { 1 } else { 3 }, short_timing)
+    if is_aborted { expect abort(admin).status() == 200 }
 
     expect becomes_true(1m, () => signer.get("/signer/keys").int_at("publish.size") == 1)
     expect rollover_field(admin, "status") == if is_aborted { "aborting" } else { "rolling" }
@@ -419,16 +397,16 @@ test "zones are listed by name, a page at a time" {
 
 test "a zone is removed only between rollovers, and its signer's key goes with it" {
   with_server(() => {
-    (admin, signer) = published()
+    (admin, signer) = rolled(1, short_timing)
     expect admin.delete("/zones/example.com").text_at("code") == "rollover_under_way"
     expect abort(admin).status() == 200
     serve(signer, 3, "A", 'A', 'A')
 
     expect admin.delete("/zones/example.com").status() == 204
-    expect admin.get("/zones/example.com").status() == 404
+    expect shown(admin).status() == 404
     register(admin)
     expect signer.get("/signer/keys").status() == 401
-    expect admin.get("/zones/example.com").json_at("signer_key") == "null"
+    expect shown(admin).json_at("signer_key") == "null"
   })
 }
 
@@ -477,13 +455,13 @@ test "a zone shows who issued its signer's key and when, even once they've been 
     move_clock(1h)
     expect admin.delete("/operators/{id}").status() == 204
 
-    shown = admin.get("/zones/example.com")
-    expect shown.text_at("signer_key.issued_by") == "leaver"
-    expect time.parse(shown.text_at("signer_key.issued_at")) is some(at) and before <= at <= after
-    expect admin.get("/zones").json_at("items.0.signer_key") == shown.json_at("signer_key")
+    zone = shown(admin)
+    expect zone.text_at("signer_key.issued_by") == "leaver"
+    expect time.parse(zone.text_at("signer_key.issued_at")) is some(at) and before <= at <= after
+    expect admin.get("/zones").json_at("items.0.signer_key") == zone.json_at("signer_key")
     expect admin.get("/zones").json_at("items.1.signer_key") == "null"
     fetched = signer.get("/signer/keys")
-    expect fetched.status() == 200 and fetched.body == shown.json_at("key_set")
+    expect fetched.status() == 200 and fetched.body == zone.json_at("key_set")
 
     changes = [
       confirm_delegation(admin, 'A'),
@@ -492,14 +470,14 @@ test "a zone shows who issued its signer's key and when, even once they've been 
       abort(admin),
     ]
     for reply in changes {
-      expect reply.json_at("signer_key") == shown.json_at("signer_key")
+      expect reply.json_at("signer_key") == zone.json_at("signer_key")
     }
 
     _ = new_signer(admin)
-    expect admin.get("/zones/example.com").text_at("signer_key.issued_by") == "admin"
+    expect shown(admin).text_at("signer_key.issued_by") == "admin"
     expect admin.get("/zones").text_at("items.0.signer_key.issued_by") == "admin"
     expect admin.delete("/zones/example.com/signer-key").status() == 204
-    expect admin.get("/zones/example.com").json_at("signer_key") == "null"
+    expect shown(admin).json_at("signer_key") == "null"
     expect admin.get("/zones").json_at("items.0.signer_key") == "null"
   })
 }
@@ -521,11 +499,11 @@ test "whoever issues or revokes signers' keys at once, a zone shows the one that
       signer
     })
 
-    shown = admin.get("/zones/example.com")
+    zone = shown(admin)
     if signers.find_where(signer => signer.get("/signer/keys").status() == 200) is some(index) {
-      expect shown.text_at("signer_key.issued_by") == names[index]
+      expect zone.text_at("signer_key.issued_by") == names[index]
     } else {
-      expect is_revoked and shown.json_at("signer_key") == "null"
+      expect is_revoked and zone.json_at("signer_key") == "null"
     }
   })
 }

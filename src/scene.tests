@@ -113,48 +113,12 @@ pub fn confirm(signer: TestClient, version: Int) -> Reply {
   signer.post("/signer/confirm", json.object().put("version", version).finish())
 }
 
-pub fn confirm_delegation(operator: TestClient, seen: u8) -> Reply {
-  ds = p256_key(seen).ds(samples.name())
+pub fn confirm_ds(operator: TestClient, ds: Str) -> Reply {
   operator.post("/zones/example.com/delegation", json.object().put("ds", ds).finish())
 }
 
-pub fn version(signer: TestClient) -> Int { signer.get("/signer/keys").int_at("version") }
-
-pub fn expect_keys(fetched: Reply, publish: [u8], sign_with: u8, delegate_to: u8) {
-  expect fetched.json_at("publish") == json.encode(publish.map(letter => p256_key(letter)))
-  expect fetched.json_at("sign_keys_with") == fetched.json_at("publish")
-  expect fetched.text_at("sign_records_with") == "{p256_key(sign_with)}"
-  expect fetched.text_at("ds") == p256_key(delegate_to).ds(samples.name())
-}
-
-// Waits for the job to make this version, checks its keys, and confirms it.
-pub fn serve(signer: TestClient, wanted: Int, publish: [u8], sign_with: u8, delegate_to: u8) {
-  expect becomes_true(1m, () => version(signer) == wanted)
-  expect_keys(signer.get("/signer/keys"), publish, sign_with, delegate_to)
-  expect confirm(signer, wanted).status() == 204
-}
-
-pub fn database_now() -> Moment {
-  [[some(text)]] = test_db.rows("select to_json(now()) #>> '\{}'") else panic("it's one value")
-  time.parse(text) else panic("it should be a time")
-}
-
-pub fn rollover_field(operator: TestClient, field: Str) -> Text {
-  operator.get("/zones/example.com").text_at("rollover.{field}")
-}
-
-pub fn rollover_time(operator: TestClient, field: Str) -> Moment {
-  time.parse(rollover_field(operator, field)) else panic("it should be a time")
-}
-
-// Returns how long after the previous step's completion the step at `index` ran.
-pub fn waited(operator: TestClient, index: Int) -> Duration {
-  completed_at = rollover_time(operator, "steps.{index - 1}.completed_at")
-  rollover_time(operator, "steps.{index}.ran_at") - completed_at
-}
-
-pub fn expect_prompt(operator: TestClient, index: Int, needed: Duration) {
-  expect needed <= waited(operator, index) < needed + 2s
+pub fn confirm_delegation(operator: TestClient, letter: u8) -> Reply {
+  confirm_ds(operator, p256_key(letter).ds(samples.name()))
 }
 
 pub fn postpone(operator: TestClient, until: Str) -> Reply {
@@ -169,15 +133,25 @@ pub fn edit_timing(operator: TestClient, body: Str) -> Reply {
   operator.post("/zones/example.com/timing", body)
 }
 
-pub fn waits(zone: Reply) -> List<Int> {
-  List.filled_by(zone.int_at("rollover.steps.size"), i => zone.int_at("rollover.steps.{i}.wait"))
-}
-
 pub fn offer_text(signer: TestClient, text: Str) -> Reply {
   signer.post("/signer/next-key", json.object().put("key", text).finish())
 }
 
 pub fn offer(signer: TestClient, letter: u8) -> Reply { offer_text(signer, "{p256_key(letter)}") }
+
+pub const period = 7_776_000s
+
+pub fn schedule(
+  operator: TestClient,
+  first_at: Moment? = none,
+  name: Str = "example.com",
+) -> Reply {
+  var body = json.object().put("every", period.seconds())
+  if first_at is some(at) { body = body.put("next_at", at) }
+  operator.post("/zones/{name}/schedule", body.finish())
+}
+
+// ## Reading what the server shows
 
 pub fn shown(operator: TestClient) -> Reply { operator.get("/zones/example.com") }
 
@@ -193,22 +167,68 @@ pub fn is_conflict(reply: Reply, code: Str) -> Bool {
   reply.status() == 409 and reply.text_at("code") == code
 }
 
-// Takes the rollover or its abort through that many more steps, and confirms each.
-pub fn finish_steps(admin: TestClient, signer: TestClient, count: Int) {
-  for _ in 0..count {
-    zone = shown(admin)
-    if zone.text_at("rollover.waiting_for") == "time" {
-      move_clock(max(time_at(zone, "rollover.next_step_at") - database_now(), 0s))
-    }
+pub fn version(signer: TestClient) -> Int { signer.get("/signer/keys").int_at("version") }
 
-    expect becomes_true(5s, () => rollover_field(admin, "waiting_for") == "signer")
-    fetched = signer.get("/signer/keys")
-    expect confirm(signer, fetched.int_at("version")).status() == 204
-    if shown(admin).json_at("rollover.waiting_for") == `"parent"` {
-      body = json.object().put("ds", fetched.text_at("ds")).finish()
-      expect admin.post("/zones/example.com/delegation", body).status() == 200
-    }
+pub fn expect_keys(fetched: Reply, publish: [u8], sign_with: u8, delegate_to: u8) {
+  expect fetched.json_at("publish") == json.encode(publish.map(letter => p256_key(letter)))
+  expect fetched.json_at("sign_keys_with") == fetched.json_at("publish")
+  expect fetched.text_at("sign_records_with") == "{p256_key(sign_with)}"
+  expect fetched.text_at("ds") == p256_key(delegate_to).ds(samples.name())
+}
+
+pub fn database_now() -> Moment {
+  [[some(text)]] = test_db.rows("select to_json(now()) #>> '\{}'") else panic("it's one value")
+  time.parse(text) else panic("it should be a time")
+}
+
+pub fn rollover_field(operator: TestClient, field: Str) -> Text {
+  shown(operator).text_at("rollover.{field}")
+}
+
+pub fn rollover_time(operator: TestClient, field: Str) -> Moment {
+  time_at(shown(operator), "rollover.{field}")
+}
+
+// Returns how long after the previous step's completion the step at `index` ran.
+pub fn waited(operator: TestClient, index: Int) -> Duration {
+  completed_at = rollover_time(operator, "steps.{index - 1}.completed_at")
+  rollover_time(operator, "steps.{index}.ran_at") - completed_at
+}
+
+pub fn expect_prompt(operator: TestClient, index: Int, needed: Duration) {
+  expect needed <= waited(operator, index) < needed + 2s
+}
+
+pub fn waits(zone: Reply) -> List<Int> {
+  List.filled_by(zone.int_at("rollover.steps.size"), i => zone.int_at("rollover.steps.{i}.wait"))
+}
+
+pub fn schedule_waits_for(operator: TestClient) -> Text {
+  shown(operator).text_at("schedule.waiting_for")
+}
+
+pub fn next_at(operator: TestClient) -> Moment { time_at(shown(operator), "schedule.next_at") }
+
+// ## Taking example.com through its steps
+
+// Returns an operator and the signer of a new zone, with that many steps of a rollover to B
+// complete.
+pub fn rolled(count: Int, timing: Timing = first_timing) -> (TestClient, TestClient) {
+  (admin, signer) = zone_with_key_a(timing: timing)
+  expect roll_to(admin, 'B').status() == 201
+  key_sets: List<(Text, u8, u8)> = [
+    ("AB", 'A', 'A'),
+    ("AB", 'B', 'A'),
+    ("AB", 'B', 'B'),
+    ("B", 'B', 'B'),
+  ]
+  for index, (publish, sign_with, delegate_to) in key_sets[..count] {
+    served = finish_step(admin, signer)
+    expect served.int_at("version") == index + 2
+    expect_keys(served, publish, sign_with, delegate_to)
   }
+
+  (admin, signer)
 }
 
 pub fn roll_by_hand(admin: TestClient, signer: TestClient, letter: u8) {
@@ -217,20 +237,37 @@ pub fn roll_by_hand(admin: TestClient, signer: TestClient, letter: u8) {
   expect rollover_field(admin, "status") == "completed"
 }
 
-pub const period = 7_776_000s
-
-pub fn schedule(
-  operator: TestClient,
-  first_at: Moment? = none,
-  name: Str = "example.com",
-) -> Reply {
-  var body = json.object().put("every", period.seconds())
-  if first_at is some(at) { body = body.put("next_at", at) }
-  operator.post("/zones/{name}/schedule", body.finish())
+// Takes the rollover or its abort through that many more steps.
+pub fn finish_steps(admin: TestClient, signer: TestClient, count: Int) {
+  for _ in 0..count { _ = finish_step(admin, signer) }
 }
 
-pub fn schedule_waits_for(operator: TestClient) -> Text {
-  shown(operator).text_at("schedule.waiting_for")
+// Gives each confirmation that the next step needs, and returns the key set that it made.
+fn finish_step(admin: TestClient, signer: TestClient) -> Reply {
+  await_step(admin)
+  fetched = signer.get("/signer/keys")
+  expect confirm(signer, fetched.int_at("version")).status() == 204
+  if shown(admin).json_at("rollover.waiting_for") == `"parent"` {
+    expect confirm_ds(admin, fetched.text_at("ds")).status() == 200
+  }
+
+  fetched
 }
 
-pub fn next_at(operator: TestClient) -> Moment { time_at(shown(operator), "schedule.next_at") }
+// Moves the clock to the next step's time, and waits for the job to run it.
+pub fn await_step(admin: TestClient) {
+  zone = shown(admin)
+  if zone.text_at("rollover.waiting_for") == "time" {
+    move_clock(max(time_at(zone, "rollover.next_step_at") - database_now(), 0s))
+  }
+
+  expect becomes_true(5s, () => rollover_field(admin, "waiting_for") == "signer")
+}
+
+// Plays the signer alone, for a test that keeps the clock and the parent to itself. It polls for
+// this version, checks its keys, and confirms it.
+pub fn serve(signer: TestClient, wanted: Int, publish: [u8], sign_with: u8, delegate_to: u8) {
+  expect becomes_true(1m, () => version(signer) == wanted)
+  expect_keys(signer.get("/signer/keys"), publish, sign_with, delegate_to)
+  expect confirm(signer, wanted).status() == 204
+}

@@ -5,8 +5,8 @@ import tasks
 import server/scenarios { TestClient, becomes_true, consistently, kill, move_clock, start, wait }
 import ./plan { Timing }
 import ./scene {
-  abort, confirm, confirm_delegation, log_in, new_signer, roll_to, rollover_field, rollover_time,
-  serve, version, with_server,
+  abort, confirm, confirm_delegation, first_timing, roll_to, rolled, rollover_field, rollover_time,
+  serve, shown, version, with_server,
 }
 
 with scenarios
@@ -14,21 +14,7 @@ with Keys, keys.KeyChecks = scene.fake_keys()
 
 // Returns an operator and the zone's signer, who has just confirmed `delegate_to_new`.
 fn waiting_for_parent(parent_delay: Int = 259_200) -> (TestClient, TestClient) {
-  timing = Timing {
-    key_ttl: 3_600,
-    max_record_ttl: 3_600,
-    delegation_ttl: 86_400,
-    margin: 600,
-    parent_delay,
-  }
-
-  admin = log_in()
-  expect admin.post("/zones", scene.zone_body("example.com", timing)).status() == 201
-  signer = new_signer(admin)
-  expect roll_to(admin, 'B').status() == 201
-  serve(signer, 2, "AB", 'A', 'A')
-  move_clock(4_200s)
-  serve(signer, 3, "AB", 'B', 'A')
+  (admin, signer) = rolled(2, Timing { ..first_timing, parent_delay })
   serve(signer, 4, "AB", 'B', 'B')
   (admin, signer)
 }
@@ -50,11 +36,11 @@ test "the old delegation can't be confirmed while the parent may still act on th
     settled_at = rollover_time(admin, "parent_settled_at")
     expect 259_200s <= settled_at - rollover_time(admin, "steps.5.ran_at") < 259_202s
 
-    before = admin.get("/zones/example.com").body
+    before = shown(admin).body
     move_clock(259_199s)
     refused = confirm_delegation(admin, 'A')
     expect refused.status() == 409 and refused.text_at("code") == "parent_may_still_act"
-    expect admin.get("/zones/example.com").body == before
+    expect shown(admin).body == before
 
     wait(1s)
     expect confirm_delegation(admin, 'A').status() == 200
@@ -67,7 +53,7 @@ test "the old delegation can't be confirmed while the parent may still act on th
 }
 
 fn has_no_settled_at(admin: TestClient) -> Bool {
-  admin.get("/zones/example.com").json_at("rollover.parent_settled_at") == "null"
+  shown(admin).json_at("rollover.parent_settled_at") == "null"
 }
 
 test "a hold counts from the signer's first confirmation, and its end confirms nothing" {

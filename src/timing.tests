@@ -6,9 +6,9 @@ import tasks
 import server/scenarios { TestClient, becomes_true, consistently, day, kill, move_clock, start }
 import ./plan { Timing }
 import ./scene {
-  abort, confirm, database_now, edit_timing, finish_steps, first_timing, has_key_at, is_conflict,
-  log_in, offer, roll_to, rollover_field, rollover_time, schedule, shown, waits, with_server,
-  zone_with_key_a,
+  abort, add_operator, confirm, database_now, edit_timing, finish_steps, first_timing, has_key_at,
+  is_conflict, log_in, offer, roll_to, rolled, rollover_field, rollover_time, schedule, shown,
+  waits, with_server, zone_with_key_a,
 }
 
 with scenarios
@@ -79,9 +79,7 @@ test "a zone keeps its schedule, its offer and its used keys, and rolls by the n
 
 test "a rollover that's under way goes on as planned" {
   with_server(() => {
-    var (admin, signer) = zone_with_key_a()
-    expect roll_to(admin, 'B').status() == 201
-    finish_steps(admin, signer, 1)
+    var (admin, signer) = rolled(1)
     expect_only_timing_changes(admin, `{"margin":60}`, Timing { ..first_timing, margin: 60 })
     expect waits(shown(admin)) == [0, 4_200, 0, 87_000]
 
@@ -152,8 +150,7 @@ test "two operators who edit at once each change only what they name" {
   set_time_limit(5m)
   with_server(() => {
     (admin, _) = zone_with_key_a()
-    ann = json.object().put("name", "ann").put("password", scene.password).finish()
-    expect admin.post("/operators", ann).status() == 201
+    expect add_operator(admin, "ann").status() == 201
     edits = [(admin, `{"key_ttl":7200}`), (log_in("ann"), `{"margin":900}`)]
     simulate(only: [], () => {
       expect tasks.map_index(2, i => edit_timing(edits[i].0, edits[i].1).status()) == [200, 200]
@@ -201,9 +198,7 @@ test "a rollover just after TTLs are lowered waits for the old ones, even across
 
 test "a TTL that's raised during a rollover keeps the old key until its signatures expire" {
   with_server(() => {
-    (admin, signer) = zone_with_key_a()
-    expect roll_to(admin, 'B').status() == 201
-    finish_steps(admin, signer, 1)
+    (admin, signer) = rolled(1)
     timing = Timing { ..first_timing, max_record_ttl: 172_800 }
     expect_only_timing_changes(admin, `{"max_record_ttl":172800}`, timing)
 

@@ -7,8 +7,8 @@ import server/scenarios { TestClient, becomes_true, move_clock }
 import server/test_db
 import ./samples { cut_rsa_text, whole_rsa_text }
 import ./scene {
-  abort, confirm, database_now, edit_timing, is_conflict, log_in, new_signer, offer, rollover_field,
-  rollover_time, with_rows_from,
+  abort, database_now, edit_timing, finish_steps, is_conflict, log_in, new_signer, offer,
+  rollover_field, rollover_time, with_rows_from,
 }
 
 with scenarios
@@ -31,22 +31,7 @@ const rollover_to_zeros: Sql = """
   update zone set version = 2
   """
 
-// Confirms whatever the plan asks for until it has this status, and checks the key that's left.
-fn finish(admin: TestClient, signer: TestClient, status: Str, key: Str) {
-  expect becomes_true(2m, () => {
-    fetched = signer.get("/signer/keys")
-    _ = confirm(signer, fetched.int_at("version"))
-    match rollover_field(admin, "status") {
-      "rolling" | "aborting" => {}
-      else => return true
-    }
-
-    body = json.object().put("ds", fetched.text_at("ds")).finish()
-    _ = admin.post("/zones/example.com/delegation", body)
-    move_clock(20s)
-    false
-  })
-
+fn expect_ended(admin: TestClient, signer: TestClient, status: Str, key: Str) {
   expect rollover_field(admin, "status") == status
   expect signer.get("/signer/keys").json_at("publish") == json.encode([key])
 }
@@ -58,7 +43,8 @@ fn roll_to_whole_key(admin: TestClient, signer: TestClient) {
     expect retrying.post("/zones/example.com/rollover", body).status() == 201
   }
 
-  finish(admin, signer, "completed", whole_rsa_text())
+  finish_steps(admin, signer, 4)
+  expect_ended(admin, signer, "completed", whole_rsa_text())
 }
 
 test "a zone with a stored key that was cut short is listed, served and rolled" {
@@ -81,9 +67,11 @@ test "a stored rollover between damaged keys can finish or abort, and another ca
     signer = new_signer(admin)
     if is_aborted {
       expect abort(admin).status() == 200
-      finish(admin, signer, "aborted", cut_rsa_text())
+      finish_steps(admin, signer, 1)
+      expect_ended(admin, signer, "aborted", cut_rsa_text())
     } else {
-      finish(admin, signer, "completed", samples.rsa_text([0; 1_027], 0))
+      finish_steps(admin, signer, 4)
+      expect_ended(admin, signer, "completed", samples.rsa_text([0; 1_027], 0))
     }
 
     roll_to_whole_key(admin, signer)
