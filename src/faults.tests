@@ -1,10 +1,9 @@
 // Takes the real server through a rollover or an abort, while it crashes and its database fails. A
-// test has faults in just one step, so that more of its runs go to that step. main.tests has
-// the simulation of the first two steps.
+// test has faults in just one step, so that more of its runs go to that step.
 
 import keys
 import sim
-import server/scenarios { becomes_true, move_clock, wait }
+import server/scenarios { becomes_true, consistently, move_clock, wait }
 import server/test_db
 import ./scene {
   abort, confirm, confirm_delegation, roll_to, short_timing, version, with_server, zone_with_key_a,
@@ -144,6 +143,32 @@ test "a crash doesn't repeat the return to the old delegation" {
 test "a crash doesn't repeat the new key's withdrawal" {
   set_time_limit(10m)
   check_faults_in("withdraw_new", retries, abort_after: 3)
+}
+
+// This one covers the start and the first two steps.
+test "whatever fails while a step runs, the plan advances once" {
+  set_time_limit(5m)
+  with_server(() => {
+    (admin, signer) = zone_with_key_a(timing: short_timing)
+    retrying = admin.with_header("idempotency-key", "roll")
+    simulate(() => {
+      _ = roll_to(retrying, 'B')
+      wait(1s)
+      _ = confirm(signer, 2)
+    })
+
+    expect becomes_true(1m, () => roll_to(retrying, 'B').end is :status(201))
+    expect becomes_true(1m, () => confirm(signer, 2).end is :status(204) or version(signer) == 3)
+    expect becomes_true(1m, () => version(signer) == 3)
+    expect confirm(signer, 2).text_at("code") == "wrong_version"
+    expect consistently(2s, () => version(signer) == 3)
+
+    ran = test_db.rows("select action from step where ran_at is not null order by ran_at")
+    expect ran == [[some("publish_new")], [some("sign_with_new")]]
+
+    // A connection that goes silent can make a step late, but nothing may make it early.
+    expect scene.waited(admin, 1) >= 25s
+  })
 }
 
 test "whatever fails, the old key is retired once" {
