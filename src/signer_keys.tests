@@ -87,7 +87,8 @@ test "a zone shows who issued its signer's key and when, even once they've been 
 }
 
 test "whoever issues or revokes signers' keys at once, a zone shows the one that works" {
-  is_revoked = each(false, true)
+  // The revocation follows each operator's request in turn, so one run has it come last.
+  revoked_after: Int? = each(none, some(0), some(1), some(2))
   with_server(() => {
     admin = log_in()
     register(admin)
@@ -96,7 +97,7 @@ test "whoever issues or revokes signers' keys at once, a zone shows the one that
     operators = names.map(name => log_in(name))
     signers = tasks.map_index(3, i => {
       signer = new_signer(operators[i])
-      if is_revoked and i == 1 {
+      if i == revoked_after {
         expect admin.delete("/zones/example.com/signer-key").status() == 204
       }
 
@@ -107,7 +108,7 @@ test "whoever issues or revokes signers' keys at once, a zone shows the one that
     if signers.find_where(signer => signer.get("/signer/keys").status() == 200) is some(index) {
       expect zone.text_at("signer_key.issued_by") == names[index]
     } else {
-      expect is_revoked and zone.json_at("signer_key") == "null"
+      expect revoked_after is not none and zone.json_at("signer_key") == "null"
     }
   })
 }
