@@ -1,23 +1,21 @@
 #!/usr/bin/env python3
-"""Rolls 300 zones at once, by hand and then on a schedule, on two copies of the built server,
-killing each along the way."""
+"""Checks three things on two copies of the built server:
+- 300 zones roll at once, by hand and then on a schedule, while each copy is killed along the way.
+- The largest zone works, with the longest name, keys and values.
+- Edits of one zone that race on both copies each take effect."""
 
-import base64
-import datetime
-import json
 import os
-import subprocess
 import time
-import urllib.error
-import urllib.request
 from concurrent.futures import ThreadPoolExecutor
-from http.client import HTTPException
+
+from harness import (
+    call, dnskey, issue_signer_key, kill, new_key, parse_time, register, running, sql, start,
+    wait_for_version,
+)
 
 ZONES = 300
 EVERY = 7_776_000
 LIMIT = 2_592_000
-PASSWORD = "a long test password"
-PORTS = [int(os.environ["PORT"]), int(os.environ["PORT"]) + 1]
 TIMING = {"key_ttl": 1, "max_record_ttl": 2, "delegation_ttl": 3, "margin": 1}
 FORWARD = [("publish_new", 0), ("sign_with_new", 2), ("delegate_to_new", 0), ("retire_old", 4)]
 # By the number of steps that ran before the abort.
@@ -26,66 +24,25 @@ BACK = {
     2: [("sign_with_old", 0), ("withdraw_new", 3)],
     3: [("sign_with_old", 0), ("delegate_to_old", 0), ("withdraw_new", 4)],
 }
-DEADLINE = time.monotonic() + 240
-servers = {}
-
-
-def start(port):
-    settings = {"PORT": str(port), "ADMIN_NAME": "admin", "ADMIN_PASSWORD": PASSWORD}
-    with open(f"{port}.log", "a") as log:
-        servers[port] = subprocess.Popen(
-            [os.environ["PROGRAM"]], env=os.environ | settings, stdout=log, stderr=log
-        )
-
-
-def call(method, path, token=None, body=None, status=200, first=0, retry_key=None):
-    """Sends a request, and tries the other copy for as long as one is down or busy."""
-    headers = {"content-type": "application/json"}
-    if token:
-        headers["authorization"] = f"Bearer {token}"
-    if retry_key:
-        headers["idempotency-key"] = retry_key
-    data = None if body is None else json.dumps(body).encode()
-    while time.monotonic() < DEADLINE:
-        url = f"http://127.0.0.1:{PORTS[first % 2]}{path}"
-        try:
-            reply = urllib.request.urlopen(urllib.request.Request(url, data, headers, method=method))
-            got, text = reply.status, reply.read()
-        except urllib.error.HTTPError as refusal:
-            got, text = refusal.code, refusal.read()
-        except (OSError, HTTPException):
-            got = None
-        if got not in (None, 503):
-            answer = json.loads(text) if text else {}
-            # A confirmation whose reply was lost in a kill may be out of date when it's sent again.
-            assert got == status or answer.get("code") == "wrong_version", (path, got, text)
-            return answer
-        first += 1
-        time.sleep(0.05)
-    raise TimeoutError(path)
-
-
-def new_key():
-    return f"257 3 13 {base64.b64encode(os.urandom(64)).decode()}"
 
 
 def largest_key():
     exponent, modulus = b"\xff" + os.urandom(254), b"\xff" + os.urandom(511)
-    return f"257 3 8 {base64.b64encode(bytes([len(exponent)]) + exponent + modulus).decode()}"
+    return dnskey(8, bytes([len(exponent)]) + exponent + modulus)
 
 
 class Zone:
     """A zone's signer and its operator. Three in four are aborted, each after a different step."""
 
     def __init__(self, number):
-        self.number, self.path = number, f"/zones/zone{number}.example"
+        name = f"zone{number}.example"
+        self.number, self.path = number, f"/zones/{name}"
         self.old, self.new = new_key(), new_key()
         self.abort_after = number % 4
         self.is_done = False
         self.first_version, self.is_scheduled = 1, False
-        body = {"name": f"zone{number}.example", "key": self.old, "timing": TIMING}
-        call("POST", "/zones", admin, body, 201, number)
-        self.token = call("POST", f"{self.path}/signer-key", admin, {"password": PASSWORD}, 201, number)["key"]
+        register(admin, name, self.old, TIMING, number)
+        self.token = issue_signer_key(admin, name, number)
 
     def roll(self):
         call("POST", f"{self.path}/rollover", admin, {"new_key": self.new}, 201, self.number)
@@ -93,7 +50,7 @@ class Zone:
     def schedule(self):
         """Begins a second round, which is long overdue but has no key yet."""
         body = {"every": EVERY, "next_at": "2000-01-01T00:00:00Z"}
-        keys = call("POST", f"{self.path}/schedule", admin, body, first=self.number)["key_set"]
+        keys = call("POST", f"{self.path}/schedule", admin, body, copy=self.number)["key_set"]
         self.old, self.new = keys["sign_records_with"], new_key()
         self.first_version, self.is_scheduled = keys["version"], True
         self.is_done = self.has_offered = False
@@ -102,15 +59,17 @@ class Zone:
         if self.is_scheduled and not self.has_offered:
             call("POST", "/signer/next-key", self.token, {"key": self.new}, 204, self.number, "offer")
             self.has_offered = True
-        keys = call("GET", "/signer/keys", self.token, first=self.number)
+        keys = call("GET", "/signer/keys", self.token, copy=self.number)
         assert keys["sign_records_with"] in keys["publish"], keys
         if self.abort_after and keys["version"] == self.first_version + self.abort_after:
-            call("POST", f"{self.path}/rollover/abort", admin, first=self.number)
+            call("POST", f"{self.path}/rollover/abort", admin, copy=self.number)
             return
-        call("POST", "/signer/confirm", self.token, {"version": keys["version"]}, 204, self.number + 1)
-        rollover = call("GET", self.path, admin, first=self.number)["rollover"]
+        # A confirmation whose reply was lost in a kill may be out of date when it's sent again.
+        body = {"version": keys["version"]}
+        call("POST", "/signer/confirm", self.token, body, 204, self.number + 1, or_code="wrong_version")
+        rollover = call("GET", self.path, admin, copy=self.number)["rollover"]
         if rollover["waiting_for"] == "parent":
-            call("POST", f"{self.path}/delegation", admin, {"ds": keys["ds"]}, first=self.number)
+            call("POST", f"{self.path}/delegation", admin, {"ds": keys["ds"]}, copy=self.number)
         self.is_done = rollover["waiting_for"] is None and rollover["new_key"] == self.new
 
     def check(self):
@@ -134,21 +93,20 @@ class Zone:
 
 
 def seconds(text):
-    return datetime.datetime.fromisoformat(text.replace("Z", "+00:00")).timestamp()
+    return parse_time(text).timestamp()
 
 
 def check_largest_zone(letter, stored):
     """An earlier build may have stored values above the limit."""
     name = ".".join([letter * 63] * 3 + [letter * 61])
     timing = dict.fromkeys([*TIMING, "parent_delay"], LIMIT)
-    call("POST", "/zones", admin, {"name": name, "key": largest_key(), "timing": timing}, 201)
+    register(admin, name, largest_key(), timing)
     values = ", ".join(f"{field} = {stored}" for field in timing)
-    update = f"update zone set {values} where name = '{name}'"
-    subprocess.run(["psql", os.environ["DATABASE_URL"], "-q", "-c", update], check=True)
+    sql(f"update zone set {values} where name = '{name}'")
     started = call("POST", f"/zones/{name}/rollover", admin, {"new_key": largest_key()}, 201)
     assert started["rollover"]["steps"][3]["wait"] == 2 * stored
 
-    token = call("POST", f"/zones/{name}/signer-key", admin, {"password": PASSWORD}, 201)["key"]
+    token = issue_signer_key(admin, name)
     offer = {"key": largest_key()}
     call("POST", "/signer/next-key", token, offer, 204)
     assert call("GET", "/signer/next-key", token) == offer
@@ -156,8 +114,7 @@ def check_largest_zone(letter, stored):
     assert scheduled["next_key"] == offer["key"] and scheduled["schedule"]["every"] == 2**31 - 1
 
     # The longest TTLs are remembered once they're lowered, and the rollover keeps its waits.
-    while call("GET", "/signer/keys", token)["version"] != 2:
-        time.sleep(0.05)
+    wait_for_version(token, 2)
     for wanted in [dict.fromkeys(timing, 0), timing]:
         assert call("POST", f"/zones/{name}/timing", admin, wanted)["timing"] == wanted
     call("POST", "/signer/confirm", token, {"version": 2}, 204)
@@ -171,7 +128,7 @@ def check_edits_at_once(pool, zone):
 
     def raise_field(field):
         for value in range(10, 30):
-            edited = call("POST", f"{zone.path}/timing", admin, {field: value}, first=value)
+            edited = call("POST", f"{zone.path}/timing", admin, {field: value}, copy=value)
             assert edited["timing"][field] == value, edited
 
     fields = [*TIMING, "parent_delay"]
@@ -194,19 +151,14 @@ def finish_rollovers(pool, zones):
         turns = pool.map(Zone.take_turn, waiting)
         time.sleep(0.3)
         if rounds < 4:
-            port = PORTS[rounds % 2]
-            servers[port].kill()
-            servers[port].wait()
-            start(port)
+            kill(rounds % 2)
+            start(rounds % 2)
         list(turns)
         rounds += 1
     list(pool.map(Zone.check, zones))
 
 
-try:
-    for port in PORTS:
-        start(port)
-    admin = call("POST", "/login", body={"name": "admin", "password": PASSWORD})["token"]
+with running(copies=2) as admin:
     check_largest_zone("a", LIMIT)
     check_largest_zone("b", 2**31 - 1)
 
@@ -222,7 +174,3 @@ try:
         check_edits_at_once(pool, zones[0])
 
     assert count_listed() == ZONES + 2
-finally:
-    for server in servers.values():
-        server.kill()
-        server.wait()

@@ -2,49 +2,17 @@
 """Restores a real backup, and follows README.md's steps to recover zones whose signers had gone on
 to each point of a rollover or an abort."""
 
-import base64
-import json
-import os
 import subprocess
 import time
-import urllib.error
-import urllib.request
 from concurrent.futures import ThreadPoolExecutor
 
-PASSWORD = "a long test password"
-DATABASE = os.environ["DATABASE_URL"]
+from harness import DATABASE, call, issue_signer_key, kill, new_key, register, running, sql, start
+
 TIMING = {"key_ttl": 1, "max_record_ttl": 1, "delegation_ttl": 1, "margin": 0}
-DEADLINE = time.monotonic() + 240
-A, B, C = (f"257 3 15 {base64.b64encode(letter * 32).decode()}" for letter in [b"A", b"B", b"C"])
+A, B, C = new_key(), new_key(), new_key()
 
 # How many steps of the rollover to B the signer has served, and then how many of its abort.
 PROGRESS = [(1, 0), (2, 0), (3, 0), (4, 0), (1, 1), (2, 1), (2, 2), (3, 1), (3, 2), (3, 3)]
-
-
-def start():
-    settings = {"ADMIN_NAME": "admin", "ADMIN_PASSWORD": PASSWORD}
-    with open("server.log", "a") as log:
-        return subprocess.Popen([os.environ["PROGRAM"]], env=os.environ | settings, stdout=log, stderr=log)
-
-
-def call(method, path, token="", body=None, status=200):
-    """Sends a request, and tries again for as long as the server is starting or busy."""
-    headers = {"content-type": "application/json", "authorization": f"Bearer {token}"}
-    data = None if body is None else json.dumps(body).encode()
-    request = urllib.request.Request(os.environ["URL"] + path, data, headers, method=method)
-    while time.monotonic() < DEADLINE:
-        try:
-            reply = urllib.request.urlopen(request)
-        except urllib.error.HTTPError as refusal:
-            reply = refusal
-        except OSError:
-            reply = None
-        if reply and reply.status != 503:
-            text = reply.read()
-            assert reply.status == status, (path, reply.status, text)
-            return json.loads(text) if text else {}
-        time.sleep(0.05)
-    raise TimeoutError(path)
 
 
 class Zone:
@@ -52,15 +20,9 @@ class Zone:
         self.name = f"zone-{backed_up_after}-{forward}-{back}.example"
         self.path = f"/zones/{self.name}"
         self.backed_up_after, self.forward, self.back = backed_up_after, forward, back
-        self.register(A)
-        self.token = self.issue_key()
+        register(admin, self.name, A, TIMING)
+        self.token = issue_signer_key(admin, self.name)
         self.served = call("GET", "/signer/keys", self.token)
-
-    def register(self, key):
-        call("POST", "/zones", admin, {"name": self.name, "key": key, "timing": TIMING}, 201)
-
-    def issue_key(self):
-        return call("POST", f"{self.path}/signer-key", admin, {"password": PASSWORD}, 201)["key"]
 
     def roll(self, key):
         call("POST", f"{self.path}/rollover", admin, {"new_key": key}, 201)
@@ -112,19 +74,18 @@ class Zone:
         others = [key for key in self.served["publish"] if key != signing]
 
         call("DELETE", f"{self.path}/signer-key", admin, status=204)
-        forget = f"delete from rollover using zone where id = zone_id and name = '{self.name}'"
-        subprocess.run(["psql", DATABASE, "-q", "-c", forget], check=True)
+        sql(f"delete from rollover using zone where id = zone_id and name = '{self.name}'")
         call("DELETE", self.path, admin, status=204)
 
-        self.register(others[0] if others else signing)
+        register(admin, self.name, others[0] if others else signing, TIMING)
         if others:
             self.roll(signing)
-            stand_in = self.issue_key()
+            stand_in = issue_signer_key(admin, self.name)
             for version in [2, 3]:
                 self.wait_for(version)
                 self.confirm(stand_in, version)
             self.wait_for(4)
-        self.token = self.issue_key()
+        self.token = issue_signer_key(admin, self.name)
 
     def check_recovery(self):
         before, self.served = self.served, call("GET", "/signer/keys", self.token)
@@ -146,20 +107,14 @@ def for_each_zone(*actions):
             list(pool.map(action, zones))
 
 
-server = start()
-try:
-    admin = call("POST", "/login", body={"name": "admin", "password": PASSWORD})["token"]
+with running() as admin:
     # Some zones are backed up during their rollover.
     zones = [Zone(0, *progress) for progress in PROGRESS] + [Zone(1, *progress) for progress in PROGRESS[1:]]
     for_each_zone(Zone.before_backup)
     subprocess.run(["pg_dump", DATABASE, "--clean", "--no-owner", "--file", "backup.sql"], check=True)
     for_each_zone(Zone.after_backup)
 
-    server.kill()
-    server.wait()
+    kill()
     subprocess.run(["psql", DATABASE, "-q", "-v", "ON_ERROR_STOP=1", "-f", "backup.sql"], check=True)
-    server = start()
+    start()
     for_each_zone(Zone.check_refusal, Zone.recover, Zone.check_recovery)
-finally:
-    server.kill()
-    server.wait()
