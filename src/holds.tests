@@ -2,11 +2,11 @@
 
 import json
 import keys
-import server/scenarios { TestClient, becomes_true, consistently, move_clock }
+import server/scenarios { TestClient, becomes_true, move_clock }
 import ./plan { Timing }
 import ./scene {
-  abort, database_now, edit_timing, finish_steps, roll_to, rolled, rollover_time, shown, version,
-  waits, with_server, zone_with_key_a,
+  abort, await_step, database_now, edit_timing, expect_runs_at, finish_steps, postpone, roll_to,
+  rolled, rollover_time, shown, version, waits, with_server, zone_with_key_a,
 }
 
 with scenarios
@@ -17,15 +17,6 @@ const long_key_ttl = Timing { ..scene.first_timing, key_ttl: 86_400 }
 // Returns when the next step is due after the edit.
 fn due_after(admin: TestClient, body: Str) -> Moment {
   scene.time_at(edit_timing(admin, body), "rollover.next_step_at")
-}
-
-// Checks that the step at `index` runs at that time, and no sooner.
-fn expect_runs_at(admin: TestClient, signer: TestClient, index: Int, due_at: Moment) {
-  served = version(signer)
-  move_clock(due_at - database_now() - 5s)
-  expect consistently(2s, () => version(signer) == served)
-  finish_steps(admin, signer, 1)
-  expect due_at <= rollover_time(admin, "steps.{index}.ran_at") < due_at + 2s
 }
 
 test "a raised margin counts for a TTL that's lowered with it, before it or after it" {
@@ -58,9 +49,7 @@ test "a raised margin counts for a TTL that's lowered with it, before it or afte
 test "a raised margin counts for a TTL that was lowered before the rollover" {
   with_server(() => {
     (admin, signer) = zone_with_key_a(timing: long_key_ttl)
-    before = database_now()
-    expect edit_timing(admin, `{"key_ttl":300}`).status() == 200
-    after = database_now()
+    (before, after) = timed_edit(admin, `{"key_ttl":300}`)
     expect roll_to(admin, 'B').status() == 201
     move_clock(100s)
     expect edit_timing(admin, `{"margin":7200}`).status() == 200
@@ -130,5 +119,72 @@ test "a higher key TTL that's too late for the signatures still holds the reques
     expect edit_timing(admin, `{"key_ttl":172800}`).status() == 200
     finish_steps(admin, signer, 1)
     expect_runs_at(admin, signer, 2, completed_at + 173_400s)
+  })
+}
+
+// Makes the edit, and returns the times just before and just after it.
+fn timed_edit(admin: TestClient, body: Str) -> (Moment, Moment) {
+  before = database_now()
+  expect edit_timing(admin, body).status() == 200
+  (before, database_now())
+}
+
+test "each of three TTLs that are lowered at once holds the step that would break its answers" {
+  is_aborted = each(false, true)
+  with_server(() => {
+    timing = Timing {
+      key_ttl: 10_000,
+      max_record_ttl: 200_000,
+      delegation_ttl: 300_000,
+      margin: 600,
+    }
+
+    (admin, signer) = zone_with_key_a(timing: timing)
+    (before, after) = timed_edit(admin, `{"key_ttl":300,"max_record_ttl":300,"delegation_ttl":300}`)
+    expect roll_to(admin, 'B').status() == 201
+    finish_steps(admin, signer, 1)
+    expect before <= rollover_time(admin, "next_step_at") - 10_600s <= after
+    expect waits(shown(admin))[1] == 900
+
+    await_step(admin)
+    if is_aborted { expect abort(admin).status() == 200 }
+    finish_steps(admin, signer, if is_aborted { 1 } else { 2 })
+
+    // The last step is `withdraw_new` or `retire_old`.
+    (last, held) = if is_aborted { (5, 200_600s) } else { (3, 300_600s) }
+    due_at = rollover_time(admin, "next_step_at")
+    expect before <= due_at - held <= after and waits(shown(admin))[last] == 900
+    expect_runs_at(admin, signer, last, due_at)
+  })
+}
+
+test "a lowered TTL outlasts an aborted rollover, but not the zone's removal" {
+  with_server(() => {
+    (admin, signer) = zone_with_key_a(timing: long_key_ttl)
+    (before, after) = timed_edit(admin, `{"key_ttl":300}`)
+    for _ in 0..2 {
+      expect roll_to(admin, 'B').status() == 201
+      finish_steps(admin, signer, 1)
+      expect before <= rollover_time(admin, "next_step_at") - 87_000s <= after
+      expect abort(admin).status() == 200
+      finish_steps(admin, signer, 1)
+    }
+
+    expect admin.delete("/zones/example.com").status() == 204
+    _ = rolled(1, Timing { ..long_key_ttl, key_ttl: 300 })
+    expect rollover_time(admin, "next_step_at")
+      == rollover_time(admin, "steps.0.completed_at") + 900s
+  })
+}
+
+test "a postponement can outlast a hold, but neither shortens it nor becomes part of it" {
+  with_server(() => {
+    (admin, _) = rolled(1, long_key_ttl)
+    completed_at = rollover_time(admin, "steps.0.completed_at")
+    expect edit_timing(admin, `{"key_ttl":172800}`).status() == 200
+    for (until, due) in [(100_000s, 173_400s), (200_000s, 200_000s), (100_000s, 173_400s)] {
+      expect postpone(admin, "{completed_at + until}").status() == 200
+      expect rollover_time(admin, "next_step_at") == completed_at + due
+    }
   })
 }

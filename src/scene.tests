@@ -6,7 +6,9 @@ import keys { FakeKeys }
 import sql
 import time
 import server/db { Schema }
-import server/scenarios { Reply, TestClient, anonymous, as_user, becomes_true, move_clock }
+import server/scenarios {
+  Reply, TestClient, anonymous, as_user, becomes_true, consistently, move_clock,
+}
 import server/test_db
 import ./database
 import ./main
@@ -32,6 +34,7 @@ pub table Release    | migrations: Size {
   before_offers      | 12  // create_signer_key
   before_edits       | 17  // add_rollover_is_scheduled
   before_late_values | 20  // add_step_not_before. Its admins are all equals.
+  with_late_values   | 24  // create_latest_admin
 }
 
 // The rows go into that release's tables, and the server upgrades them as it starts.
@@ -105,7 +108,10 @@ pub fn issue_signer_key(operator: TestClient, name: Str, given: Str = password) 
 }
 
 pub fn new_signer(operator: TestClient, name: Str = "example.com") -> TestClient {
-  token = issue_signer_key(operator, name).text_at("key")
+  signer_with(issue_signer_key(operator, name).text_at("key"), name)
+}
+
+pub fn signer_with(token: Str, name: Str = "example.com") -> TestClient {
   as_user("signer of {name}").with_header("authorization", "Bearer {token}")
 }
 
@@ -262,6 +268,15 @@ pub fn await_step(admin: TestClient) {
   }
 
   expect becomes_true(5s, () => rollover_field(admin, "waiting_for") == "signer")
+}
+
+// Checks that the step at `index` runs at that time, and no sooner.
+pub fn expect_runs_at(admin: TestClient, signer: TestClient, index: Int, due_at: Moment) {
+  served = version(signer)
+  move_clock(due_at - database_now() - 5s)
+  expect consistently(2s, () => version(signer) == served)
+  finish_steps(admin, signer, 1)
+  expect due_at <= rollover_time(admin, "steps.{index}.ran_at") < due_at + 2s
 }
 
 // Plays the signer alone, for a test that keeps the clock and the parent to itself. It polls for

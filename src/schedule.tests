@@ -5,7 +5,7 @@ import sim
 import sql
 import tasks
 import server/scenarios {
-  TestClient, becomes_true, consistently, day, kill, move_clock, start, wait,
+  TestClient, becomes_true, checkpoint, consistently, day, kill, move_clock, start, wait,
 }
 import server/test_db
 import ./scene {
@@ -281,6 +281,22 @@ test "a schedule from any time in the past starts at once" {
     expect admin.post("/zones/example.com/schedule", body).status() == 200
     expect offer(signer, 'B').status() == 204
     expect_start(admin, 'B')
+  })
+}
+
+test "the log has a line for a scheduled start and then one for its step, under the zone's own name" {
+  with_server(() => {
+    (admin, signer) = zone_with_key_a()
+    since = checkpoint()
+    body = `{"every":7776000,"next_at":"2020-01-01T00:00:00Z"}`
+    expect admin.post("/zones/EXAMPLE.com./schedule", body).status() == 200
+    expect offer(signer, 'B').status() == 204
+    wait(3s)
+
+    logged = since.log_lines().filter(line => line.contains("zone example.com: "))
+    expect logged.size == 2
+    expect logged[0].ends_with("zone example.com: started a scheduled rollover")
+    expect logged[1].ends_with("zone example.com: ran publish_new, for version 2")
   })
 }
 

@@ -96,6 +96,8 @@ test "there's no hold once the parent was confirmed for the new key" {
     serve(signer, 6, "AB", 'A', 'A')
     expect has_no_settled_at(admin)
     expect confirm_delegation(admin, 'A').status() == 200 and has_no_settled_at(admin)
+    expect rollover_time(admin, "next_step_at")
+      == rollover_time(admin, "steps.5.completed_at") + 87_000s
   })
 }
 

@@ -7,8 +7,8 @@ import server/scenarios { TestClient, becomes_true, move_clock }
 import server/test_db
 import ./samples { cut_rsa_text, whole_rsa_text }
 import ./scene {
-  abort, database_now, edit_timing, finish_steps, is_conflict, log_in, new_signer, offer,
-  rollover_field, rollover_time, with_rows_from,
+  abort, await_step, database_now, edit_timing, expect_runs_at, finish_steps, is_conflict, log_in,
+  new_signer, offer, rollover_field, rollover_time, shown, signer_with, waits, with_rows_from,
 }
 
 with scenarios
@@ -313,5 +313,81 @@ test "a stored value above 30 days is kept through an edit and through rollovers
     scene.finish_steps(admin, signer, 3)
     scene.roll_by_hand(admin, signer, 'C')
     expect scene.shown(admin).int_at("timing.parent_delay") == 5_000_000
+  })
+}
+
+// ## Rows that have a step's longest TTL and margin
+
+// A key that a test run of that release issued, and its rows.
+const stored_token: Str = "signer_4c972046ec082890f3210246e9c3037d"
+
+const stored_signer: Sql = """
+  insert into st_key (id, sum, holder, maker, scopes, name, made, kind)
+  values ('154625642203ffb1',
+    decode('ef1b474be6961540424160c62569bc34d8fdd7ebe4203c1f2630ccc1f11e1b7a', 'hex'),
+    'tenant:device:1', 'm1', '', 'signer', now(), 'device');
+  insert into signer_key (zone_id, key_id, issued_by, issued_at)
+  select 1, id, 'Ann', made from st_key
+  """
+
+// Instead, the rollover has only just begun, as TTLs of 10,000, 200,000 and 300,000 became 300.
+const all_lowered: Sql = """
+  update rollover set key_ttl = 300, max_record_ttl = 300, delegation_ttl = 300,
+    requested_at = now();
+  update zone set key_ttl = 300, max_record_ttl = 300, delegation_ttl = 300,
+    due_at = requested_at + '10600 s',
+    keys_ttl_ends_at = requested_at + '10000 s',
+    keys_cached_until = requested_at + '10600 s',
+    records_ttl_ends_at = requested_at + '200000 s',
+    records_cached_until = requested_at + '200600 s',
+    delegation_ttl_ends_at = requested_at + '300000 s',
+    delegation_cached_until = requested_at + '300600 s'
+  from rollover;
+  update step set wait = 900 where wait > 0;
+  update step set ran_at = now(), completed_at = now(), ttl_ends_at = keys_ttl_ends_at,
+    longest_margin = 600
+  from zone where action = 'publish_new';
+  update step set not_before = due_at from zone where action = 'sign_with_new'
+  """
+
+test "each stored TTL that was lowered holds its own step, and takes a later margin" {
+  (is_aborted, margin) = (each(false, true), each(600s, 7_200s))
+  with_rows_from(:with_late_values, [published_b, stored_signer, all_lowered], () => {
+    (admin, signer) = (log_in(), signer_with(stored_token))
+    lowered_at = rollover_time(admin, "requested_at")
+    expect rollover_time(admin, "next_step_at") == lowered_at + 10_600s
+    expect waits(shown(admin)) == [0, 900, 0, 900]
+    if margin == 7_200s { expect edit_timing(admin, `{"margin":7200}`).status() == 200 }
+
+    if is_aborted {
+      await_step(admin)
+      expect abort(admin).status() == 200
+      finish_steps(admin, signer, 1)
+      expect_runs_at(admin, signer, 5, lowered_at + 200_000s + margin)
+    } else {
+      expect_runs_at(admin, signer, 1, lowered_at + 10_000s + margin)
+      finish_steps(admin, signer, 1)
+      expect_runs_at(admin, signer, 3, lowered_at + 300_000s + margin)
+    }
+  })
+}
+
+// Instead, `key_ttl` was raised to 172,800, and the rollover was postponed until T + 100,000 s.
+const raised_and_postponed: Sql = """
+  update zone set key_ttl = 172800, due_at = due_at + '86400 s';
+  update step set ttl_ends_at = completed_at + '172800 s', longest_margin = 600
+  where action = 'publish_new';
+  update step set not_before = due_at from zone where action = 'sign_with_new';
+  update rollover set postponed_until = completed_at + '100000 s'
+  from step where action = 'publish_new'
+  """
+
+test "a stored hold outlasts a shorter postponement" {
+  with_rows_from(:with_late_values, [published_b, stored_signer, raised_and_postponed], () => {
+    admin = log_in()
+    completed_at = rollover_time(admin, "steps.0.completed_at")
+    expect rollover_time(admin, "postponed_until") == completed_at + 100_000s
+    expect shown_hold(admin) == 173_400s
+    expect_runs_at(admin, signer_with(stored_token), 1, completed_at + 173_400s)
   })
 }
