@@ -5,7 +5,7 @@ import ./dns { Dnskey, Ttl }
 import ./plan { Action, Event, Plan, Refusal, Timing, TimingEdit }
 import ./rules { completed_at, has_run, not_before, planned, ran_at, starts }
 
-// A hold is set by a postponement, and ends only with a first abort or a new rollover.
+// A postponement lasts until another, a first abort or a new rollover.
 pub spec fn keeps_postponement(before: Plan, after: Plan, event: Event, now: Moment) -> Bool {
   after.rollover?.postponed_until == match event {
     :postpone(until) => some(until)
@@ -27,8 +27,8 @@ pub spec fn keeps_dates(before: Plan, after: Plan, event: Event, now: Moment) ->
     }
 }
 
-// A hold for the parent ends `parent_delay` after the signer's first confirmation that it no longer
-// asks for the new key, or after the edit that brings a hold in once that's been given. A raised
+// The parent has settled `parent_delay` after the signer's first confirmation that it no longer
+// asks for the new key, or after the edit that brings settling in once that's been given. A raised
 // delay moves that moment by as much. Nothing else sets or moves it, and a new rollover has none.
 pub spec fn keeps_parent_settled_at(before: Plan, after: Plan, event: Event, now: Moment) -> Bool {
   settled_at = before.rollover?.parent_settled_at
@@ -40,7 +40,7 @@ pub spec fn keeps_parent_settled_at(before: Plan, after: Plan, event: Event, now
   after.rollover?.parent_settled_at == match settled_at {
     _ if starts(before, event, now) => none
     some(at) => some(at + (delay - planned(before).parent_delay) * 1s)
-    none if has_signer_stopped and rules.is_held_for_parent(after) =>
+    none if has_signer_stopped and rules.needs_settling(after) =>
       some(max(now, ran_at(before, :delegate_to_old) else now) + delay * 1s)
     none => none
   }
@@ -300,7 +300,7 @@ spec fn awaits_parent(plan: Plan) -> Bool {
 }
 
 spec fn is_parent_settled(plan: Plan, now: Moment) -> Bool {
-  not rules.is_held_for_parent(plan)
+  not rules.needs_settling(plan)
     or (plan.rollover?.parent_settled_at is some(settled_at) and settled_at <= now)
 }
 
@@ -338,7 +338,7 @@ pub spec fn sets_timing(before: Plan, after: Plan, event: Event, now: Moment) ->
     and after.zone.version == before.zone.version
 }
 
-// What any edit does to an abort's hold for the parent, once the zone has its new timing.
+// What any edit does to an abort's settling, once the zone has its new timing.
 pub spec fn follows_parent_delay(before: Plan, after: Plan, now: Moment) -> Bool {
   event = Event.edit_timing(TimingEdit {})
   identical(after, Plan { ..before, rollover: after.rollover, steps: after.steps })

@@ -118,22 +118,22 @@ pub fn dropping_offer_keeps_history(answer: Answer, edit plan: Plan, event: Even
 }
 
 // With a TTL of 0, an answer is still used at the moment that it's given.
-spec fn may_be_held(plan: Plan, answer: Answer, now: Moment) -> Bool {
+spec fn may_be_cached(plan: Plan, answer: Answer, now: Moment) -> Bool {
   may_be_given(plan, answer) or (allows_for(plan, answer, now) and now < expires_at(answer))
 }
 
-// If a resolver holds a signature or a delegation that needs a key, its copy of the zone's keys has
+// If a resolver has a signature or a delegation that needs a key, its copy of the zone's keys has
 // that key, whichever rollover and timing each of them is from.
 pub proof fn every_resolver_always_validates(plan: Plan, keys: Answer, use: Answer, now: Moment) {
   require is_possible(plan, now), keys.kind is :keys_without, use.kind is not :keys_without
-  require may_be_held(plan, keys, now), may_be_held(plan, use, now)
+  require may_be_cached(plan, keys, now), may_be_cached(plan, use, now)
   claim keys.key != use.key
 }
 
 // A finished rollover or abort leaves nothing cached that needs any key but the one it ended on.
 pub proof fn needs_only_final_key(plan: Plan, use: Answer, now: Moment) {
   require is_possible(plan, now), not rules.has_unfinished_step(plan)
-  require use.kind is not :keys_without, may_be_held(plan, use, now)
+  require use.kind is not :keys_without, may_be_cached(plan, use, now)
   claim use.key == rules.final_key(plan)
 }
 

@@ -22,7 +22,7 @@ fn expect_offer(admin: TestClient, signer: TestClient, letter: u8?) {
 
 fn revoke(admin: TestClient) -> Reply { admin.delete("/zones/example.com/signer-key") }
 
-test "an offer is held for the signer's own zone, and changes no key set" {
+test "an offer is kept for the signer's own zone, and changes no key set" {
   with_server(() => {
     (admin, signer) = zone_with_key_a()
     (_, other) = zone_with_key_a("other.example")
@@ -151,12 +151,12 @@ test "a signer's key and its offer can be revoked even if another program has br
   })
 }
 
-test "of several keys that are offered at once, one is held" {
+test "of several keys that are offered at once, one is accepted" {
   with_server(() => {
     (admin, signer) = zone_with_key_a()
     replies = tasks.map_index(3, i => offer(signer, "BCD"[i]))
     expect replies.count(reply => is_conflict(reply, "offer_held")) == 2
-    winner = replies.find_where(reply => reply.status() == 204) else panic("one is held")
+    winner = replies.find_where(reply => reply.status() == 204) else panic("one is accepted")
     expect_offer(admin, signer, "BCD"[winner])
   })
 }

@@ -4,8 +4,11 @@
 // A step *runs* when its time has come, which changes the keys that the signer is given. It's
 // *complete* once the change has been confirmed, and the next step's wait counts from then.
 //
-// The waits are fixed when a rollover begins. They're enough unless the zone's timing is edited, so
-// a step is also kept from running until the answers that it would break have left every cache.
+// Four things can delay a plan, and the code keeps one word for each:
+// - A step's *wait* is a TTL and the margin, as they were when the rollover began.
+// - Its *hold* lasts until the answers that it would break have left every cache (plan/holds.stet).
+// - *Settling* is the time that an abort gives a slow parent to act (plan/settling.stet).
+// - A *postponement* is the operator's.
 
 part plan/input, plan/queries, plan/apply, plan/events, plan/holds, plan/settling
 
@@ -56,7 +59,7 @@ pub data Rollover {
   requested_at: Moment,
   postponed_until: Moment? = none,
   aborted_at: Moment? = none,
-  // When an abort's hold for the parent ends, once that's known.
+  // When the parent will have settled after an abort, once that's known.
   parent_settled_at: Moment? = none,
   is_scheduled: Bool = false,
 }
@@ -80,7 +83,7 @@ pub type Wait = Int where 0 <= it <= 4_294_967_294
 
 pub data Step {
   wait: Wait,
-  not_before: Moment? = none,  // When the answers that it would break have all expired.
+  not_before: Moment? = none,  // When its hold ends.
   ran_at: Moment? = none,
   completed_at: Moment? = none,
 

@@ -107,7 +107,7 @@ test "a rollover needs another key of the same algorithm, and no other under way
   expect plan.key_set() == keys([2, 3], 2, 2)
 }
 
-test "a postponement holds a step back, and never brings it forward" {
+test "a postponement delays a step, and never brings it forward" {
   var plan = started()
   plan.finish_steps(1)
   plan.apply(:postpone(at(500)), at(2))
@@ -119,7 +119,7 @@ test "a postponement holds a step back, and never brings it forward" {
   expect plan.apply(:postpone(at(each(1, 2))), at(2)) fails :time_has_passed
 }
 
-test "a postponement made while a step is unconfirmed holds back the next" {
+test "a postponement made while a step is unconfirmed delays the next" {
   var plan = started()
   _ = plan.run_next()
   plan.apply(:postpone(at(500)), at(1))
@@ -127,7 +127,7 @@ test "a postponement made while a step is unconfirmed holds back the next" {
   expect plan.zone.due_at == at(500)
 }
 
-test "the parent's confirmation doesn't end a hold on the old key's retirement" {
+test "the parent's confirmation doesn't end a postponement of the old key's retirement" {
   var plan = started()
   plan.finish_steps(2)
   _ = plan.run_next()
@@ -187,7 +187,7 @@ fn asking_slow_parent_to_go_back() -> Plan {
   if each(true, false) { plan.apply(:signer_serves(4), at(30)) }
   plan.apply(:abort, at(100))
 
-  // Neither of these is about the step that the hold goes by.
+  // Neither of these is about the step that settling goes by.
   plan.apply(:parent_names(key(2)), at(100))
   plan.finish_steps(1)
   plan.apply(:signer_serves(5), at(101))
@@ -195,7 +195,7 @@ fn asking_slow_parent_to_go_back() -> Plan {
   plan
 }
 
-test "a hold for the parent ends parent_delay after the signer's confirmation, to the microsecond" {
+test "the parent settles parent_delay after the signer's confirmation, to the microsecond" {
   var plan = asking_slow_parent_to_go_back()
   plan.apply(:signer_serves(6), at(200))
   plan.apply(:signer_serves(6), at(300))
@@ -206,7 +206,7 @@ test "a hold for the parent ends parent_delay after the signer's confirmation, t
   expect plan.zone.due_at == at(1_245)
 }
 
-test "a clock that's set back doesn't shorten a hold for the parent" {
+test "a clock that's set back doesn't shorten the parent's time to settle" {
   var plan = asking_slow_parent_to_go_back()
   plan.apply(:signer_serves(6), at(-100))
   expect plan.rollover?.parent_settled_at == at(1_101)
@@ -220,7 +220,7 @@ test "a second abort changes nothing" {
   expect plan == before
 }
 
-test "a second abort doesn't end a hold on the first one's steps" {
+test "a second abort doesn't end a postponement of the first one's steps" {
   var plan = aborted_after(each(1..4))
   plan.apply(:postpone(at(500)), at(101))
   plan.apply(:abort, at(102))
@@ -316,7 +316,7 @@ test "a raised TTL keeps the old key for just as long as its answers may be cach
   expect plan.zone.due_at == at(due)
 }
 
-test "a raised parent_delay moves a hold by as much, and a lowered one doesn't" {
+test "a raised parent_delay moves parent_settled_at by as much, and a lowered one doesn't" {
   var plan = asking_slow_parent_to_go_back()
   plan.edit_at(150, TimingEdit { parent_delay: 0 })
   plan.apply(:signer_serves(6), at(200))
@@ -326,7 +326,7 @@ test "a raised parent_delay moves a hold by as much, and a lowered one doesn't" 
   expect plan.rollover?.parent_settled_at == at(1_700)
 }
 
-test "a raised parent_delay takes back only a confirmation that now falls within the hold" {
+test "a raised parent_delay takes back only a confirmation that was too soon for it" {
   var plan = asking_slow_parent_to_go_back()
   plan.apply(:signer_serves(6), at(200))
   plan.apply(:parent_names(key(1)), at(1_300))

@@ -39,7 +39,7 @@ pub spec fn is_cached(fetched_at: Moment, ttl: Int, now: Moment) -> Bool {
   fetched_at == now or fetched_at < now < fetched_at + ttl * 1s
 }
 
-// If a resolver holds a signature or a delegation that needs a key, its copy of the zone's keys has
+// If a resolver has a signature or a delegation that needs a key, its copy of the zone's keys has
 // that key, whenever it fetched each of them.
 pub proof fn every_resolver_validates(
   plan: Plan,

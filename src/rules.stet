@@ -75,18 +75,18 @@ fn has_steps_back(plan: Plan, rollover: Rollover) -> Bool {
 
 // Returns whether the parent was asked to go back while it may have had a request for the new key
 // in its queue.
-pub fn is_held_for_parent(plan: Plan) -> Bool {
+pub fn needs_settling(plan: Plan) -> Bool {
   has_run(plan, :delegate_to_new)
     and completed_at(plan, :delegate_to_new) is none
     and has_run(plan, :delegate_to_old)
     and planned(plan).parent_delay != 0
 }
 
-// Returns whether any hold for the parent is long enough, and it wasn't confirmed during that.
+// Returns whether the parent is given long enough to settle, and wasn't confirmed before then.
 fn outwaits_parent(plan: Plan, rollover: Rollover) -> Bool {
   confirmed = completed_at(plan, :delegate_to_old)
-  settled = rollover.parent_settled_at else return confirmed is none or not is_held_for_parent(plan)
-  is_held_for_parent(plan)
+  settled = rollover.parent_settled_at else return confirmed is none or not needs_settling(plan)
+  needs_settling(plan)
     and ran_at(plan, :delegate_to_old) is some(ran)
     and ran + rollover.timing.parent_delay * 1s <= settled
     and settled <= (confirmed else settled)
@@ -116,8 +116,7 @@ pub spec fn parent_may_name(plan: Plan, key: Dnskey) -> Bool {
   (key == rollover.old_key and may_name_old) or (key == rollover.new_key and may_name_new)
 }
 
-// Whether it's this step's turn, its wait is over, and neither a cache nor the operator is holding
-// it back.
+// Whether it's this step's turn, and its wait, its hold and any postponement are over.
 pub spec fn may_run(plan: Plan, action: Action, now: Moment) -> Bool {
   rollover = plan.rollover else return false
   step = plan.steps.get(action.name) else return false
@@ -233,11 +232,11 @@ pub spec fn covers_parent_delay(plan: Plan) -> Bool {
   planned(plan).parent_delay >= plan.zone.timing.parent_delay or has_run(plan, :withdraw_new)
 }
 
-// Whether a raised delay has taken back a confirmation of the parent that falls within its hold.
+// Whether a raised delay has taken back a confirmation from before the parent has settled.
 pub spec fn reopens(before: Plan, after: Plan, event: Event, action: Action) -> Bool {
   action is :delegate_to_old
     and raises_parent_delay(before, event)
-    and is_held_for_parent(after)
+    and needs_settling(after)
     and completed_at(before, action) is some(seen_at)
     and (if after.rollover?.parent_settled_at is some(settled_at) { seen_at < settled_at })
     and completed_at(after, action) is none

@@ -115,10 +115,10 @@ fn confirm(signer: SignedIn<Text>, edit tx: Tx, served: Served) {
   _ = store.apply(edit tx, zone, :signer_serves(served.version))
 }
 
-data HeldOffer { key: Dnskey? }
-HeldOffer is Json { writes_null = true }
+data ShownOffer { key: Dnskey? }
+ShownOffer is Json { writes_null = true }
 
-fn show_offer(signer: SignedIn<Text>) -> HeldOffer {
+fn show_offer(signer: SignedIn<Text>) -> ShownOffer {
   // A signer is shown its own zone's offer.
   claim if succeeds {
     any api_keys_sql.device_of(caller) returned device {
@@ -129,7 +129,7 @@ fn show_offer(signer: SignedIn<Text>) -> HeldOffer {
   }
 
   zone = zone_of(api_keys_sql.device_of(signer))
-  HeldOffer { key: db.snapshot(tx => store.load(edit tx, zone)).offer?.next_key }
+  ShownOffer { key: db.snapshot(tx => store.load(edit tx, zone)).offer?.next_key }
 }
 
 data NewOffer is Json { key: NewKey }

@@ -56,7 +56,7 @@ fn has_no_settled_at(admin: TestClient) -> Bool {
   shown(admin).json_at("rollover.parent_settled_at") == "null"
 }
 
-test "a hold counts from the signer's first confirmation, and its end confirms nothing" {
+test "settling counts from the signer's first confirmation, and its end confirms nothing" {
   with_server(() => {
     (admin, signer) = waiting_for_parent()
     ask_for_old_delegation(admin, signer)
@@ -88,7 +88,7 @@ test "a hold counts from the signer's first confirmation, and its end confirms n
   })
 }
 
-test "there's no hold once the parent was confirmed for the new key" {
+test "there's no settling once the parent was confirmed for the new key" {
   with_server(() => {
     (admin, signer) = waiting_for_parent()
     expect confirm_delegation(admin, 'B').status() == 200 and has_no_settled_at(admin)
@@ -101,7 +101,7 @@ test "there's no hold once the parent was confirmed for the new key" {
   })
 }
 
-test "there's no hold with a delay of 0" {
+test "there's no settling with a delay of 0" {
   with_server(() => {
     (admin, signer) = waiting_for_parent(0)
     ask_for_old_delegation(admin, signer)
@@ -110,7 +110,7 @@ test "there's no hold with a delay of 0" {
   })
 }
 
-test "a parent_delay that's entered during a rollover holds its abort" {
+test "a parent_delay that's entered during a rollover counts for its abort" {
   with_server(() => {
     (admin, signer) = waiting_for_parent(0)
     expect scene.edit_timing(admin, `{"parent_delay":259200}`).status() == 200
@@ -121,7 +121,7 @@ test "a parent_delay that's entered during a rollover holds its abort" {
   })
 }
 
-test "a parent_delay that's entered late in an abort holds it from the edit" {
+test "a parent_delay that's entered late in an abort counts from the edit" {
   is_confirmed = each(false, true)
   with_server(() => {
     (admin, signer) = waiting_for_parent(0)

@@ -26,7 +26,7 @@ fn expect_only_timing_changes(admin: TestClient, body: Str, timing: Timing) {
   expect edited.body == before.body.replace(before.json_at("timing"), json.encode(timing))
 }
 
-test "a zone that's given a parent_delay holds its next abort for that long" {
+test "a zone that's given a parent_delay lets the parent settle for that long in its next abort" {
   with_server(() => {
     (admin, signer) = zone_with_key_a()
     timing = Timing { ..first_timing, parent_delay: 259_200 }

@@ -108,7 +108,7 @@ pub fn zone(id: ZoneId, whole: Plan, signer_key: SignerKey?) -> ZoneView {
   // An operator hands this DS record to the registrar.
   claim result.key_set == key_set(whole)
 
-  // And is told the moment that the plan goes by, when it's holding an abort for the parent.
+  // And is told the moment that the plan goes by, when an abort is letting the parent settle.
   claim result.rollover?.parent_settled_at == whole.rollover?.parent_settled_at
 
   // And sees the key on offer. A schedule that's waiting for `time` needs nothing else to start.

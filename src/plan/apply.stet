@@ -160,7 +160,7 @@ pub fn Plan.apply(edit self, event: Event, now: Moment) {
     :parent_names(key) => @confirm_parent(key, now)
     :postpone(until) => @postpone(until, now)
     :abort => @abort(now)
-    :offer(key, was_used) => @hold_offer(key, was_used)
+    :offer(key, was_used) => @accept_offer(key, was_used)
     :set_schedule(period, next_at) => @set_schedule(period, next_at, now)
     :remove_schedule => @schedule = none
     :edit_timing(wanted) => @edit_timing(wanted, now)

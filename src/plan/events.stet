@@ -72,7 +72,7 @@ fn Plan.confirm_signer(edit self, version: Int, now: Moment) {
   if version > @zone.version { fail Refusal.version_ahead }
   @zone.signer_version = version
   if @current() is some(action) and not action.needs_parent { @complete_if_run(action, now) }
-  if @has_parent_hold() { @date_parent_hold(now) }
+  if @parent_must_settle() { @date_settling(now) }
 }
 
 fn Plan.confirm_parent(edit self, key: Dnskey, now: Moment) {
@@ -158,7 +158,7 @@ fn Plan.abort(edit self, now: Moment) {
 }
 
 // An offer has to suit the zone whichever way a rollover that's under way ends.
-fn Plan.hold_offer(edit self, key: Dnskey, was_used: Bool) {
+fn Plan.accept_offer(edit self, key: Dnskey, was_used: Bool) {
   claim if succeeds and rules.is_valid(old self) { rules.is_valid(self) }
 
   if @offer?.next_key == key { return }
@@ -187,7 +187,7 @@ fn Plan.edit_timing(edit self, wanted: TimingEdit, now: Moment) {
 
   @set_timing(wanted, now)
   @follow_raised_parent_delay(now)
-  @outwait_replaced_answers()
+  @extend_holds()
 }
 
 fn Plan.set_timing(edit self, wanted: TimingEdit, now: Moment) {

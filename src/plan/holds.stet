@@ -80,20 +80,20 @@ fn extend_to(edit until: Moment?, ttl_ends_at: Moment?, margin: Ttl = 0) {
 }
 
 // A value may have been true long before it's entered, so it counts for each complete step.
-fn Plan.outwait_replaced_answers(edit self) {
+fn Plan.extend_holds(edit self) {
   claim changes.only_holds_steps(old self, self)
   claim if rules.is_valid(old self) {
     changes.keeps_holds(old self, self, :edit_timing(TimingEdit {}), Moment.from_seconds(0))
   }
 
-  @outwait_step(:publish_new)
-  @outwait_step(:sign_with_new)
-  @outwait_step(:delegate_to_new)
-  @outwait_step(:sign_with_old)
-  @outwait_step(:delegate_to_old)
+  @extend_hold(:publish_new)
+  @extend_hold(:sign_with_new)
+  @extend_hold(:delegate_to_new)
+  @extend_hold(:sign_with_old)
+  @extend_hold(:delegate_to_old)
 }
 
-fn Plan.outwait_step(edit self, action: Action) {
+fn Plan.extend_hold(edit self, action: Action) {
   claim changes.only_holds_steps(old self, self)
   claim if (old self).replaced_by(action) is some(answers) {
     changes.outwaits_step(old self, self, action, answers.broken_by)
