@@ -2,7 +2,7 @@
 // None of this is built into the server.
 
 import ./dns { Dnskey, Ttl }
-import ./plan { Action, Event, Plan, Refusal, Timing, TimingEdit }
+import ./plan { Action, Event, Plan, Refusal, Timing }
 import ./rules { completed_at, has_run, not_before, planned, ran_at, starts }
 
 // A postponement lasts until another, a first abort or a new rollover.
@@ -74,113 +74,6 @@ pub spec fn keeps_planned_timing(before: Plan, after: Plan, event: Event) -> Boo
   after.rollover?.timing == Timing { ..was, parent_delay }
 }
 
-// A TTL that's lowered is remembered with the margin that it had, and with every later one.
-pub spec fn keeps_cached_until(before: Plan, after: Plan, event: Event, now: Moment) -> Bool {
-  keeps_lowered(before, after, event, now, :publish_new)
-    and keeps_lowered(before, after, event, now, :sign_with_new)
-    and keeps_lowered(before, after, event, now, :delegate_to_new)
-}
-
-spec fn keeps_lowered(before: Plan, after: Plan, event: Event, now: Moment, step: Action) -> Bool {
-  (was, kept) = (replaced(before, step), replaced(after, step))
-  if event is not :edit_timing(_) { return kept == was }
-  lowered = if kept.ttl < was.ttl { some(now + was.ttl * 1s) } else { none }
-  with_old_margin = lowered.map(at => at + before.zone.timing.margin * 1s)
-  with_new_margin = kept.ttl_ends_at.map(at => at + after.zone.timing.margin * 1s)
-
-  kept.ttl_ends_at == last_of(was.ttl_ends_at, lowered)
-    and kept.cached_until == last_of(was.cached_until, last_of(with_old_margin, with_new_margin))
-}
-
-// What the zone knows of the kind of answer that a step replaces.
-pub data Known { ttl: Ttl, ttl_ends_at: Moment?, cached_until: Moment? }
-
-pub spec fn replaced(plan: Plan, step: Action) -> Known {
-  zone = plan.zone
-  (ttl, ttl_ends_at, cached_until) = match step {
-    :publish_new => (zone.timing.key_ttl, zone.keys_ttl_ends_at, zone.keys_cached_until)
-    :sign_with_new | :sign_with_old =>
-      (zone.timing.max_record_ttl, zone.records_ttl_ends_at, zone.records_cached_until)
-    else => (zone.timing.delegation_ttl, zone.delegation_ttl_ends_at, zone.delegation_cached_until)
-  }
-
-  Known { ttl, ttl_ends_at, cached_until }
-}
-
-spec fn last_of(one: Moment?, other: Moment?) -> Moment? {
-  if one is some(a) and other is some(b) { max(a, b) } else { one else other }
-}
-
-// A new rollover's steps begin with no hold.
-pub spec fn keeps_holds(before: Plan, after: Plan, event: Event, now: Moment) -> Bool {
-  every action: Action {
-    if starts(before, event, now) {
-      not_before(after, action) is none
-    } else {
-      keeps_longest(before, after, event, action) and keeps_not_before(before, after, event, action)
-    }
-  }
-}
-
-pub spec fn ttl_ends_at(plan: Plan, step: Action) -> Moment? {
-  plan.steps.get(step.name)?.ttl_ends_at
-}
-
-pub spec fn longest_margin(plan: Plan, step: Action) -> Int {
-  plan.steps.get(step.name)?.longest_margin else 0
-}
-
-// Whether this event bears on the answers that a step replaces. It does if it completes the step,
-// or is an edit at any time after.
-spec fn bears_on(before: Plan, after: Plan, event: Event, step: Action) -> Bool {
-  step is not :retire_old | :withdraw_new
-    and completed_at(after, step) is not none
-    and (completed_at(before, step) is none or event is :edit_timing(_))
-}
-
-// A step begins with the TTLs that were lowered before its completion, and from then on keeps the
-// longest TTL and the longest margin.
-spec fn keeps_longest(before: Plan, after: Plan, event: Event, step: Action) -> Bool {
-  was = (ttl_ends_at(before, step), longest_margin(before, step))
-  kept = (ttl_ends_at(after, step), longest_margin(after, step))
-  if not bears_on(before, after, event, step) { return kept == was }
-
-  known = replaced(after, step)
-  (ends_at, margin) = if completed_at(before, step) is none { (known.ttl_ends_at, 0) } else { was }
-  kept.0 == last_of(ends_at, completed_at(after, step).map(at => at + known.ttl * 1s))
-    and kept.1 == max(margin, after.zone.timing.margin)
-}
-
-// A step that has yet to run is held for just the answers that it would break, and never let go
-// sooner.
-spec fn keeps_not_before(before: Plan, after: Plan, event: Event, action: Action) -> Bool {
-  needed = match action {
-    _ if has_run(before, action) => none
-    :sign_with_new => new_expiry(before, after, event, :publish_new)
-    :delegate_to_new if has_run(before, :sign_with_new) =>
-      new_expiry(before, after, event, :publish_new)
-    :retire_old => last_of(
-      new_expiry(before, after, event, :sign_with_new),
-      new_expiry(before, after, event, :delegate_to_new),
-    )
-    :withdraw_new => last_of(
-      new_expiry(before, after, event, :sign_with_old),
-      new_expiry(before, after, event, :delegate_to_old),
-    )
-    else => none
-  }
-
-  not_before(after, action) == last_of(not_before(before, action), needed)
-}
-
-// When the answers that a step replaces expire, if this event bears on that.
-spec fn new_expiry(before: Plan, after: Plan, event: Event, step: Action) -> Moment? {
-  if not bears_on(before, after, event, step) { return none }
-  expiry = ttl_ends_at(after, step).map(at => at + longest_margin(after, step) * 1s)
-  if completed_at(before, step) is not none { return expiry }
-  last_of(replaced(after, step).cached_until, expiry)
-}
-
 // Only the signer makes an offer, and only a rollover to that key uses it up.
 pub spec fn keeps_offer(before: Plan, after: Plan, event: Event, now: Moment) -> Bool {
   after.offer?.next_key == match event {
@@ -201,6 +94,10 @@ pub spec fn keeps_schedule(before: Plan, after: Plan, event: Event, now: Moment)
       and not set.is_paused
   }
 
+  carries_schedule(before, after, pauses: event is :abort and before.rollover?.aborted_at is none)
+}
+
+pub spec fn carries_schedule(before: Plan, after: Plan, pauses: Bool) -> Bool {
   was = before.schedule else return after.schedule is none
   completed = if completed_at(before, :retire_old) is none {
     completed_at(after, :retire_old)
@@ -211,8 +108,7 @@ pub spec fn keeps_schedule(before: Plan, after: Plan, event: Event, now: Moment)
   after.schedule is some(kept)
     and kept.period == was.period
     and kept.next_at == (if completed is some(at) { at + was.period * 1s } else { was.next_at })
-    and kept.is_paused
-      == (was.is_paused or (event is :abort and before.rollover?.aborted_at is none))
+    and kept.is_paused == (was.is_paused or pauses)
 }
 
 // A step that's waiting for a confirmation is completed by it, at that moment. If the clock has
@@ -254,6 +150,119 @@ pub spec fn is_within_limit(timing: Timing, was: Timing?) -> Bool {
 }
 
 spec fn may_become(was: Ttl?, value: Ttl) -> Bool { value == was or value <= 30 * 24 * 60 * 60 }
+
+// ## Holds, which plan/holds.stet explains
+
+// A TTL that's lowered is remembered with the margin that it had, and with every later one.
+pub spec fn remembers_lowered_ttls(before: Plan, after: Plan, event: Event, now: Moment) -> Bool {
+  keeps_lowered(before, after, event, now, :publish_new)
+    and keeps_lowered(before, after, event, now, :sign_with_new)
+    and keeps_lowered(before, after, event, now, :delegate_to_new)
+}
+
+spec fn keeps_lowered(before: Plan, after: Plan, event: Event, now: Moment, step: Action) -> Bool {
+  (was, kept) = (replaced(before, step), replaced(after, step))
+  if event is not :edit_timing(_) { return kept == was }
+  lowered = if kept.ttl < was.ttl { some(now + was.ttl * 1s) } else { none }
+  with_old_margin = lowered.map(at => at + before.zone.timing.margin * 1s)
+  with_new_margin = kept.ttl_ends_at.map(at => at + after.zone.timing.margin * 1s)
+
+  kept.ttl_ends_at == last_of(was.ttl_ends_at, lowered)
+    and kept.cached_until == last_of(was.cached_until, last_of(with_old_margin, with_new_margin))
+}
+
+// What the zone knows of the kind of answer that a step replaces.
+pub data Known { ttl: Ttl, ttl_ends_at: Moment?, cached_until: Moment? }
+
+pub spec fn replaced(plan: Plan, step: Action) -> Known {
+  zone = plan.zone
+  (ttl, ttl_ends_at, cached_until) = match step {
+    :publish_new => (zone.timing.key_ttl, zone.keys_ttl_ends_at, zone.keys_cached_until)
+    :sign_with_new | :sign_with_old =>
+      (zone.timing.max_record_ttl, zone.records_ttl_ends_at, zone.records_cached_until)
+    else => (zone.timing.delegation_ttl, zone.delegation_ttl_ends_at, zone.delegation_cached_until)
+  }
+
+  Known { ttl, ttl_ends_at, cached_until }
+}
+
+pub spec fn last_of(one: Moment?, other: Moment?) -> Moment? {
+  if one is some(a) and other is some(b) { max(a, b) } else { one else other }
+}
+
+// A new rollover's steps begin with no hold.
+pub spec fn holds_for_caches(before: Plan, after: Plan, event: Event, now: Moment) -> Bool {
+  every action: Action {
+    if starts(before, event, now) {
+      not_before(after, action) is none
+    } else {
+      updates_hold(before, after, action, is_edit: event is :edit_timing(_))
+    }
+  }
+}
+
+pub spec fn updates_hold(before: Plan, after: Plan, action: Action, is_edit: Bool) -> Bool {
+  keeps_longest(before, after, action, is_edit) and keeps_not_before(before, after, action, is_edit)
+}
+
+pub spec fn ttl_ends_at(plan: Plan, step: Action) -> Moment? {
+  plan.steps.get(step.name)?.ttl_ends_at
+}
+
+pub spec fn longest_margin(plan: Plan, step: Action) -> Int {
+  plan.steps.get(step.name)?.longest_margin else 0
+}
+
+// Whether an event bears on the answers that a step replaces. It does if it completes the step,
+// or is an edit at any time after.
+spec fn bears_on(before: Plan, after: Plan, step: Action, is_edit: Bool) -> Bool {
+  step is not :retire_old | :withdraw_new
+    and completed_at(after, step) is not none
+    and (completed_at(before, step) is none or is_edit)
+}
+
+// A step begins with the TTLs that were lowered before its completion, and from then on keeps the
+// longest TTL and the longest margin.
+pub spec fn keeps_longest(before: Plan, after: Plan, step: Action, is_edit: Bool) -> Bool {
+  was = (ttl_ends_at(before, step), longest_margin(before, step))
+  kept = (ttl_ends_at(after, step), longest_margin(after, step))
+  if not bears_on(before, after, step, is_edit) { return kept == was }
+
+  known = replaced(after, step)
+  (ends_at, margin) = if completed_at(before, step) is none { (known.ttl_ends_at, 0) } else { was }
+  kept.0 == last_of(ends_at, completed_at(after, step).map(at => at + known.ttl * 1s))
+    and kept.1 == max(margin, after.zone.timing.margin)
+}
+
+// A step that has yet to run is held for just the answers that it would break, and never let go
+// sooner.
+spec fn keeps_not_before(before: Plan, after: Plan, action: Action, is_edit: Bool) -> Bool {
+  needed = match action {
+    _ if has_run(before, action) => none
+    :sign_with_new => new_expiry(before, after, :publish_new, is_edit)
+    :delegate_to_new if has_run(before, :sign_with_new) =>
+      new_expiry(before, after, :publish_new, is_edit)
+    :retire_old => last_of(
+      new_expiry(before, after, :sign_with_new, is_edit),
+      new_expiry(before, after, :delegate_to_new, is_edit),
+    )
+    :withdraw_new => last_of(
+      new_expiry(before, after, :sign_with_old, is_edit),
+      new_expiry(before, after, :delegate_to_old, is_edit),
+    )
+    else => none
+  }
+
+  not_before(after, action) == last_of(not_before(before, action), needed)
+}
+
+// When the answers that a step replaces expire, if an event bears on that.
+pub spec fn new_expiry(before: Plan, after: Plan, step: Action, is_edit: Bool) -> Moment? {
+  if not bears_on(before, after, step, is_edit) { return none }
+  expiry = ttl_ends_at(after, step).map(at => at + longest_margin(after, step) * 1s)
+  if completed_at(before, step) is not none { return expiry }
+  last_of(replaced(after, step).cached_until, expiry)
+}
 
 // ## Which events are accepted
 
@@ -302,153 +311,6 @@ spec fn awaits_parent(plan: Plan) -> Bool {
 spec fn is_parent_settled(plan: Plan, now: Moment) -> Bool {
   not rules.needs_settling(plan)
     or (plan.rollover?.parent_settled_at is some(settled_at) and settled_at <= now)
-}
-
-// ## What Plan.apply's longer helpers claim, so that its proof needn't look inside them
-
-// A confirmation or an edit starts nothing, runs no step, and leaves the keys and requests alone.
-pub spec fn keeps_course(before: Plan, after: Plan, event: Event, now: Moment) -> Bool {
-  keeps_zone(before, after, event)
-    and keeps_timing(before, after, event)
-    and keeps_planned_timing(before, after, event)
-    and keeps_cached_until(before, after, event, now)
-    and rules.has_same_keys(before, after)
-    and after.zone.version == before.zone.version
-    and after.offer == before.offer
-    and after.rollover?.requested_at == before.rollover?.requested_at
-    and after.rollover?.aborted_at == before.rollover?.aborted_at
-    and after.rollover?.postponed_until == before.rollover?.postponed_until
-    and every action: Action { ran_at(after, action) == ran_at(before, action) }
-}
-
-pub spec fn keeps_times(before: Plan, after: Plan, event: Event, now: Moment) -> Bool {
-  rules.records_truly(before, after, event, now)
-    and completes(before, after, event, now)
-    and keeps_schedule(before, after, event, now)
-    and keeps_parent_settled_at(before, after, event, now)
-    and keeps_holds(before, after, event, now)
-}
-
-pub spec fn sets_timing(before: Plan, after: Plan, event: Event, now: Moment) -> Bool {
-  identical(after, Plan { ..before, zone: after.zone })
-    and keeps_zone(before, after, event)
-    and keeps_timing(before, after, event)
-    and keeps_cached_until(before, after, event, now)
-    and after.zone.first_key == before.zone.first_key
-    and after.zone.version == before.zone.version
-}
-
-// What any edit does to an abort's settling, once the zone has its new timing.
-pub spec fn follows_parent_delay(before: Plan, after: Plan, now: Moment) -> Bool {
-  event = Event.edit_timing(TimingEdit {})
-  identical(after, Plan { ..before, rollover: after.rollover, steps: after.steps })
-    and keeps_planned_timing(before, after, event)
-    and rules.has_same_keys(before, after)
-    and keeps_dates(before, after, event, now)
-    and keeps_postponement(before, after, event, now)
-    and (if rules.is_valid(before) {
-      keeps_parent_settled_at(before, after, event, now) and completes(before, after, event, now)
-    })
-    and every action: Action {
-      is_same_step(before, after, action)
-        and has_same_longest(before, after, action)
-        and not_before(after, action) == not_before(before, action)
-    }
-}
-
-pub spec fn only_holds_steps(before: Plan, after: Plan) -> Bool {
-  identical(after, Plan { ..before, steps: after.steps })
-    and (rules.is_valid(after) or not rules.is_valid(before))
-    and every action: Action {
-      is_same_step(before, after, action)
-        and completed_at(after, action) == completed_at(before, action)
-    }
-}
-
-spec fn is_same_step(before: Plan, after: Plan, action: Action) -> Bool {
-  after.steps.get(action.name)?.wait == before.steps.get(action.name)?.wait
-    and ran_at(after, action) == ran_at(before, action)
-}
-
-spec fn has_same_longest(before: Plan, after: Plan, step: Action) -> Bool {
-  ttl_ends_at(after, step) == ttl_ends_at(before, step)
-    and longest_margin(after, step) == longest_margin(before, step)
-}
-
-spec fn holds_only(before: Plan, after: Plan, held: Action, until: Moment?) -> Bool {
-  every action: Action {
-    is_held = action == held and before.steps.has(held.name) and not has_run(before, held)
-    not_before(after, action)
-      == last_of(not_before(before, action), if is_held { until } else { none })
-  }
-}
-
-pub spec fn holds_step(before: Plan, after: Plan, held: Action, until: Moment) -> Bool {
-  only_holds_steps(before, after)
-    and holds_only(before, after, held, until)
-    and every action: Action { has_same_longest(before, after, action) }
-}
-
-pub spec fn notes_longest(
-  before: Plan,
-  after: Plan,
-  step: Action,
-  ends_at: Moment,
-  margin: Ttl,
-) -> Bool {
-  only_holds_steps(before, after)
-    and ttl_ends_at(after, step) == ends_at
-    and longest_margin(after, step) == margin
-    and every action: Action {
-      not_before(after, action) == not_before(before, action)
-        and (action == step or has_same_longest(before, after, action))
-    }
-}
-
-pub spec fn marks_complete(before: Plan, after: Plan, step: Action, at: Moment) -> Bool {
-  identical(after, Plan { ..before, steps: after.steps }) and every action: Action {
-    is_same_step(before, after, action)
-      and has_same_longest(before, after, action)
-      and not_before(after, action) == not_before(before, action)
-      and completed_at(after, action)
-        == if action == step { some(at) } else { completed_at(before, action) }
-  }
-}
-
-pub spec fn begins_hold(before: Plan, after: Plan, step: Action, at: Moment, held: Action) -> Bool {
-  (known, margin) = (replaced(before, step), before.zone.timing.margin)
-  ends_at = last_of(known.ttl_ends_at, at + known.ttl * 1s)
-  until = last_of(known.cached_until, ends_at.map(end => end + margin * 1s))
-  ttl_ends_at(after, step) == ends_at
-    and longest_margin(after, step) == margin
-    and holds_only(before, after, held, until)
-    and every action: Action { action == step or has_same_longest(before, after, action) }
-}
-
-// What any edit does for one step, once the zone has its new timing.
-pub spec fn outwaits_step(before: Plan, after: Plan, step: Action, held: Action) -> Bool {
-  event = Event.edit_timing(TimingEdit {})
-  keeps_longest(before, after, event, step)
-    and holds_only(before, after, held, new_expiry(before, after, event, step))
-    and every action: Action { action == step or has_same_longest(before, after, action) }
-}
-
-// The schedule and the holds go by a completion in the same way whichever confirmation it's from.
-pub spec fn completes_step(before: Plan, after: Plan, step: Action, now: Moment) -> Bool {
-  event = Event.signer_serves(before.zone.version)
-  identical(after, Plan { ..before, steps: after.steps, schedule: after.schedule })
-    and (if rules.is_valid(before) {
-      keeps_schedule(before, after, event, now) and keeps_holds(before, after, event, now)
-    })
-    and every action: Action {
-      completed = if action == step and ran_at(before, step) is some(ran) {
-        some(max(now, ran))
-      } else {
-        completed_at(before, action)
-      }
-
-      is_same_step(before, after, action) and completed_at(after, action) == completed
-    }
 }
 
 // ## Calls of Plan.apply, for proofs

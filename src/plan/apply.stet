@@ -32,7 +32,12 @@ pub type Refusal =
   | offer_held
 
 // `now` is by the database's clock. This fails with a Refusal if the event doesn't suit the plan.
-// Each helper repeats the claim that the plan stays valid, which keeps this one's proof short.
+//
+// Careful: this proof is near the prover's limit, and its claim of `holds_for_caches` needs
+// `--thorough`. It only fits because each helper claims that the plan stays valid, and sums up what
+// it does (summaries.stet). Small changes to those claims have lost it, so run
+// `stet prove --thorough` after any, and commit proofs/. If a true claim is lost, give the helper
+// that you changed a fuller summary.
 pub fn Plan.apply(edit self, event: Event, now: Moment) {
   // Every fair event is accepted, and any other is refused for its own reason and changes nothing.
   claim if rules.is_valid(old self) {
@@ -73,8 +78,10 @@ pub fn Plan.apply(edit self, event: Event, now: Moment) {
     changes.keeps_parent_settled_at(old self, self, event, now)
   }
 
-  claim if succeeds { changes.keeps_cached_until(old self, self, event, now) }
-  claim if succeeds and rules.is_valid(old self) { changes.keeps_holds(old self, self, event, now) }
+  claim if succeeds { changes.remembers_lowered_ttls(old self, self, event, now) }
+  claim if succeeds and rules.is_valid(old self) {
+    changes.holds_for_caches(old self, self, event, now)
+  }
 
   // However it's edited, no abort withdraws a key under a shorter delay than the zone then has.
   claim if succeeds and rules.is_valid(old self) and rules.covers_parent_delay(old self) {

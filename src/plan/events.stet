@@ -2,10 +2,12 @@
 
 part of plan
 
+import ../summaries
+
 fn Plan.start(edit self, named: Dnskey?, now: Moment, is_scheduled: Bool) {
   claim if succeeds and rules.is_valid(old self) { rules.is_valid(self) }
   claim if succeeds and rules.is_valid(old self) {
-    changes.keeps_times(old self, self, :start(named), now)
+    summaries.obeys_rules_on_times(old self, self, :start(named), now)
   }
 
   // A rollover begins just where the last one ended.
@@ -34,7 +36,7 @@ fn Plan.start(edit self, named: Dnskey?, now: Moment, is_scheduled: Bool) {
 fn Plan.start_if_due(edit self, now: Moment) {
   claim if succeeds and rules.is_valid(old self) { rules.is_valid(self) }
   claim if succeeds and rules.is_valid(old self) {
-    changes.keeps_times(old self, self, :start_if_due, now)
+    summaries.obeys_rules_on_times(old self, self, :start_if_due, now)
   }
 
   start_at = @next_start() else return
@@ -48,7 +50,9 @@ fn Plan.add_step(edit self, action: Action, wait: Wait) { @steps[action.name] = 
 
 fn Plan.run_if_due(edit self, now: Moment) {
   claim if rules.is_valid(old self) { rules.is_valid(self) }
-  claim if rules.is_valid(old self) { changes.keeps_times(old self, self, :run_if_due, now) }
+  claim if rules.is_valid(old self) {
+    summaries.obeys_rules_on_times(old self, self, :run_if_due, now)
+  }
 
   due_at = @next_due() else return
   if now < due_at { return }
@@ -61,11 +65,11 @@ fn Plan.run_if_due(edit self, now: Moment) {
 fn Plan.confirm_signer(edit self, version: Int, now: Moment) {
   claim if succeeds and rules.is_valid(old self) { rules.is_valid(self) }
   claim if succeeds {
-    changes.keeps_course(old self, self, :signer_serves(version), now)
+    summaries.starts_and_runs_nothing(old self, self, :signer_serves(version), now)
   }
 
   claim if succeeds and rules.is_valid(old self) {
-    changes.keeps_times(old self, self, :signer_serves(version), now)
+    summaries.obeys_rules_on_times(old self, self, :signer_serves(version), now)
   }
 
   if version < @zone.version { fail Refusal.wrong_version }
@@ -78,11 +82,11 @@ fn Plan.confirm_signer(edit self, version: Int, now: Moment) {
 fn Plan.confirm_parent(edit self, key: Dnskey, now: Moment) {
   claim if succeeds and rules.is_valid(old self) { rules.is_valid(self) }
   claim if succeeds {
-    changes.keeps_course(old self, self, :parent_names(key), now)
+    summaries.starts_and_runs_nothing(old self, self, :parent_names(key), now)
   }
 
   claim if succeeds and rules.is_valid(old self) {
-    changes.keeps_times(old self, self, :parent_names(key), now)
+    summaries.obeys_rules_on_times(old self, self, :parent_names(key), now)
   }
 
   if key != @key_set().delegate_to { fail Refusal.wrong_delegation }
@@ -95,7 +99,7 @@ fn Plan.confirm_parent(edit self, key: Dnskey, now: Moment) {
 
 fn Plan.complete_if_run(edit self, action: Action, now: Moment) {
   proved require @current() == action
-  claim changes.completes_step(old self, self, action, now)
+  claim summaries.of_complete_if_run(old self, self, action, now)
 
   ran_at = @steps[action.name].ran_at else return
 
@@ -110,7 +114,7 @@ fn Plan.complete_if_run(edit self, action: Action, now: Moment) {
 }
 
 fn Plan.complete_step(edit self, action: Action, completed_at: Moment) {
-  claim changes.marks_complete(old self, self, action, completed_at)
+  claim summaries.of_complete_step(old self, self, action, completed_at)
 
   @steps[action.name].completed_at = completed_at
 }
@@ -119,7 +123,7 @@ fn Plan.complete_step(edit self, action: Action, completed_at: Moment) {
 fn Plan.postpone(edit self, until: Moment, now: Moment) {
   claim if succeeds and rules.is_valid(old self) { rules.is_valid(self) }
   claim if succeeds and rules.is_valid(old self) {
-    changes.keeps_times(old self, self, :postpone(until), now)
+    summaries.obeys_rules_on_times(old self, self, :postpone(until), now)
   }
 
   if @current() is none { fail Refusal.no_rollover }
@@ -134,7 +138,7 @@ fn Plan.postpone(edit self, until: Moment, now: Moment) {
 fn Plan.abort(edit self, now: Moment) {
   claim if succeeds and rules.is_valid(old self) { rules.is_valid(self) }
   claim if succeeds and rules.is_valid(old self) {
-    changes.keeps_times(old self, self, :abort, now)
+    summaries.obeys_rules_on_times(old self, self, :abort, now)
   }
 
   if @is_aborted() { return }
@@ -180,9 +184,9 @@ fn Plan.set_schedule(edit self, period: Period, next_at: Moment?, now: Moment) {
 
 fn Plan.edit_timing(edit self, wanted: TimingEdit, now: Moment) {
   claim if rules.is_valid(old self) { rules.is_valid(self) }
-  claim changes.keeps_course(old self, self, :edit_timing(wanted), now)
+  claim summaries.starts_and_runs_nothing(old self, self, :edit_timing(wanted), now)
   claim if rules.is_valid(old self) {
-    changes.keeps_times(old self, self, :edit_timing(wanted), now)
+    summaries.obeys_rules_on_times(old self, self, :edit_timing(wanted), now)
   }
 
   @set_timing(wanted, now)
@@ -191,7 +195,7 @@ fn Plan.edit_timing(edit self, wanted: TimingEdit, now: Moment) {
 }
 
 fn Plan.set_timing(edit self, wanted: TimingEdit, now: Moment) {
-  claim changes.sets_timing(old self, self, :edit_timing(wanted), now)
+  claim summaries.of_set_timing(old self, self, :edit_timing(wanted), now)
 
   was = @zone.timing
   @zone.timing = Timing {

@@ -3,9 +3,10 @@
 part of plan
 
 fn Plan.begin_hold(edit self, action: Action, completed_at: Moment) {
-  claim changes.only_holds_steps(old self, self)
+  claim summaries.changes_nothing_but_holds(old self, self)
   claim match (old self).replaced_by(action) {
-    some(answers) => changes.begins_hold(old self, self, action, completed_at, answers.broken_by)
+    some(answers) =>
+      summaries.of_begin_hold(old self, self, action, completed_at, answers.broken_by)
     none => identical(self, old self)
   }
 
@@ -36,7 +37,7 @@ fn Plan.replaced_by(self, action: Action) -> Replaced? {
 }
 
 fn Plan.note_longest(edit self, action: Action, ttl_ends_at: Moment, margin: Ttl) {
-  claim changes.notes_longest(old self, self, action, ttl_ends_at, margin)
+  claim summaries.of_note_longest(old self, self, action, ttl_ends_at, margin)
 
   edit step = @steps.get(action.name) else panic("the step is complete")
   step.ttl_ends_at = ttl_ends_at
@@ -44,7 +45,7 @@ fn Plan.note_longest(edit self, action: Action, ttl_ends_at: Moment, margin: Ttl
 }
 
 fn Plan.hold_step(edit self, action: Action, until: Moment) {
-  claim changes.holds_step(old self, self, action, until)
+  claim summaries.of_hold_step(old self, self, action, until)
 
   if edit @steps.get(action.name) is some(step) and step.ran_at is none {
     step.not_before = later_of(step.not_before, until)
@@ -81,9 +82,9 @@ fn extend_to(edit until: Moment?, ttl_ends_at: Moment?, margin: Ttl = 0) {
 
 // A value may have been true long before it's entered, so it counts for each complete step.
 fn Plan.extend_holds(edit self) {
-  claim changes.only_holds_steps(old self, self)
+  claim summaries.changes_nothing_but_holds(old self, self)
   claim if rules.is_valid(old self) {
-    changes.keeps_holds(old self, self, :edit_timing(TimingEdit {}), Moment.from_seconds(0))
+    every action: Action { changes.updates_hold(old self, self, action, is_edit: true) }
   }
 
   @extend_hold(:publish_new)
@@ -94,9 +95,9 @@ fn Plan.extend_holds(edit self) {
 }
 
 fn Plan.extend_hold(edit self, action: Action) {
-  claim changes.only_holds_steps(old self, self)
+  claim summaries.changes_nothing_but_holds(old self, self)
   claim if (old self).replaced_by(action) is some(answers) {
-    changes.outwaits_step(old self, self, action, answers.broken_by)
+    summaries.of_extend_hold(old self, self, action, answers.broken_by)
   }
 
   answers = @replaced_by(action) else return

@@ -28,7 +28,7 @@ fn Plan.date_settling(edit self, now: Moment) {
 // Until the new key is withdrawn, an abort outwaits the slowest parent that it's been told of.
 fn Plan.follow_raised_parent_delay(edit self, now: Moment) {
   claim if rules.is_valid(old self) { rules.is_valid(self) }
-  claim changes.follows_parent_delay(old self, self, now)
+  claim summaries.of_follow_raised_parent_delay(old self, self, now)
 
   if @has_run(:withdraw_new) { return }
   edit rollover = @rollover else return
