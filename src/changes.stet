@@ -2,7 +2,7 @@
 // None of this is built into the server.
 
 import ./dns { Dnskey, Ttl }
-import ./plan { Action, Event, Plan, Refusal, Timing }
+import ./plan { Action, Event, LoweredTtl, Plan, Refusal, Timing }
 import ./rules { completed_at, has_run, not_before, planned, ran_at, starts }
 
 // A postponement lasts until another, a first abort or a new rollover.
@@ -161,29 +161,33 @@ pub spec fn remembers_lowered_ttls(before: Plan, after: Plan, event: Event, now:
 }
 
 spec fn keeps_lowered(before: Plan, after: Plan, event: Event, now: Moment, step: Action) -> Bool {
-  (was, kept) = (replaced(before, step), replaced(after, step))
-  if event is not :edit_timing(_) { return kept == was }
-  lowered = if kept.ttl < was.ttl { some(now + was.ttl * 1s) } else { none }
-  with_old_margin = lowered.map(at => at + before.zone.timing.margin * 1s)
-  with_new_margin = kept.ttl_ends_at.map(at => at + after.zone.timing.margin * 1s)
+  (was, kept) = (lowered(before, step), lowered(after, step))
+  (old_ttl, ttl) = (replaced_ttl(before, step), replaced_ttl(after, step))
+  if event is not :edit_timing(_) { return kept == was and ttl == old_ttl }
+  runs_out_at = if ttl < old_ttl { some(now + old_ttl * 1s) } else { none }
+  with_old_margin = runs_out_at.map(at => at + before.zone.timing.margin * 1s)
+  with_new_margin = kept.runs_out_at.map(at => at + after.zone.timing.margin * 1s)
 
-  kept.ttl_ends_at == last_of(was.ttl_ends_at, lowered)
+  kept.runs_out_at == last_of(was.runs_out_at, runs_out_at)
     and kept.cached_until == last_of(was.cached_until, last_of(with_old_margin, with_new_margin))
 }
 
-// What the zone knows of the kind of answer that a step replaces.
-pub data Known { ttl: Ttl, ttl_ends_at: Moment?, cached_until: Moment? }
-
-pub spec fn replaced(plan: Plan, step: Action) -> Known {
-  zone = plan.zone
-  (ttl, ttl_ends_at, cached_until) = match step {
-    :publish_new => (zone.timing.key_ttl, zone.keys_ttl_ends_at, zone.keys_cached_until)
-    :sign_with_new | :sign_with_old =>
-      (zone.timing.max_record_ttl, zone.records_ttl_ends_at, zone.records_cached_until)
-    else => (zone.timing.delegation_ttl, zone.delegation_ttl_ends_at, zone.delegation_cached_until)
+// The zone's TTL for the kind of answer that a step replaces.
+pub spec fn replaced_ttl(plan: Plan, step: Action) -> Ttl {
+  match step {
+    :publish_new => plan.zone.timing.key_ttl
+    :sign_with_new | :sign_with_old => plan.zone.timing.max_record_ttl
+    else => plan.zone.timing.delegation_ttl
   }
+}
 
-  Known { ttl, ttl_ends_at, cached_until }
+// What the zone remembers of the times that it lowered that TTL.
+pub spec fn lowered(plan: Plan, step: Action) -> LoweredTtl {
+  match step {
+    :publish_new => plan.zone.lowered.keys
+    :sign_with_new | :sign_with_old => plan.zone.lowered.records
+    else => plan.zone.lowered.delegation
+  }
 }
 
 pub spec fn last_of(one: Moment?, other: Moment?) -> Moment? {
@@ -228,9 +232,10 @@ pub spec fn keeps_longest(before: Plan, after: Plan, step: Action, is_edit: Bool
   kept = (ttl_ends_at(after, step), longest_margin(after, step))
   if not bears_on(before, after, step, is_edit) { return kept == was }
 
-  known = replaced(after, step)
-  (ends_at, margin) = if completed_at(before, step) is none { (known.ttl_ends_at, 0) } else { was }
-  kept.0 == last_of(ends_at, completed_at(after, step).map(at => at + known.ttl * 1s))
+  is_new = completed_at(before, step) is none
+  (ends_at, margin) = if is_new { (lowered(after, step).runs_out_at, 0) } else { was }
+  ttl = replaced_ttl(after, step)
+  kept.0 == last_of(ends_at, completed_at(after, step).map(at => at + ttl * 1s))
     and kept.1 == max(margin, after.zone.timing.margin)
 }
 
@@ -261,7 +266,7 @@ pub spec fn new_expiry(before: Plan, after: Plan, step: Action, is_edit: Bool) -
   if not bears_on(before, after, step, is_edit) { return none }
   expiry = ttl_ends_at(after, step).map(at => at + longest_margin(after, step) * 1s)
   if completed_at(before, step) is not none { return expiry }
-  last_of(replaced(after, step).cached_until, expiry)
+  last_of(lowered(after, step).cached_until, expiry)
 }
 
 // ## Which events are accepted

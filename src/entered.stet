@@ -5,7 +5,7 @@
 // value to have been true all along. It follows the answers that one step replaces, and each claim
 // hands on to the next the longest values that the zone has had so far.
 
-import ./changes { longest_margin, replaced, ttl_ends_at }
+import ./changes { longest_margin, lowered, replaced_ttl, ttl_ends_at }
 import ./dns { Ttl }
 import ./plan { Action, Event, Plan }
 import ./rules { completed_at, has_run, not_before }
@@ -63,7 +63,7 @@ spec fn is_completed_by(before: Plan, after: Plan, step: Action) -> Bool {
 spec fn counts(plan: Plan, step: Action, ttl: Int, margin: Int) -> Bool {
   completed_at(plan, step) is some(at)
     and outwaits(plan, step, at + ttl * 1s, margin)
-    and replaced(plan, step).ttl <= ttl
+    and replaced_ttl(plan, step) <= ttl
     and margin <= longest_margin(plan, step)
 }
 
@@ -76,13 +76,13 @@ pub fn counts_longest_values(
   now: Moment,
 ) {
   claim if succeeds and is_completed_by(old plan, plan, step) {
-    counts(plan, step, replaced(plan, step).ttl, plan.zone.timing.margin)
+    counts(plan, step, replaced_ttl(plan, step), plan.zone.timing.margin)
   }
 
   claim if succeeds
       and counts(old plan, step, ttl, margin)
       and completed_at(plan, step) is not none {
-    counts(plan, step, max(ttl, replaced(plan, step).ttl), max(margin, plan.zone.timing.margin))
+    counts(plan, step, max(ttl, replaced_ttl(plan, step)), max(margin, plan.zone.timing.margin))
   }
 
   plan.apply(event, now)
@@ -91,8 +91,8 @@ pub fn counts_longest_values(
 // ## A TTL that was lowered before it
 
 spec fn remembers(plan: Plan, step: Action, ends_at: Moment, margin: Int) -> Bool {
-  reaches(replaced(plan, step).ttl_ends_at, ends_at)
-    and reaches(replaced(plan, step).cached_until, ends_at + margin * 1s)
+  reaches(lowered(plan, step).runs_out_at, ends_at)
+    and reaches(lowered(plan, step).cached_until, ends_at + margin * 1s)
     and plan.zone.timing.margin <= margin
 }
 
@@ -104,8 +104,8 @@ pub fn counts_lowered_ttl(
   event: Event,
   now: Moment,
 ) {
-  spec old_ttl = replaced(old plan, step).ttl
-  claim if succeeds and replaced(plan, step).ttl < old_ttl {
+  spec old_ttl = replaced_ttl(old plan, step)
+  claim if succeeds and replaced_ttl(plan, step) < old_ttl {
     remembers(
       plan,
       step,

@@ -7,7 +7,7 @@
 
 import ./changes
 import ./dns { Dnskey, Ttl }
-import ./plan { Action, Event, Plan, Timing }
+import ./plan { Action, Event, LoweredTtl, LoweredTtls, Plan, Timing }
 import ./rules { completed_at, has_run, not_before, planned, ran_at }
 
 pub type Kind = keys_without | signature_by | delegation_to
@@ -69,9 +69,9 @@ spec fn is_within_margin(plan: Plan, answer: Answer, now: Moment) -> Bool {
 
 pub spec fn allows_for(plan: Plan, answer: Answer, now: Moment) -> Bool {
   cached_until = match answer.kind {
-    :keys_without => plan.zone.keys_cached_until
-    :signature_by => plan.zone.records_cached_until
-    :delegation_to => plan.zone.delegation_cached_until
+    :keys_without => plan.zone.lowered.keys.cached_until
+    :signature_by => plan.zone.lowered.records.cached_until
+    :delegation_to => plan.zone.lowered.delegation.cached_until
   }
 
   is_ttl_known = answer.ttl <= ttl_of(plan.zone.timing, answer.kind)
@@ -155,12 +155,8 @@ pub proof fn key_set_may_be_given(plan: Plan, answer: Answer) {
 // Whether the zone's timing is as its rollover was planned, and no step is held beyond its wait.
 // That's so of a zone that has just been registered.
 spec fn is_unedited(plan: Plan) -> Bool {
-  plan.zone.keys_cached_until is none
-    and plan.zone.records_cached_until is none
-    and plan.zone.delegation_cached_until is none
-    and plan.zone.keys_ttl_ends_at is none
-    and plan.zone.records_ttl_ends_at is none
-    and plan.zone.delegation_ttl_ends_at is none
+  unlowered = LoweredTtl { runs_out_at: none, cached_until: none }
+  plan.zone.lowered == LoweredTtls { keys: unlowered, records: unlowered, delegation: unlowered }
     and planned(plan) == plan.zone.timing
     and every action: Action { is_held_within_wait(plan, action) }
 }

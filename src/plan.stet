@@ -37,19 +37,61 @@ pub data Zone {
   signer_version: Int = 0,   // The latest that its signer has confirmed.
   due_at: Moment? = none,    // When its next step runs, if that's only a matter of time.
   start_at: Moment? = none,  // Likewise, when its schedule starts a rollover.
-
-  // When the TTLs that have been lowered run out, each counted from its edit.
-  keys_ttl_ends_at: Moment? = none,
-  records_ttl_ends_at: Moment? = none,
-  delegation_ttl_ends_at: Moment? = none,
-
-  // The same, but each with the longest margin from just before its edit on.
-  keys_cached_until: Moment? = none,
-  records_cached_until: Moment? = none,
-  delegation_cached_until: Moment? = none,
+  lowered: LoweredTtls = LoweredTtls {},
 }
 
 pub Zone is Row
+
+// What's left in caches from the times that one of a zone's TTLs was lowered, if it ever was.
+pub data LoweredTtl {
+  runs_out_at: Moment? = none,   // The latest of those edits' times plus the TTL that it replaced.
+  cached_until: Moment? = none,  // The same, each with the longest margin from just before it on.
+}
+
+pub data LoweredTtls {
+  keys: LoweredTtl = LoweredTtl {},
+  records: LoweredTtl = LoweredTtl {},
+  delegation: LoweredTtl = LoweredTtl {},
+}
+
+// A row can't have the same record three times, so this gives each field a column of its own.
+pub data LoweredColumns {
+  keys_ttl_ends_at: Moment?,
+  keys_cached_until: Moment?,
+  records_ttl_ends_at: Moment?,
+  records_cached_until: Moment?,
+  delegation_ttl_ends_at: Moment?,
+  delegation_cached_until: Moment?,
+}
+
+pub LoweredTtls is StandIn {
+  is_lossless = true
+
+  fn stand_in(self) -> LoweredColumns {
+    LoweredColumns {
+      keys_ttl_ends_at: @keys.runs_out_at,
+      keys_cached_until: @keys.cached_until,
+      records_ttl_ends_at: @records.runs_out_at,
+      records_cached_until: @records.cached_until,
+      delegation_ttl_ends_at: @delegation.runs_out_at,
+      delegation_cached_until: @delegation.cached_until,
+    }
+  }
+
+  fn from_stand_in(take row: LoweredColumns) -> LoweredTtls? {
+    LoweredTtls {
+      keys: LoweredTtl { runs_out_at: row.keys_ttl_ends_at, cached_until: row.keys_cached_until },
+      records: LoweredTtl {
+        runs_out_at: row.records_ttl_ends_at,
+        cached_until: row.records_cached_until,
+      },
+      delegation: LoweredTtl {
+        runs_out_at: row.delegation_ttl_ends_at,
+        cached_until: row.delegation_cached_until,
+      },
+    }
+  }
+}
 
 pub data Rollover {
   old_key: Dnskey,

@@ -119,7 +119,7 @@ fn zones_waiting_for(awaited: Awaited) -> sql.Rows<Listed> {
     """
 }
 
-// A zone has to stay until its rollover has ended, since its plan says what resolvers may hold.
+// A zone has to stay until its rollover has ended, since its plan says what may be cached.
 pub fn remove_zone(edit tx: Tx, id: ZoneId) {
   claim before Tx.must_change(_, _) {
     last load(_, id) returned whole

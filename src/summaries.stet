@@ -5,7 +5,7 @@
 import ./changes {
   completes, keeps_dates, keeps_parent_settled_at, keeps_planned_timing, keeps_postponement,
   keeps_schedule, keeps_timing, keeps_zone, last_of, longest_margin, remembers_lowered_ttls,
-  replaced, ttl_ends_at,
+  ttl_ends_at,
 }
 import ./dns { Ttl }
 import ./plan { Action, Event, Plan, TimingEdit }
@@ -103,7 +103,7 @@ pub spec fn of_note_longest(
   before: Plan,
   after: Plan,
   step: Action,
-  ends_at: Moment,
+  ends_at: Moment?,
   margin: Ttl,
 ) -> Bool {
   changes_nothing_but_holds(before, after)
@@ -125,15 +125,10 @@ pub spec fn of_complete_step(before: Plan, after: Plan, step: Action, at: Moment
   }
 }
 
-pub spec fn of_begin_hold(
-  before: Plan,
-  after: Plan,
-  step: Action,
-  at: Moment,
-  held: Action,
-) -> Bool {
-  (known, margin) = (replaced(before, step), before.zone.timing.margin)
-  ends_at = last_of(known.ttl_ends_at, at + known.ttl * 1s)
+pub spec fn of_begin_hold(before: Plan, after: Plan, step: Action, held: Action) -> Bool {
+  (known, ttl) = (changes.lowered(before, step), changes.replaced_ttl(before, step))
+  margin = before.zone.timing.margin
+  ends_at = last_of(known.runs_out_at, completed_at(before, step).map(at => at + ttl * 1s))
   until = last_of(known.cached_until, ends_at.map(end => end + margin * 1s))
   ttl_ends_at(after, step) == ends_at
     and longest_margin(after, step) == margin

@@ -106,7 +106,7 @@ fn Plan.complete_if_run(edit self, action: Action, now: Moment) {
   // The database's clock may have been set back, which mustn't shorten the next wait.
   completed_at = max(now, ran_at)
   @complete_step(action, completed_at)
-  @begin_hold(action, completed_at)
+  @begin_hold(action)
 
   if action is :retire_old and edit @schedule is some(schedule) {
     schedule.next_at = completed_at + schedule.period * 1s
