@@ -318,6 +318,15 @@ spec fn is_parent_settled(plan: Plan, now: Moment) -> Bool {
     or (plan.rollover?.parent_settled_at is some(settled_at) and settled_at <= now)
 }
 
+// Once an offer has gone with the signer's key, only an operator who names a key can start a
+// rollover, until there's another.
+pub proof fn start_without_offer_names_key(plan: Plan, event: Event, now: Moment) {
+  require plan.offer is none
+  claim if starts(plan, event, now) and refusal(plan, event, now) is none {
+    event is :start(some(_))
+  }
+}
+
 // ## Calls of Plan.apply, for proofs
 
 // A claim says nothing of a call that panics, so this rules out that way of refusing an event.

@@ -1,6 +1,11 @@
-// The harm that a rollover mustn't do, from a resolver's side. None of this is built into the
-// server. It shows that a rollover's waits are enough for the timing that it was planned with, and
-// history.stet goes on to many rollovers and to edits.
+// The harm that a rollover mustn't do, from a resolver's side. Three files rule it out, and none of
+// them is built into the server or uses another:
+// - This one shows that one rollover's waits are enough, for the timing that it was planned with.
+//   It asks only that the plan is valid, so it alone covers steps that were completed before there
+//   were holds. It also has the only claim about what a slow parent leaves in caches.
+// - resolvers_across_edits.stet shows that holds are enough through any number of rollovers and
+//   edits, if the zone's timing is true whenever an answer is given.
+// - late_values.stet shows that a value counts even if it's entered after the answer was given.
 //
 // A resolver caches a zone's keys, its signatures and its delegation apart, each for its own TTL. A
 // step's change may be served from the moment that the step runs, and is sure to be served by every
@@ -41,7 +46,7 @@ pub spec fn is_cached(fetched_at: Moment, ttl: Int, now: Moment) -> Bool {
 
 // If a resolver has a signature or a delegation that needs a key, its copy of the zone's keys has
 // that key, whenever it fetched each of them.
-pub proof fn every_resolver_validates(
+pub proof fn waits_alone_protect_resolvers(
   plan: Plan,
   key: Dnskey,
   keys_fetched_at: Moment,

@@ -1,9 +1,9 @@
 // No step runs while an answer that it would break may be cached, by any TTL and margin that were
-// entered before it runs, in any order. None of this is built into the server.
+// entered before it runs, in any order. resolvers.stet says how this differs from the other proofs
+// about resolvers.
 //
-// Where history.stet takes the timing to be true when an answer is given, this takes any later
-// value to have been true all along. It follows the answers that one step replaces, and each claim
-// hands on to the next the longest values that the zone has had so far.
+// It takes any later value to have been true all along. It follows the answers that one step
+// replaces, and each claim hands on to the next the longest values that the zone has had so far.
 
 import ./changes { longest_margin, lowered, replaced_ttl, ttl_ends_at }
 import ./dns { Ttl }

@@ -1,14 +1,13 @@
-// Carries what resolvers.stet proves of one rollover through all of a zone's rollovers, and through
-// any edits of its timing. None of this is built into the server.
+// Holds keep every resolver validating through all of a zone's rollovers, and through any edits of
+// its timing. resolvers.stet says how this differs from the other proofs about resolvers.
 //
 // It follows one answer from the moment that it's given. The plan then allows for that answer, and
 // no event or passing of time ends that. And of the answers that a plan allows for, none that's
 // still in use needs a key that another lacks.
 
-import ./changes
 import ./dns { Dnskey, Ttl }
-import ./plan { Action, Event, LoweredTtl, LoweredTtls, Plan, Timing }
-import ./rules { completed_at, has_run, not_before, planned, ran_at }
+import ./plan { Action, Event, Plan, Timing }
+import ./rules { completed_at, has_run, not_before, ran_at }
 
 pub type Kind = keys_without | signature_by | delegation_to
 
@@ -106,13 +105,9 @@ pub fn apply_keeps_allowing(answer: Answer, edit plan: Plan, event: Event, now: 
   plan.apply(event, now)
 }
 
-// It also still does when the database deletes the offer, as the signer's key ends. Until there's
-// another, only an operator who names a key can start a rollover.
-pub fn dropping_offer_keeps_history(answer: Answer, edit plan: Plan, event: Event, now: Moment) {
+// It also still does when the database deletes the offer, as the signer's key ends.
+pub fn dropping_offer_keeps_allowing(answer: Answer, edit plan: Plan, now: Moment) {
   claim if allows_for(old plan, answer, now) { allows_for(plan, answer, now) }
-  claim if rules.starts(plan, event, now) and changes.refusal(plan, event, now) is none {
-    event is :start(some(_))
-  }
 
   plan.offer = none
 }
@@ -148,35 +143,4 @@ pub proof fn key_set_may_be_given(plan: Plan, answer: Answer) {
   }
 
   claim may_be_given(plan, answer)
-}
-
-// ## A zone whose timing is never edited
-
-// Whether the zone's timing is as its rollover was planned, and no step is held beyond its wait.
-// That's so of a zone that has just been registered.
-spec fn is_unedited(plan: Plan) -> Bool {
-  unlowered = LoweredTtl { runs_out_at: none, cached_until: none }
-  plan.zone.lowered == LoweredTtls { keys: unlowered, records: unlowered, delegation: unlowered }
-    and planned(plan) == plan.zone.timing
-    and every action: Action { is_held_within_wait(plan, action) }
-}
-
-spec fn is_held_within_wait(plan: Plan, action: Action) -> Bool {
-  step = plan.steps.get(action.name) else return true
-  held = step.not_before else return true
-  since = match action {
-    :sign_with_new => completed_at(plan, :publish_new)
-    :retire_old => completed_at(plan, :delegate_to_new) else completed_at(plan, :sign_with_new)
-    :withdraw_new => completed_at(plan, :delegate_to_old) else completed_at(plan, :sign_with_old)
-    else => none
-  }
-
-  since is some(completed) and held <= completed + step.wait * 1s
-}
-
-pub fn only_edits_delay_steps(edit plan: Plan, event: Event, now: Moment) {
-  require rules.is_valid(plan), event is not :edit_timing(_)
-  claim if succeeds and is_unedited(old plan) { is_unedited(plan) }
-
-  plan.apply(event, now)
 }

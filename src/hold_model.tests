@@ -12,7 +12,7 @@ data Entry { entered_at: Moment, timing: Timing }
 // A complete step, and the position of the entry that was in force at its completion.
 data Completion { action: Action, completed_at: Moment, entry: Int }
 
-data Ledger {
+data Model {
   plan: Plan,
   entries: List<Entry>,
   now: Moment = at(0),
@@ -36,11 +36,11 @@ fn Entry.ttl(self, replaced_by: Action) -> Ttl {
   }
 }
 
-fn Ledger.longest_from(self, first: Int, value: fn(Entry) -> Int) -> Duration {
+fn Model.longest_from(self, first: Int, value: fn(Entry) -> Int) -> Duration {
   (@entries[first..].map(value).max() else panic("there's an entry in force")) * 1s
 }
 
-fn Ledger.expiry(self, done: Completion) -> Moment {
+fn Model.expiry(self, done: Completion) -> Moment {
   var expires_at = done.completed_at
     + @longest_from(done.entry, entry => entry.ttl(done.action))
     + @longest_from(done.entry, entry => entry.timing.margin)
@@ -56,7 +56,7 @@ fn Ledger.expiry(self, done: Completion) -> Moment {
   expires_at
 }
 
-fn Ledger.due_at(self) -> Moment? {
+fn Model.due_at(self) -> Moment? {
   action = try @plan.current()
   step = try @plan.step(action)
   if step.ran_at is not none { return none }
@@ -71,7 +71,7 @@ fn Ledger.due_at(self) -> Moment? {
 // An edit of any of the TTLs and the margin, and how long passes before it.
 data Edit { after: Seconds, ttls: [Seconds?; 3], margin: Seconds? }
 
-fn Ledger.enter(edit self, wanted: Edit) {
+fn Model.enter(edit self, wanted: Edit) {
   @now += wanted.after * 1s
   [key_ttl, max_record_ttl, delegation_ttl] = wanted.ttls
   fields = TimingEdit { key_ttl, max_record_ttl, delegation_ttl, margin: wanted.margin }
@@ -80,7 +80,7 @@ fn Ledger.enter(edit self, wanted: Edit) {
 }
 
 // Runs the next step, or confirms the one that has run, or else starts another rollover.
-fn Ledger.advance(edit self) {
+fn Model.advance(edit self) {
   action = @plan.current() else {
     @plan.apply(:start(if @plan.key_set().sign_with == key(1) { key(2) } else { key(1) }), @now)
     @completions = []
@@ -99,7 +99,7 @@ fn Ledger.advance(edit self) {
   @waiting_since = @now
 }
 
-fn Ledger.abort(edit self) {
+fn Model.abort(edit self) {
   if @plan.is_aborted() { return }
   @plan.apply(:abort, @now) catch :too_late | :no_rollover { return }
   @waiting_since = @now
@@ -115,18 +115,18 @@ test "a step is held for just as long as every value that was entered calls for"
   abort_at: Turn,
 ) {
   timing = Timing { key_ttl: ttls[0], max_record_ttl: ttls[1], delegation_ttl: ttls[2], margin }
-  var ledger = Ledger {
+  var model = Model {
     plan: samples.registered(timing),
     entries: [Entry { entered_at: at(0), timing }],
   }
 
   for turn, edits in turns {
     for wanted in edits {
-      ledger.enter(wanted else continue)
-      expect ledger.plan.zone.due_at == ledger.due_at()
+      model.enter(wanted else continue)
+      expect model.plan.zone.due_at == model.due_at()
     }
 
-    if turn == abort_at { ledger.abort() } else { ledger.advance() }
-    expect ledger.plan.zone.due_at == ledger.due_at()
+    if turn == abort_at { model.abort() } else { model.advance() }
+    expect model.plan.zone.due_at == model.due_at()
   }
 }
