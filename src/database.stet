@@ -13,6 +13,9 @@ pub type Migrations {}
 
 // At startup the server runs any of these that it hasn't run before. To change a table, add a step
 // at the end, and never edit one that has been released.
+//
+// `block_rollback` keeps older builds from starting once that step has run. Each says what harm
+// such a build would do.
 pub Migrations is db.Schema {
   steps = [
     db.app_id("dc5d11491760e771"),
@@ -63,7 +66,7 @@ pub Migrations is db.Schema {
       "alter table zone add column parent_delay bigint not null default 0",
     ),
 
-    // An older build would let a slow parent be confirmed early, so it mustn't start.
+    // An older build would let a slow parent be confirmed early.
     db.step(
       "add_rollover_parent_settled_at",
       "alter table rollover add column parent_settled_at timestamptz",
@@ -98,7 +101,7 @@ pub Migrations is db.Schema {
         """,
     ),
 
-    // An older build would start rollovers without adding their keys, so it mustn't start.
+    // An older build would start rollovers without adding their keys.
     db.step(
       "create_used_key",
       """
@@ -111,7 +114,7 @@ pub Migrations is db.Schema {
         """,
     ).block_rollback(),
 
-    // Nor would it pause a schedule at an abort.
+    // An older build wouldn't pause a schedule at an abort.
     db.step(
       "create_schedule",
       """
@@ -160,7 +163,7 @@ pub Migrations is db.Schema {
         """,
     ),
 
-    // Nor would it hold a step for what resolvers have cached.
+    // An older build wouldn't hold a step for what resolvers have cached.
     db.step("add_step_not_before", "alter table step add column not_before timestamptz")
       .block_rollback(),
     db.step(
@@ -172,7 +175,7 @@ pub Migrations is db.Schema {
         """,
     ),
 
-    // Nor for a value that's entered late.
+    // An older build wouldn't hold a step for a value that's entered late.
     db.step(
       "add_step_longest_values",
       """
@@ -193,14 +196,25 @@ pub Migrations is db.Schema {
   ]
 }
 
-// Earlier builds kept no history of a zone's timing, so this takes the longest values that its rows
-// allow for. A lowered TTL ends no later than it's cached.
+// Fills in what holds go by (plan/holds.stet). Earlier builds kept no history of a zone's timing,
+// so this takes the longest values that its rows allow for. Its five statements are, in order:
 //
-// Where a rollover shows an edit, there may have been a margin that has since been replaced. That
-// either moved the hold, or was ignored for being shorter than the step's age. The guess at it
-// stops at 30 days, so that a long wait for a parent isn't repeated.
-//
-// Any other hold grows by a margin at most. Its `due_at` is shown as before, and the job moves it.
+// 1. `create temporary table replaced` has a row for each complete step that replaced some answers.
+//    - `broken_by` lists the steps that would break them.
+//    - `ends_at` is when their TTL runs out. A lowered TTL does so no later than it's cached.
+//    - `is_edited` says whether the rollover shows an edit. Either the zone's TTL or margin isn't
+//      the planned one, or a lowered TTL outlasts the present one and isn't what set the hold.
+//    - `margin` is the longest of the zone's, the rollover's, the one that the hold implies and,
+//      after an edit, a guess at one that has since been replaced. Such a margin either moved the
+//      hold, or was ignored for being shorter than the step's age. The guess stops at 30 days, so
+//      that a long wait for a parent isn't repeated.
+// 2. `update step set ttl_ends_at` stores `ends_at` and `margin` on each of those steps.
+// 3. `update step set not_before` extends the hold of each step that hasn't run to their sum.
+// 4. `update zone set due_at` moves the next step to the end of its hold, if the rollover shows an
+//    edit. Any other hold grew by a margin at most, so its `due_at` is shown as before, and the job
+//    moves it when that time comes.
+// 5. `update zone set keys_ttl_ends_at` takes each lowered TTL to run out when it was cached until,
+//    and has it cached for the zone's or the rollover's margin more, whichever is longer.
 const fill_longest_values: Sql = """
   create temporary table replaced on commit drop as
   select step.zone_id, step.action, broken_by, ends_at, is_edited,
