@@ -174,6 +174,14 @@ back. An admin can remove any earlier admin, and gets 403 for themselves or a la
 that the leaver added stay, and so do the signers' keys that they issued. So remove any operator
 whose password they may know, and issue new keys for the zones that show their name.
 
+### Limits
+- With one server, an open SQL transaction on one zone's steps makes every zone's steps late, and
+  `/healthz` doesn't show it. End any such transaction promptly.
+- An `Idempotency-Key` lasts a day, so a later retry acts again.
+- After a mistaken confirmation of the new DS record, an abort doesn't wait for the parent to settle.
+  So wait out `parent_delay` yourself, from the signer's confirmation of `delegate_to_old`, before
+  you confirm the old record.
+
 ### Routes
 | Route | Body | What it does |
 |-|-|-|
